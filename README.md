@@ -1,0 +1,2 @@
+# subspaces
+Lines, planes and higher flats over an exact field, as values.
