@@ -1,0 +1,217 @@
+// Fractions of any size.
+import big { Integer }
+import ./field { Field }
+
+// The least Int is left out, so that negating a small fraction can't overflow.
+type Word = Int where it > Int.min_value()
+
+data Small { top: Word, bottom: Word } where bottom > 0
+data Large { top: Integer, bottom: Integer } where not top.is_zero(), bottom.sign() > 0
+
+// Most coefficients are small, and arithmetic on those allocates nothing.
+type Form = small(Small) | large(Frozen<Large>)
+
+// An exact fraction. It's kept in lowest terms, and is `small` whenever it fits, so each number has
+// one stored form.
+pub type Rational { form: Form }
+
+Rational is Equal
+
+spec fn Rational.top(self) -> Int {
+  match @form {
+    :small(small) => small.top
+    :large(large) => large.top.value()
+  }
+}
+
+spec fn Rational.bottom(self) -> Int {
+  claim result > 0
+
+  match @form {
+    :small(small) => small.bottom
+    :large(large) => large.bottom.value()
+  }
+}
+
+// Says that the number's value is `top / bottom`, for a `bottom` that isn't 0.
+spec fn Rational.is_ratio(self, top: Int, bottom: Int) -> Bool {
+  @top() * bottom == top * @bottom()
+}
+
+// Returns `numerator / denominator`.
+pub fn Rational.new(numerator: Int, denominator: Int = 1) -> Rational {
+  require denominator != 0
+  claim result.is_ratio(numerator, denominator)
+
+  Rational.of(Integer.from_int(numerator), Integer.from_int(denominator)) else never
+}
+
+// Returns `numerator / denominator`, or none if the denominator is 0.
+pub fn Rational.of(numerator: Integer, denominator: Integer) -> Rational? {
+  claim (result is none) == (denominator.value() == 0)
+  claim if result is some(number) { number.is_ratio(numerator.value(), denominator.value()) }
+
+  if denominator.is_zero() { return none }
+  (top, bottom) = cancel(numerator, denominator)
+  if bottom.negative { pack(top.neg(), bottom.neg()) } else { pack(top, bottom) }
+}
+
+// Returns the numerator in lowest terms, which has the number's sign.
+pub fn Rational.numerator(self) -> Integer {
+  claim result.value() == @top()
+
+  match @form {
+    :small(small) => Integer.from_int(small.top)
+    :large(large) => large.top
+  }
+}
+
+// Returns the denominator in lowest terms, which is positive.
+pub fn Rational.denominator(self) -> Integer {
+  claim result.value() == @bottom()
+
+  match @form {
+    :small(small) => Integer.from_int(small.bottom)
+    :large(large) => large.bottom
+  }
+}
+
+// Returns the nearest float, or none if that would be infinite.
+pub fn Rational.to_float(self) -> F64? { @numerator().divide_to_float(@denominator()) }
+
+Rational is Shown {
+  fn text(self) -> Text {
+    if @denominator().to_int() == 1 { "{@numerator()}" } else { "{@numerator()}/{@denominator()}" }
+  }
+}
+
+pub Rational is Field {
+  fn from_int(n: Int) -> Rational {
+    claim result.is_ratio(n, 1)
+
+    top = Word.of(n) else return pack(Integer.from_int(n), Integer.from_int(1))
+    Rational { form: :small(Small { top, bottom: 1 }) }
+  }
+
+  fn is_zero(self) -> Bool {
+    claim result == (@top() == 0)
+
+    @form is :small(small) and small.top == 0
+  }
+
+  fn add(self, other: Rational) -> Rational {
+    claim result.is_ratio(
+      @top() * other.bottom() + other.top() * @bottom(),
+      @bottom() * other.bottom(),
+    )
+
+    if @form is :small(a) and other.form is :small(b) and a.sum(b) is some(sum) {
+      return Rational { form: :small(sum) }
+    }
+
+    // Only a factor that the denominators share can cancel, which keeps the gcds short.
+    shared = common_factor(@denominator(), other.denominator())
+    own_part = divide_exactly(@denominator(), shared)
+    other_part = divide_exactly(other.denominator(), shared)
+    total = @numerator().mul(other_part).add(other.numerator().mul(own_part))
+    (top, left_over) = cancel(total, shared)
+    pack(top, left_over.mul(own_part).mul(other_part))
+  }
+
+  fn neg(self) -> Rational {
+    claim result.is_ratio(-@top(), @bottom())
+
+    match @form {
+      :small(small) => Rational { form: :small(Small { ..small, top: -small.top }) }
+      :large(large) => pack(large.top.neg(), large.bottom)
+    }
+  }
+
+  fn mul(self, other: Rational) -> Rational {
+    claim result.is_ratio(@top() * other.top(), @bottom() * other.bottom())
+
+    if @form is :small(a) and other.form is :small(b) and a.product(b) is some(product) {
+      return Rational { form: :small(product) }
+    }
+
+    (own_top, other_bottom) = cancel(@numerator(), other.denominator())
+    (other_top, own_bottom) = cancel(other.numerator(), @denominator())
+    pack(own_top.mul(other_top), own_bottom.mul(other_bottom))
+  }
+
+  fn inverse(self) -> Rational? {
+    claim (result is none) == (@top() == 0)
+    claim if result is some(number) { number.is_ratio(@bottom(), @top()) }
+
+    if @is_zero() { return none }
+    match @form {
+      :small(Small { top, bottom }) => Rational {
+        form: :small(Small { top: top.sign() * bottom, bottom: top.abs() }),
+      }
+      :large(large) => pack(large.bottom.mul_int(large.top.sign()), large.top.abs())
+    }
+  }
+}
+
+// Returns none if a step would overflow.
+fn Small.sum(self, other: Small) -> Small? {
+  claim if result is some(sum) {
+    sum.top * (@bottom * other.bottom) == (@top * other.bottom + other.top * @bottom) * sum.bottom
+  }
+
+  top = try (try @top.checked_mul(other.bottom)).checked_add(try other.top.checked_mul(@bottom))
+  Small.reduced(try Word.of(top), try @bottom.checked_mul(other.bottom))
+}
+
+// Returns none if a step would overflow.
+fn Small.product(self, other: Small) -> Small? {
+  claim if result is some(product) {
+    product.top * (@bottom * other.bottom) == @top * other.top * product.bottom
+  }
+
+  top = try @top.checked_mul(other.top)
+  Small.reduced(try Word.of(top), try @bottom.checked_mul(other.bottom))
+}
+
+fn Small.reduced(top: Word, bottom: Int) -> Small {
+  require bottom > 0
+  claim result.top * bottom == top * result.bottom
+
+  if bottom == 1 { return Small { top, bottom } }
+  factor = top.gcd(bottom)
+  Small { top: top / factor, bottom: bottom / factor }
+}
+
+// Chooses the stored form of a fraction that's in lowest terms.
+fn pack(top: Integer, bottom: Integer) -> Rational {
+  claim result.top() == top.value() and result.bottom() == bottom.value()
+
+  if to_word(top) is some(small_top) and to_word(bottom) is some(small_bottom) {
+    return Rational { form: :small(Small { top: small_top, bottom: small_bottom }) }
+  }
+
+  Rational { form: :large(Frozen.of(Large { top, bottom })) }
+}
+
+fn to_word(n: Integer) -> Word? { Word.of(try n.to_int()) }
+
+// Puts a fraction in lowest terms.
+fn cancel(top: Integer, bottom: Integer) -> (Integer, Integer) {
+  claim result.0.value() * bottom.value() == top.value() * result.1.value()
+  claim if bottom.value() != 0 { result.1.value() != 0 }
+
+  factor = common_factor(top, bottom)
+  (divide_exactly(top, factor), divide_exactly(bottom, factor))
+}
+
+fn common_factor(a: Integer, b: Integer) -> Integer { a.magnitude.gcd(b.magnitude).to_integer() }
+
+fn divide_exactly(n: Integer, factor: Integer) -> Integer {
+  claim result.value() * factor.value() == n.value()
+
+  if n.div_rem_truncated(factor) is some(division) and division.remainder.is_zero() {
+    return division.quotient
+  }
+
+  panic("a greatest common divisor divides both numbers")
+}
