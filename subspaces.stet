@@ -3,7 +3,9 @@
 pub module
 
 import ./fields/field
+import ./fields/modular
 import ./fields/rational
 
 pub trait Field = field.Field
 pub type Rational = rational.Rational
+pub type Modular<p> = modular.Modular<p>
