@@ -1,0 +1,107 @@
+// Sparse vectors. A matrix is a list of them, one for each row.
+import ../fields/field { Field }
+
+pub data Entry<F: Field> { column: Size, value: F }
+
+// Holds the entries that aren't 0, in order of their columns, so each vector has one stored form.
+pub type Vector<F: Field> { pub readonly entries: List<Entry<F>> }
+  claim is_in_order(@entries)
+  claim every entry in @entries { not entry.value.is_zero() }
+
+Vector is Equal
+
+spec fn is_in_order<F: Field>(entries: [Entry<F>]) -> Bool {
+  every j in 0..entries.size {
+    every i in 0..j { entries[i].column < entries[j].column }
+  }
+}
+
+// Adds up entries that may come in any order, and may share columns.
+pub fn Vector.sum(take entries: List<Entry<F>>) -> Vector<F> {
+  var sorted = entries, totals = List<Entry<F>>()
+  sorted.sort_by_int(entry => entry.column)
+  for at, entry in sorted {
+    invariant is_in_order(totals)
+    invariant every total in totals { at > 0 and total.column <= sorted[at - 1].column }
+
+    if edit totals.last() is some(total) and total.column == entry.column {
+      total.value = total.value.add(entry.value)
+      if total.value.is_zero() { _ = totals.pop() }
+    } else if not entry.value.is_zero() {
+      totals.push(entry)
+    }
+  }
+
+  Vector { entries: totals }
+}
+
+// Returns the vector that has a 1 in this column, and nothing else.
+pub fn Vector.unit(column: Size) -> Vector<F> {
+  Vector.sum([Entry { column, value: F.from_int(1) }])
+}
+
+pub fn Vector.is_zero(self) -> Bool { @entries.is_empty() }
+
+// Removes and returns the first entry, or returns none if the vector is 0.
+pub fn Vector.pop_first(edit self) -> Entry<F>? {
+  if @is_zero() { none } else { @entries.remove(0) }
+}
+
+pub fn Vector.scaled(self, factor: F) -> Vector<F> {
+  Vector<F> { entries: [] }.plus_multiple(factor, self)
+}
+
+// Returns `self + factor * other`.
+pub fn Vector.plus_multiple(self, factor: F, other: Vector<F>) -> Vector<F> {
+  var merged = List<Entry<F>>(), next: Size = 0
+  merged.reserve(max(@entries.size, other.entries.size))
+  for entry in other.entries {
+    while next < @entries.size and @entries[next].column < entry.column {
+      merged.push(@entries[next])
+      next += 1
+    }
+
+    var value = factor.mul(entry.value)
+    if next < @entries.size and @entries[next].column == entry.column {
+      value = value.add(@entries[next].value)
+      next += 1
+    }
+
+    if not value.is_zero() { merged.push(Entry { column: entry.column, value }) }
+  }
+
+  merged.extend(@entries[next..])
+  Vector { entries: merged }
+}
+
+// Returns the combination of a matrix's rows that has this vector's entries as its factors.
+pub fn Vector.times(self, matrix: [Vector<F>]) -> Vector<F> {
+  var parts = List<Entry<F>>()
+  for factor in @entries {
+    matrix[factor.column].add_multiple_to(edit parts, factor.value)
+  }
+
+  Vector.sum(parts)
+}
+
+// Appends the entries of `factor * self`, for `Vector.sum` to add up.
+pub fn Vector.add_multiple_to(self, edit parts: List<Entry<F>>, factor: F) {
+  for entry in @entries {
+    parts.push(Entry { column: entry.column, value: factor.mul(entry.value) })
+  }
+}
+
+// Moves each entry to another column, or drops it if `destination` returns none.
+pub fn Vector.moved(self, destination: fn(Size) -> Size?) -> Vector<F> {
+  Vector.sum(@entries.filter_map(entry => Entry { ..entry, column: try destination(entry.column) }))
+}
+
+// Returns the columns of a matrix that has `width` of them.
+pub fn transpose<F: Field>(rows: [Vector<F>], width: Size) -> List<Vector<F>> {
+  var columns = List.filled(width, List<Entry<F>>())
+  for at, row in rows {
+    for entry in row.entries { columns[entry.column].push(Entry { ..entry, column: at }) }
+  }
+
+  columns.map(entries => Vector.sum(entries))
+}

@@ -1,0 +1,33 @@
+import ./dense { Dense, Digit, Mod3, sparse }
+
+type Column = Int where 0 <= it < 4
+
+test "a sum has each column's total, in order and without zeros" (parts: List<(Column, Digit)>) {
+  sum = Vector.sum(parts.map(((column, n)) => Entry { column, value: Mod3.from_int(n) }))
+  var expected = List<(Int, Int)>()
+  for column in 0..4 {
+    total = parts.filter(part => part.0 == column).sum(part => Int(part.1)) % 3
+    if total != 0 { expected.push((column, total)) }
+  }
+
+  expect sum.entries.map(entry => (Int(entry.column), entry.value.residue)) == expected
+}
+
+test "multiples are added column by column" (a: Dense, factor: Digit, b: Dense) {
+  expect sparse(a).plus_multiple(Mod3.from_int(factor), sparse(b))
+    == sparse(List.filled_by(4, i => a[i] + factor * b[i]))
+  expect sparse(a).scaled(Mod3.from_int(factor)) == sparse(a.map(n => factor * n))
+}
+
+test "a vector is multiplied by a matrix and by its transpose" (a: Dense, rows: [Dense; 4]) {
+  matrix = rows.map(row => sparse(row))
+  expect sparse(a).times(matrix)
+    == sparse(List.filled_by(4, j => [0, 1, 2, 3].sum(i => a[i] * rows[i][j])))
+  expect sparse(a).times(transpose(matrix, 4))
+    == sparse(List.filled_by(4, j => [0, 1, 2, 3].sum(i => a[i] * rows[j][i])))
+}
+
+test "entries can be moved and dropped" {
+  moved = sparse([1, 2, 1]).moved(column => if column == 2 { none } else { 3 - column })
+  expect moved == sparse([0, 0, 2, 1])
+}
