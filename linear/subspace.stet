@@ -1,0 +1,98 @@
+// Linear subspaces in reduced row echelon form. All of the package's elimination is done here.
+import ../fields/field { Field }
+import ./vector { Entry, Vector, transpose }
+
+// The basis has a row for each column that has a tail: a 1 in that column, which is the row's
+// *pivot*, and then the tail. A subspace has only one such basis in which no tail touches a pivot.
+pub type Subspace<F: Field> { tails: List<Vector<F>?> }
+
+Subspace is Equal
+
+// Returns the smallest subspace that has all of these vectors.
+pub fn Subspace.spanned_by(width: Size, take vectors: List<Vector<F>>) -> Subspace<F> {
+  var tails = eliminate_forward(width, vectors)
+  for pivot in reverse 0..width {
+    if tails[pivot] is some(tail) { tails[pivot] = without_pivots(tail, tails) }
+  }
+
+  Subspace { tails }
+}
+
+pub fn Subspace.width(self) -> Size { @tails.size }
+
+pub fn Subspace.dimension(self) -> Size { @tails.count(tail => tail is not none) }
+
+pub fn Subspace.is_pivot(self, column: Size) -> Bool { @tails[column] is not none }
+
+// Returns the rows of the basis, in order of their pivots.
+pub fn Subspace.basis(self) -> List<Vector<F>> {
+  var rows = List<Vector<F>>()
+  for pivot, each in @tails {
+    if each is some(tail) {
+      rows.push(tail.plus_multiple(F.from_int(1), Vector.unit(pivot)))
+    }
+  }
+
+  rows
+}
+
+// Returns the one vector that touches no pivot, and differs from this one by a member.
+pub fn Subspace.remainder(self, vector: Vector<F>) -> Vector<F> { without_pivots(vector, @tails) }
+
+pub fn Subspace.has(self, vector: Vector<F>) -> Bool { @remainder(vector).is_zero() }
+
+// Subtracts the rows whose pivots the vector touches. Their tails have to be reduced already.
+fn without_pivots<F: Field>(vector: Vector<F>, tails: [Vector<F>?]) -> Vector<F> {
+  var parts = List<Entry<F>>()
+  for entry in vector.entries {
+    if tails[entry.column] is some(tail) {
+      tail.add_multiple_to(edit parts, entry.value.neg())
+    } else {
+      parts.push(entry)
+    }
+  }
+
+  Vector.sum(parts)
+}
+
+// A row that's waiting for elimination to reach its first column.
+type Waiting<F: Field> { first: F, rest: Vector<F> }
+
+// The first half of Gaussian elimination. Returns the tails of a basis, which may touch later
+// pivots.
+fn eliminate_forward<F: Field>(width: Size, take rows: List<Vector<F>>) -> List<Vector<F>?> {
+  var waiting = List.filled(width, List<Waiting<F>>()), tails = List<Vector<F>?>()
+  for row in take rows { enqueue(edit waiting, row) }
+
+  for column in 0..width {
+    var group = replace(edit waiting[column], [])
+    best = group.find_min_by(row => cost_as_pivot(row.rest)) else {
+      tails.push(none)
+      continue
+    }
+
+    chosen = group.swap_remove(best)
+    tail = chosen.rest.scaled(chosen.first.inverse() else panic("only 0 has no inverse"))
+    for row in group {
+      enqueue(edit waiting, row.rest.plus_multiple(row.first.neg(), tail))
+    }
+
+    tails.push(tail)
+  }
+
+  tails
+}
+
+fn enqueue<F: Field>(edit waiting: List<List<Waiting<F>>>, take row: Vector<F>) {
+  var rest = row
+  first = rest.pop_first() else return
+  waiting[first.column].push(Waiting { first: first.value, rest })
+}
+
+// The choice of a pivot row only affects speed. A short one keeps the others sparse. One that goes
+// on far to the right lets the others part ways, where x = a, x = b, x = c and so on would
+// otherwise all meet again in each column.
+fn cost_as_pivot<F: Field>(rest: Vector<F>) -> (Int, Int) {
+  next = rest.entries.first() else return (0, 0)
+  (rest.entries.size, -next.column)
+}

@@ -1,0 +1,23 @@
+import ./dense { Dense, Mod3, combinations, every_vector, sparse }
+
+type Rows = List<Dense> where it.size <= 5
+
+fn spanned(rows: [Dense]) -> Subspace<Mod3> { Subspace.spanned_by(4, rows.map(row => sparse(row))) }
+
+test "the basis is in reduced row echelon form" {
+  space = spanned([[0, 2, 1, 1], [1, 1, 0, 2], [1, 0, 1, 0]])
+  expect space.basis() == [sparse([1, 0, 1, 0]), sparse([0, 1, 2, 2])]
+  expect space.remainder(sparse([1, 1, 1, 1])) == sparse([0, 0, 1, 2])
+}
+
+test "a subspace has exactly the combinations of its vectors" (rows: Rows) {
+  space = spanned(rows)
+  members = combinations(rows)
+  for vector in every_vector() { expect space.has(sparse(vector)) == members.has(vector) }
+  expect 3.pow(space.dimension()) == members.size
+}
+
+test "the stored form depends only on the members" (rows: Rows) {
+  expect spanned(combinations(rows).keys()) == spanned(rows)
+  expect spanned(rows.reversed()) == spanned(rows)
+}
