@@ -2,6 +2,7 @@
 
 pub module
 
+import ./algebra/expression
 import ./fields/field
 import ./fields/modular
 import ./fields/rational
@@ -9,3 +10,7 @@ import ./fields/rational
 pub trait Field = field.Field
 pub type Rational = rational.Rational
 pub type Modular<p> = modular.Modular<p>
+
+pub type Term<F: Field = Rational> = expression.Term<F>
+pub type Expression<F: Field = Rational> = expression.Expression<F>
+pub type Equation<F: Field = Rational> = expression.Equation<F>
