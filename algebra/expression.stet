@@ -1,4 +1,8 @@
 // Linear expressions and equations over named variables.
+part parsing
+
+import scan { ParseError, Scanner }
+import unicode
 import ../fields/field { Field }
 import ../fields/rational { Rational }
 

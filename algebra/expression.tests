@@ -1,3 +1,5 @@
+import ../fields/modular { Modular }
+
 fn term(coefficient: Int, variable: Str) -> Term {
   Term { coefficient: Rational(coefficient), variable }
 }
@@ -32,4 +34,44 @@ test "an equation prints with its constant on the right" {
   expect "{Equation(left, Expression([term(1, "y")], Rational(4)))}" == "2*x - y = 3"
   expect "{Equation(left, left)}" == "0 = 0"
   expect "{Equation<Rational>.impossible()}" == "0 = 1"
+}
+
+fn reprinted(text: Str) -> Text { "{Equation<Rational>.parse(text)}" }
+
+test reprinted {
+  "x = 1"                                => "x = 1"
+  " 2*x+1 = y - x "                      => "3*x - y = -1"
+  "-x/2 + 3*y/4*2 = +0.250"              => "-1/2*x + 3/2*y = 1/4"
+  "x + -2*y - -1 = z*-3"                 => "x - 2*y + 3*z = -1"
+  "p1.x' = θ + _t"                       => "-_t + p1.x' - θ = 0"
+  "x = 123456789012345678901234567890.1" => "x = 1234567890123456789012345678901/10"
+  "x - x = 0"                            => "0 = 0"
+  "x*y = 1"                              => fails ParseError { message: "this isn't linear", offset: 1, .. }
+  "1/x = 1"                              => fails ParseError { message: "this isn't linear", offset: 1, .. }
+  "x = 1/0"                              => fails ParseError { message: "this divides by zero", offset: 5, .. }
+  "x = 1e5"                              => fails ParseError { message: "expected * between a number and a variable", .. }
+  "x + = 1"                              => fails ParseError { message: "expected a number or a variable", offset: 4, .. }
+  ""                                     => fails ParseError { offset: 0, .. }
+  "x"                                    => fails ParseError { offset: 1, .. }
+  "x = y = z"                            => fails ParseError { offset: 6, .. }
+}
+
+test "numbers are read in the expression's own field" {
+  expect "{Expression<Modular<5>>.parse("x/2 - y + 7.0")}" == "3*x + 4*y + 2"
+  expect Expression<Modular<5>>.parse("x/10") fails ParseError {
+    message: "this divides by zero",
+    ..,
+  }
+}
+
+type Name = a | b | c
+
+test "what's printed reads back the same" (parts: List<(Int, u8, Name)>, constant: Int) {
+  terms = parts.map(((top, bottom, name)) => {
+    Term { coefficient: Rational(top, Int(bottom) + 1), variable: name.name }
+  })
+
+  difference = Expression(terms, Rational(constant, 3))
+  expect Expression<Rational>.parse("{difference}") == difference
+  expect Equation<Rational>.parse("{Equation { difference }}") == Equation { difference }
 }
