@@ -6,6 +6,8 @@ import ./algebra/expression
 import ./fields/field
 import ./fields/modular
 import ./fields/rational
+import ./flats/flat
+import ./flats/variables
 
 pub trait Field = field.Field
 pub type Rational = rational.Rational
@@ -14,3 +16,6 @@ pub type Modular<p> = modular.Modular<p>
 pub type Term<F: Field = Rational> = expression.Term<F>
 pub type Expression<F: Field = Rational> = expression.Expression<F>
 pub type Equation<F: Field = Rational> = expression.Equation<F>
+
+pub type Flat<F: Field = Rational> = flat.Flat<F>
+pub type VariableError = variables.VariableError

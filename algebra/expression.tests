@@ -75,3 +75,9 @@ test "what's printed reads back the same" (parts: List<(Int, u8, Name)>, constan
   expect Expression<Rational>.parse("{difference}") == difference
   expect Equation<Rational>.parse("{Equation { difference }}") == Equation { difference }
 }
+
+test "a list of equations has commas between them" {
+  expect "{Equation<Rational>.parse_list("x = 1,\n y = x")}" == "[x = 1, -x + y = 0]"
+  expect Equation<Rational>.parse_list(" ").is_empty()
+  expect Equation<Rational>.parse_list("x = 1 y = 2") fails ParseError { offset: 6, .. }
+}

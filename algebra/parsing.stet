@@ -15,11 +15,26 @@ pub fn Expression.parse(text: Str) -> Expression<F> fails ParseError {
 // Reads two expressions with a `=` between them.
 pub fn Equation.parse(text: Str) -> Equation<F> fails ParseError {
   var scanner = scan.new(text)
+  equation = read_equation<F>(edit scanner)
+  scanner.expect_end()
+  equation
+}
+
+// Reads any number of equations, with commas between them.
+pub fn Equation.parse_list(text: Str) -> List<Equation<F>> fails ParseError {
+  var scanner = scan.new(text), equations = List<Equation<F>>()
+  while scanner.skip_to_token() is not none {
+    if not equations.is_empty() { scanner.expect_token(",") }
+    equations.push(read_equation<F>(edit scanner))
+  }
+
+  equations
+}
+
+fn read_equation<F: Field>(edit scanner: Scanner) -> Equation<F> {
   left = read_sum<F>(edit scanner)
   scanner.expect_token("=")
-  right = read_sum<F>(edit scanner)
-  scanner.expect_end()
-  Equation(left, right)
+  Equation(left, read_sum<F>(edit scanner))
 }
 
 fn read_sum<F: Field>(edit scanner: Scanner) -> Expression<F> {

@@ -1,0 +1,65 @@
+// Flats, and their stored form.
+part solving
+
+import ../algebra/expression { Equation, Expression }
+import ../fields/field { Field }
+import ../fields/rational { Rational }
+import ../linear/subspace { Subspace }
+import ../linear/vector { Vector }
+import ./variables { VariableError, Variables }
+
+// The solutions of some linear equations: a point, a line, a plane and so on, or the empty set.
+//
+// It's stored as its *relations*, which are all the expressions that are 0 at each of its points.
+// They depend only on the set, so `==` compares sets, and a Flat can be the key of a Map.
+pub type Flat<F: Field = Rational> { scope: Variables, relations: Subspace<F> }
+  claim @relations.width() == @scope.width()
+
+Flat is Equal
+
+// Returns the whole space, in which each variable is free.
+pub fn Flat.everything(variables: [Text]) -> Flat<F> {
+  Flat.from_relations(Variables(variables), [])
+}
+
+// Returns the set that has no points.
+pub fn Flat.empty(variables: [Text]) -> Flat<F> { Flat.nowhere(Variables(variables)) }
+
+// Every expression is a relation of the empty set, so it needs no special case in a span or a map.
+fn Flat.nowhere(take scope: Variables) -> Flat<F> {
+  units = List.filled_by(scope.width(), column => Vector<F>.unit(column))
+  Flat { relations: Subspace.spanned_by(scope.width(), units), scope }
+}
+
+// Returns the set on which each of these encoded expressions is 0.
+fn Flat.from_relations(take scope: Variables, take rows: List<Vector<F>>) -> Flat<F> {
+  flat = Flat { relations: Subspace.spanned_by(scope.width(), rows), scope }
+  if flat.is_empty() { Flat.nowhere(flat.scope) } else { flat }
+}
+
+// Returns the names of the variables, in order.
+pub fn Flat.variables(self) -> [Text] { @scope.names }
+
+pub fn Flat.is_empty(self) -> Bool { @relations.is_pivot(@scope.constant_column()) }
+
+// Returns 0 for a point, 1 for a line and so on, or none for the empty set.
+pub fn Flat.dimension(self) -> Size? {
+  if @is_empty() { none } else { @scope.names.size - @relations.dimension() }
+}
+
+// Returns the canonical equations. Every linear relation that holds on the set is a combination of
+// them. Each one's first variable has the coefficient 1, and appears in none of the others. The
+// empty set has just `0 = 1`.
+pub fn Flat.equations(self) -> List<Equation<F>> {
+  if @is_empty() { return [Equation.impossible()] }
+  @relations.basis().map(row => Equation { difference: @scope.decode(row) })
+}
+
+// A flat prints as `{x, y, z | x + y = 1, z = 2}`.
+Flat<F> is Shown {
+  fn text(self) -> Text {
+    names = @scope.names.join(", ")
+    conditions = @equations().map(equation => "{equation}").join(", ")
+    if conditions.is_empty() { "\{{names}}" } else { "\{{names} | {conditions}}" }
+  }
+}

@@ -1,0 +1,9 @@
+// Short ways to write rational flats in tests.
+import subspaces { Equation, Flat }
+
+pub const xy: List<Text> = ["x", "y"]
+pub const xyz: List<Text> = ["x", "y", "z"]
+
+pub fn flat(variables: [Text], equations: Str) -> Flat {
+  Flat.solve(variables, Equation.parse_list(equations))
+}
