@@ -2,6 +2,7 @@
 
 pub module
 
+import ./algebra/contradiction
 import ./algebra/expression
 import ./fields/field
 import ./fields/modular
@@ -18,4 +19,7 @@ pub type Expression<F: Field = Rational> = expression.Expression<F>
 pub type Equation<F: Field = Rational> = expression.Equation<F>
 
 pub type Flat<F: Field = Rational> = flat.Flat<F>
+pub type Solution<F: Field = Rational> = flat.Solution<F>
+pub type Contradiction<F: Field = Rational> = contradiction.Contradiction<F>
+pub type Multiple<F: Field = Rational> = contradiction.Multiple<F>
 pub type VariableError = variables.VariableError

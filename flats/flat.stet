@@ -1,10 +1,11 @@
 // Flats, and their stored form.
 part solving
 
+import ../algebra/contradiction { Contradiction, Multiple }
 import ../algebra/expression { Equation, Expression }
 import ../fields/field { Field }
 import ../fields/rational { Rational }
-import ../linear/subspace { Subspace }
+import ../linear/subspace { Subspace, find_combination }
 import ../linear/vector { Vector }
 import ./variables { VariableError, Variables }
 

@@ -1,8 +1,62 @@
-// Flats that are given by equations.
+// Flats that are given by equations, and why one is empty.
 part of flat
 
-// Returns the points over these variables that satisfy all of the equations.
-pub fn Flat.solve(variables: [Text], equations: [Equation<F>]) -> Flat<F> fails VariableError {
+// The solutions of some equations, and the reason if there aren't any. No equation could be left
+// out of that reason, and no other conflict ends earlier in the list.
+pub type Solution<F: Field = Rational> {
+  pub readonly flat: Flat<F>,
+  pub readonly contradiction: Contradiction<F>?,
+}
+  claim @flat.is_empty() == (@contradiction is not none)
+
+// Finds the points over these variables that satisfy all of the equations.
+pub fn Flat.solve(variables: [Text], equations: [Equation<F>]) -> Solution<F> fails VariableError {
+  claim if succeeds and result.contradiction is some(reason) { quotes(reason.multiples, equations) }
+
   scope = Variables(variables)
-  Flat.from_relations(scope, equations.map(equation => scope.encode(equation.difference)))
+  rows = equations.map(equation => scope.encode(equation.difference))
+  flat = Flat.from_relations(scope, rows)
+  Solution {
+    contradiction: if flat.is_empty() { explain(scope, rows, equations) } else { none },
+    flat,
+  }
+}
+
+// Finds the points of this set that also satisfy the equations. A contradiction's positions are in
+// `self.equations() + equations`.
+pub fn Flat.constrain(self, equations: [Equation<F>]) -> Solution<F> fails VariableError {
+  Flat.solve(@variables(), @equations() + equations)
+}
+
+// Finds the points that are in both sets, over the variables of both. A contradiction's positions
+// are in `self.equations() + other.equations()`.
+pub fn Flat.intersect(self, other: Flat<F>) -> Solution<F> {
+  Flat.solve(@variables() + other.variables(), @equations() + other.equations()) catch _ {
+    panic("a flat's equations only mention its own variables")
+  }
+}
+
+spec fn quotes<F: Field>(multiples: [Multiple<F>], equations: [Equation<F>]) -> Bool {
+  every multiple in multiples {
+    multiple.position < equations.size
+      and identical(multiple.equation, equations[multiple.position])
+  }
+}
+
+// This is a second elimination, so that solving costs nothing extra when there is a solution.
+fn explain<F: Field>(
+  scope: Variables,
+  rows: [Vector<F>],
+  equations: [Equation<F>],
+) -> Contradiction<F> {
+  claim quotes(result.multiples, equations)
+
+  impossible = Vector<F>.unit(scope.constant_column()).scaled(F.from_int(-1))
+  factors = find_combination(scope.width(), rows, impossible)
+    else panic("equations with no solution can be combined into 0 = 1")
+  multiples = factors.entries.map(entry => {
+    Multiple { position: entry.column, factor: entry.value, equation: equations[entry.column] }
+  })
+
+  Contradiction.of(multiples) else panic("the factors that were found give 0 = 1")
 }

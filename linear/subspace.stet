@@ -41,6 +41,25 @@ pub fn Subspace.remainder(self, vector: Vector<F>) -> Vector<F> { without_pivots
 
 pub fn Subspace.has(self, vector: Vector<F>) -> Bool { @remainder(vector).is_zero() }
 
+// Returns factors with which the rows add up to `target`, or none if there aren't any. It uses no
+// row that's a combination of earlier ones, so none of those that it uses could be left out.
+pub fn find_combination<F: Field>(width: Size, rows: [Vector<F>], target: Vector<F>) -> Vector<F>? {
+  // The factors are the unknowns here, and the target's own factor is -1.
+  tails = eliminate_forward(rows.size + 1, transpose(rows + [target], width))
+  if tails[rows.size] is not none { return none }
+
+  var factors = List.filled(rows.size, F.from_int(0))
+  factors.push(F.from_int(-1))
+  for pivot in reverse 0..rows.size {
+    tail = tails[pivot] else continue
+    for entry in tail.entries {
+      factors[pivot] = factors[pivot].sub(entry.value.mul(factors[entry.column]))
+    }
+  }
+
+  Vector.sum(List.filled_by(rows.size, column => Entry { column, value: factors[column] }))
+}
+
 // Subtracts the rows whose pivots the vector touches. Their tails have to be reduced already.
 fn without_pivots<F: Field>(vector: Vector<F>, tails: [Vector<F>?]) -> Vector<F> {
   var parts = List<Entry<F>>()

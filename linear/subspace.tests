@@ -21,3 +21,13 @@ test "the stored form depends only on the members" (rows: Rows) {
   expect spanned(combinations(rows).keys()) == spanned(rows)
   expect spanned(rows.reversed()) == spanned(rows)
 }
+
+test "a combination is found exactly when there is one" (rows: Rows) {
+  matrix = rows.map(row => sparse(row))
+  members = combinations(rows)
+  for target in every_vector() {
+    factors = find_combination(4, matrix, sparse(target))
+    expect factors.map(found => found.times(matrix))
+      == if members.has(target) { some(sparse(target)) } else { none }
+  }
+}

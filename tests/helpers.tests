@@ -5,5 +5,5 @@ pub const xy: List<Text> = ["x", "y"]
 pub const xyz: List<Text> = ["x", "y", "z"]
 
 pub fn flat(variables: [Text], equations: Str) -> Flat {
-  Flat.solve(variables, Equation.parse_list(equations))
+  Flat.solve(variables, Equation.parse_list(equations)).flat
 }
