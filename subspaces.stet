@@ -18,8 +18,14 @@ pub type Term<F: Field = Rational> = expression.Term<F>
 pub type Expression<F: Field = Rational> = expression.Expression<F>
 pub type Equation<F: Field = Rational> = expression.Equation<F>
 
+pub type Coordinates<F: Field = Rational> = variables.Coordinates<F>
 pub type Flat<F: Field = Rational> = flat.Flat<F>
 pub type Solution<F: Field = Rational> = flat.Solution<F>
 pub type Contradiction<F: Field = Rational> = contradiction.Contradiction<F>
 pub type Multiple<F: Field = Rational> = contradiction.Multiple<F>
 pub type VariableError = variables.VariableError
+
+// Makes a point or a direction from whole numbers, as in `coordinates([("x", 1), ("y", 2)])`.
+pub fn coordinates<F: Field>(pairs: [(Text, Int)]) -> Coordinates<F> {
+  Map.of(pairs, ((name, n)) => (name, F.from_int(n)))
+}

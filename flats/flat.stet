@@ -1,5 +1,5 @@
 // Flats, and their stored form.
-part solving
+part solving, spanning
 
 import ../algebra/contradiction { Contradiction, Multiple }
 import ../algebra/expression { Equation, Expression }
@@ -7,7 +7,7 @@ import ../fields/field { Field }
 import ../fields/rational { Rational }
 import ../linear/subspace { Subspace, find_combination }
 import ../linear/vector { Vector }
-import ./variables { VariableError, Variables }
+import ./variables { Coordinates, VariableError, Variables }
 
 // The solutions of some linear equations: a point, a line, a plane and so on, or the empty set.
 //
@@ -34,7 +34,13 @@ fn Flat.nowhere(take scope: Variables) -> Flat<F> {
 
 // Returns the set on which each of these encoded expressions is 0.
 fn Flat.from_relations(take scope: Variables, take rows: List<Vector<F>>) -> Flat<F> {
-  flat = Flat { relations: Subspace.spanned_by(scope.width(), rows), scope }
+  Flat.canonical(Subspace.spanned_by(scope.width(), rows), scope)
+}
+
+fn Flat.canonical(take relations: Subspace<F>, take scope: Variables) -> Flat<F> {
+  require relations.width() == scope.width()
+
+  flat = Flat { scope, relations }
   if flat.is_empty() { Flat.nowhere(flat.scope) } else { flat }
 }
 

@@ -1,15 +1,21 @@
 // Translates between named variables and the columns of vectors.
 import ../algebra/expression { Expression, Term }
 import ../fields/field { Field }
+import ../fields/rational { Rational }
 import ../linear/vector { Entry, Vector }
 
-// A name that isn't one of the variables is refused, since it's most likely a misspelling.
-pub type VariableError = unknown(Text)
+// A value for each of some variables: a point or a direction.
+pub type Coordinates<F: Field = Rational> = Map<Text, F>
+
+// A name that isn't one of the variables is refused, since it's most likely a misspelling. So is a
+// point that leaves one out, which could mean either that it's 0 or that it's free.
+pub type VariableError = unknown(Text) | missing(Text)
 
 VariableError is Shown {
   fn text(self) -> Text {
     match self {
       :unknown(name) => "{name} isn't one of the variables"
+      :missing(name) => "the point has no value for {name}"
     }
   }
 }
@@ -63,4 +69,34 @@ pub fn Variables.decode<F: Field>(self, vector: Vector<F>) -> Expression<F> {
   }
 
   Expression(terms, constant)
+}
+
+// A point has a 1 in the last column and a direction a 0, so that the dot product with an
+// expression is its value at the point, or how it changes along the direction.
+pub fn Variables.encode_point<F: Field>(self, point: Coordinates<F>) -> Vector<F>
+    fails VariableError {
+  offset = @encode_direction(point)
+  if @names.first_where(each => not point.has(each)) is some(name) { fail :missing(name) }
+  offset.plus_multiple(F.from_int(1), Vector.unit(@constant_column()))
+}
+
+pub fn Variables.encode_direction<F: Field>(self, direction: Coordinates<F>) -> Vector<F>
+    fails VariableError {
+  Vector.sum(direction.map((name, value) => Entry { column: @column(name), value }))
+}
+
+// Returns the coordinates that aren't 0.
+pub fn Variables.decode_coordinates<F: Field>(self, vector: Vector<F>) -> Coordinates<F> {
+  Map.of(@decode(vector).terms, term => (term.variable, term.coefficient))
+}
+
+// Returns the vector in the columns of `target`, without the variables that aren't there.
+pub fn Variables.translate<F: Field>(self, vector: Vector<F>, target: Variables) -> Vector<F> {
+  vector.moved(column => {
+    if column == @constant_column() {
+      target.constant_column()
+    } else {
+      target.find(@names[column])
+    }
+  })
 }

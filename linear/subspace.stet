@@ -18,6 +18,18 @@ pub fn Subspace.spanned_by(width: Size, take vectors: List<Vector<F>>) -> Subspa
   Subspace { tails }
 }
 
+// Returns the subspace of all vectors whose dot product with each of these is 0.
+pub fn Subspace.annihilator(width: Size, vectors: [Vector<F>]) -> Subspace<F> {
+  // A kernel's vectors end in their free columns, where a basis has to start with its pivots. So
+  // working in mirror image gives a kernel that needs no second elimination.
+  kernel = Subspace.spanned_by(width, mirrored(width, vectors)).kernel()
+  Subspace.spanned_by(width, mirrored(width, kernel))
+}
+
+fn mirrored<F: Field>(width: Size, vectors: [Vector<F>]) -> List<Vector<F>> {
+  vectors.map(vector => vector.moved(column => width - 1 - column))
+}
+
 pub fn Subspace.width(self) -> Size { @tails.size }
 
 pub fn Subspace.dimension(self) -> Size { @tails.count(tail => tail is not none) }
@@ -34,6 +46,20 @@ pub fn Subspace.basis(self) -> List<Vector<F>> {
   }
 
   rows
+}
+
+// Returns a basis of the vectors whose dot product with each member is 0. There's one for each
+// column that isn't a pivot, in order. It has a 1 in that column, and is otherwise 0 but for
+// pivots.
+pub fn Subspace.kernel(self) -> List<Vector<F>> {
+  var vectors = List<Vector<F>>()
+  for column, terms in transpose(@tails.map(tail => tail else Vector<F>.sum([])), @width()) {
+    if not @is_pivot(column) {
+      vectors.push(Vector<F>.unit(column).plus_multiple(F.from_int(-1), terms))
+    }
+  }
+
+  vectors
 }
 
 // Returns the one vector that touches no pivot, and differs from this one by a member.

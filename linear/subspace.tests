@@ -31,3 +31,11 @@ test "a combination is found exactly when there is one" (rows: Rows) {
       == if members.has(target) { some(sparse(target)) } else { none }
   }
 }
+
+test "an annihilator has exactly the vectors that are orthogonal to all of the rows" (rows: Rows) {
+  space = Subspace.annihilator(4, rows.map(row => sparse(row)))
+  for vector in every_vector() {
+    expect space.has(sparse(vector))
+      == rows.all(row => [0, 1, 2, 3].sum(i => row[i] * vector[i]) % 3 == 0)
+  }
+}
