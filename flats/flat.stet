@@ -1,5 +1,5 @@
 // Flats, and their stored form.
-part solving, spanning
+part solving, spanning, projecting
 
 import ../algebra/contradiction { Contradiction, Multiple }
 import ../algebra/expression { Equation, Expression }

@@ -48,6 +48,10 @@ pub fn Variables.column(self, name: Str) -> Size fails VariableError {
   @find(name) else fail :unknown(name)
 }
 
+pub fn Variables.check_known(self, names: [Text]) fails VariableError {
+  for name in names { _ = @column(name) }
+}
+
 pub fn Variables.encode<F: Field>(self, expression: Expression<F>) -> Vector<F>
     fails VariableError {
   var entries = expression.terms.map(term => {

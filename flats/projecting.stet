@@ -1,0 +1,23 @@
+// Changes which variables a flat has.
+part of flat
+
+// Returns the set's shadow on some of its variables: the values that they can take together.
+pub fn Flat.project(self, onto: [Text]) -> Flat<F> fails VariableError {
+  @scope.check_known(onto)
+  scope = Variables(onto)
+  Flat.from_generators(scope, @generators_over(scope))
+}
+
+// Adds variables, which are free. Any that the set already has are left as they are.
+pub fn Flat.extend(self, variables: [Text]) -> Flat<F> {
+  scope = Variables(@variables() + variables)
+  Flat.from_relations(scope, @relations.basis().map(row => @scope.translate(row, scope)))
+}
+
+// Sets some variables free, and keeps every relation among the others.
+pub fn Flat.forget(self, variables: [Text]) -> Flat<F> fails VariableError {
+  Flat.from_generators(
+    @scope,
+    @generators() + variables.map(name => Vector<F>.unit(@scope.column(name))),
+  )
+}
