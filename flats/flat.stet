@@ -1,5 +1,5 @@
 // Flats, and their stored form.
-part solving, spanning, projecting
+part solving, spanning, projecting, reading
 
 import ../algebra/contradiction { Contradiction, Multiple }
 import ../algebra/expression { Equation, Expression }
