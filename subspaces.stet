@@ -20,6 +20,7 @@ pub type Equation<F: Field = Rational> = expression.Equation<F>
 
 pub type Coordinates<F: Field = Rational> = variables.Coordinates<F>
 pub type Flat<F: Field = Rational> = flat.Flat<F>
+pub type LinearMap<F: Field = Rational> = flat.LinearMap<F>
 pub type Solution<F: Field = Rational> = flat.Solution<F>
 pub type Contradiction<F: Field = Rational> = contradiction.Contradiction<F>
 pub type Multiple<F: Field = Rational> = contradiction.Multiple<F>

@@ -1,12 +1,12 @@
 // Flats, and their stored form.
-part solving, spanning, projecting, reading
+part solving, spanning, projecting, reading, mapping
 
 import ../algebra/contradiction { Contradiction, Multiple }
 import ../algebra/expression { Equation, Expression }
 import ../fields/field { Field }
 import ../fields/rational { Rational }
 import ../linear/subspace { Subspace, find_combination }
-import ../linear/vector { Vector }
+import ../linear/vector { Vector, transpose }
 import ./variables { Coordinates, VariableError, Variables }
 
 // The solutions of some linear equations: a point, a line, a plane and so on, or the empty set.

@@ -8,14 +8,16 @@ import ../linear/vector { Entry, Vector }
 pub type Coordinates<F: Field = Rational> = Map<Text, F>
 
 // A name that isn't one of the variables is refused, since it's most likely a misspelling. So is a
-// point that leaves one out, which could mean either that it's 0 or that it's free.
-pub type VariableError = unknown(Text) | missing(Text)
+// point that leaves one out, which could mean either that it's 0 or that it's free, and a map
+// that defines one twice.
+pub type VariableError = unknown(Text) | missing(Text) | repeated(Text)
 
 VariableError is Shown {
   fn text(self) -> Text {
     match self {
       :unknown(name) => "{name} isn't one of the variables"
       :missing(name) => "the point has no value for {name}"
+      :repeated(name) => "the map defines {name} twice"
     }
   }
 }
