@@ -5,13 +5,36 @@ import ./vector { Entry, Vector, transpose }
 // The basis has a row for each column that has a tail: a 1 in that column, which is the row's
 // *pivot*, and then the tail. A subspace has only one such basis in which no tail touches a pivot.
 pub type Subspace<F: Field> { tails: List<Vector<F>?> }
+  claim is_triangular(@tails) and is_reduced_from(@tails, 0)
 
 Subspace is Equal
+
+spec fn is_between<F: Field>(vector: Vector<F>, after: Int, width: Int) -> Bool {
+  every entry in vector.entries { after < entry.column < width }
+}
+
+spec fn is_triangular<F: Field>(tails: [Vector<F>?]) -> Bool {
+  every pivot in 0..tails.size {
+    if tails[pivot] is some(tail) { is_between(tail, pivot, tails.size) }
+  }
+}
+
+spec fn is_off_pivots<F: Field>(entries: [Entry<F>], tails: [Vector<F>?]) -> Bool {
+  every entry in entries { entry.column < tails.size and tails[entry.column] is none }
+}
+
+spec fn is_reduced_from<F: Field>(tails: [Vector<F>?], start: Int) -> Bool {
+  every pivot in 0..tails.size {
+    if pivot >= start and tails[pivot] is some(tail) { is_off_pivots(tail.entries, tails) }
+  }
+}
 
 // Returns the smallest subspace that has all of these vectors.
 pub fn Subspace.spanned_by(width: Size, take vectors: List<Vector<F>>) -> Subspace<F> {
   var tails = eliminate_forward(width, vectors)
   for pivot in reverse 0..width {
+    invariant tails.size == width and is_triangular(tails) and is_reduced_from(tails, pivot)
+
     if tails[pivot] is some(tail) { tails[pivot] = without_pivots(tail, tails) }
   }
 
@@ -88,8 +111,19 @@ pub fn find_combination<F: Field>(width: Size, rows: [Vector<F>], target: Vector
 
 // Subtracts the rows whose pivots the vector touches. Their tails have to be reduced already.
 fn without_pivots<F: Field>(vector: Vector<F>, tails: [Vector<F>?]) -> Vector<F> {
+  spec start = vector.entries.first()?.column else tails.size
+  spec is_ready = is_triangular(tails) and is_reduced_from(tails, start)
+
+  claim if is_ready {
+    is_off_pivots(result.entries, tails) and every entry in result.entries { entry.column >= start }
+  }
+
   var parts = List<Entry<F>>()
   for entry in vector.entries {
+    invariant if is_ready {
+      is_off_pivots(parts, tails) and every part in parts { part.column >= start }
+    }
+
     if tails[entry.column] is some(tail) {
       tail.add_multiple_to(edit parts, entry.value.neg())
     } else {
@@ -103,13 +137,30 @@ fn without_pivots<F: Field>(vector: Vector<F>, tails: [Vector<F>?]) -> Vector<F>
 // A row that's waiting for elimination to reach its first column.
 type Waiting<F: Field> { first: F, rest: Vector<F> }
 
+spec fn is_filed<F: Field>(waiting: [List<Waiting<F>>]) -> Bool {
+  every column in 0..waiting.size {
+    every row in waiting[column] { is_between(row.rest, column, waiting.size) }
+  }
+}
+
 // The first half of Gaussian elimination. Returns the tails of a basis, which may touch later
 // pivots.
 fn eliminate_forward<F: Field>(width: Size, take rows: List<Vector<F>>) -> List<Vector<F>?> {
+  claim result.size == width and is_triangular(result)
+
   var waiting = List.filled(width, List<Waiting<F>>()), tails = List<Vector<F>?>()
-  for row in take rows { enqueue(edit waiting, row) }
+  for row in take rows {
+    invariant waiting.size == width and is_filed(waiting)
+
+    enqueue(edit waiting, row)
+  }
 
   for column in 0..width {
+    invariant waiting.size == width and is_filed(waiting) and tails.size == column
+    invariant every pivot in 0..column {
+      if tails[pivot] is some(tail) { is_between(tail, pivot, width) }
+    }
+
     var group = replace(edit waiting[column], [])
     best = group.find_min_by(row => cost_as_pivot(row.rest)) else {
       tails.push(none)
@@ -119,6 +170,8 @@ fn eliminate_forward<F: Field>(width: Size, take rows: List<Vector<F>>) -> List<
     chosen = group.swap_remove(best)
     tail = chosen.rest.scaled(chosen.first.inverse() else panic("only 0 has no inverse"))
     for row in group {
+      invariant waiting.size == width and is_filed(waiting)
+
       enqueue(edit waiting, row.rest.plus_multiple(row.first.neg(), tail))
     }
 
@@ -129,6 +182,10 @@ fn eliminate_forward<F: Field>(width: Size, take rows: List<Vector<F>>) -> List<
 }
 
 fn enqueue<F: Field>(edit waiting: List<List<Waiting<F>>>, take row: Vector<F>) {
+  require if row.entries.last() is some(last) { last.column < waiting.size }
+  claim waiting.size == old waiting.size
+  claim if is_filed(old waiting) { is_filed(waiting) }
+
   var rest = row
   first = rest.pop_first() else return
   waiting[first.column].push(Waiting { first: first.value, rest })

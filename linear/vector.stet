@@ -16,13 +16,24 @@ spec fn is_in_order<F: Field>(entries: [Entry<F>]) -> Bool {
   }
 }
 
+spec fn all_precede<F: Field>(done: [Entry<F>], source: [Entry<F>], next: Size) -> Bool {
+  next >= source.size or every entry in done { entry.column < source[next].column }
+}
+
+pub spec fn has_column<F: Field>(entries: [Entry<F>], column: Int) -> Bool {
+  any entry in entries { entry.column == column }
+}
+
 // Adds up entries that may come in any order, and may share columns.
 pub fn Vector.sum(take entries: List<Entry<F>>) -> Vector<F> {
+  claim every entry in result.entries { has_column(old entries, entry.column) }
+
   var sorted = entries, totals = List<Entry<F>>()
   sorted.sort_by_int(entry => entry.column)
   for at, entry in sorted {
     invariant is_in_order(totals)
     invariant every total in totals { at > 0 and total.column <= sorted[at - 1].column }
+    invariant every total in totals { has_column(sorted, total.column) }
 
     if edit totals.last() is some(total) and total.column == entry.column {
       total.value = total.value.add(entry.value)
@@ -53,10 +64,20 @@ pub fn Vector.scaled(self, factor: F) -> Vector<F> {
 
 // Returns `self + factor * other`.
 pub fn Vector.plus_multiple(self, factor: F, other: Vector<F>) -> Vector<F> {
+  claim every entry in result.entries {
+    has_column(@entries, entry.column) or has_column(other.entries, entry.column)
+  }
+
   var merged = List<Entry<F>>(), next: Size = 0
   merged.reserve(max(@entries.size, other.entries.size))
-  for entry in other.entries {
+  for at, entry in other.entries {
+    invariant next <= @entries.size and is_in_order(merged)
+    invariant all_precede(merged, @entries, next) and all_precede(merged, other.entries, at)
+
     while next < @entries.size and @entries[next].column < entry.column {
+      invariant next <= @entries.size and is_in_order(merged)
+      invariant all_precede(merged, @entries, next) and all_precede(merged, other.entries, at)
+
       merged.push(@entries[next])
       next += 1
     }
