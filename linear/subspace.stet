@@ -33,6 +33,7 @@ spec fn is_reduced_from<F: Field>(tails: [Vector<F>?], start: Int) -> Bool {
 pub fn Subspace.spanned_by(width: Size, take vectors: List<Vector<F>>) -> Subspace<F> {
   var tails = eliminate_forward(width, vectors)
   for pivot in reverse 0..width {
+    // A tail only touches later pivots, whose own tails are already reduced.
     invariant tails.size == width and is_triangular(tails) and is_reduced_from(tails, pivot)
 
     if tails[pivot] is some(tail) { tails[pivot] = without_pivots(tail, tails) }
@@ -149,11 +150,7 @@ fn eliminate_forward<F: Field>(width: Size, take rows: List<Vector<F>>) -> List<
   claim result.size == width and is_triangular(result)
 
   var waiting = List.filled(width, List<Waiting<F>>()), tails = List<Vector<F>?>()
-  for row in take rows {
-    invariant waiting.size == width and is_filed(waiting)
-
-    enqueue(edit waiting, row)
-  }
+  for row in take rows { enqueue(edit waiting, row) }
 
   for column in 0..width {
     invariant waiting.size == width and is_filed(waiting) and tails.size == column
@@ -170,8 +167,6 @@ fn eliminate_forward<F: Field>(width: Size, take rows: List<Vector<F>>) -> List<
     chosen = group.swap_remove(best)
     tail = chosen.rest.scaled(chosen.first.inverse() else panic("only 0 has no inverse"))
     for row in group {
-      invariant waiting.size == width and is_filed(waiting)
-
       enqueue(edit waiting, row.rest.plus_multiple(row.first.neg(), tail))
     }
 

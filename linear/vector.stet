@@ -31,9 +31,9 @@ pub fn Vector.sum(take entries: List<Entry<F>>) -> Vector<F> {
   var sorted = entries, totals = List<Entry<F>>()
   sorted.sort_by_int(entry => entry.column)
   for at, entry in sorted {
+    // The totals stay in order, since none is past the last entry that was read.
     invariant is_in_order(totals)
     invariant every total in totals { at > 0 and total.column <= sorted[at - 1].column }
-    invariant every total in totals { has_column(sorted, total.column) }
 
     if edit totals.last() is some(total) and total.column == entry.column {
       total.value = total.value.add(entry.value)
@@ -75,7 +75,6 @@ pub fn Vector.plus_multiple(self, factor: F, other: Vector<F>) -> Vector<F> {
     invariant all_precede(merged, @entries, next) and all_precede(merged, other.entries, at)
 
     while next < @entries.size and @entries[next].column < entry.column {
-      invariant next <= @entries.size and is_in_order(merged)
       invariant all_precede(merged, @entries, next) and all_precede(merged, other.entries, at)
 
       merged.push(@entries[next])
