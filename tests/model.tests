@@ -1,6 +1,5 @@
 // Over a finite field, a set can be a list of its points. These tests work out each operation from
 // its definition on such lists, with plain Ints, and compare that with the package.
-import arrays
 import subspaces {
   Coordinates, Equation, Expression, Field, Flat, LinearMap, Modular, Solution, Term, coordinates,
 }
@@ -11,6 +10,8 @@ type Points = Set<Point>
 
 // The coefficients of x, y and z, and then a constant. As an equation, it says that their sum is 0.
 type Row = [Int; 4]
+
+fn point_by(coordinate: fn(Int) -> Int) -> Point { [coordinate(0), coordinate(1), coordinate(2)] }
 
 fn space(p: Int) -> Points {
   Set.of(List.filled_by(Size(p * p * p), n => [n % p, n / p % p, n / p / p]))
@@ -24,16 +25,14 @@ fn satisfying(p: Int, points: Points, rows: [Row]) -> Points {
   points.filter(point => rows.all(row => evaluate(p, row, point) == 0))
 }
 
-fn apply(p: Int, rows: [Row; 3], point: Point) -> Point {
-  [evaluate(p, rows[0], point), evaluate(p, rows[1], point), evaluate(p, rows[2], point)]
-}
+fn apply(p: Int, rows: [Row], point: Point) -> Point { point_by(i => evaluate(p, rows[i], point)) }
 
 // Returns the points that are reached by moving along a direction any number of times.
 fn swept(p: Int, points: Points, direction: Point) -> Points {
   var reached = Points()
   for point in points {
     for times in 0..p {
-      reached.add(arrays.map([0, 1, 2], i => (point[i] + times * direction[i]).floor_mod(p)))
+      reached.add(point_by(i => (point[i] + times * direction[i]).floor_mod(p)))
     }
   }
 
@@ -46,7 +45,7 @@ fn hull(p: Int, points: Points) -> Points {
   var reached = Set.of([origin])
   for point in points {
     if not reached.has(point) {
-      reached = swept(p, reached, arrays.map([0, 1, 2], i => point[i] - origin[i]))
+      reached = swept(p, reached, point_by(i => point[i] - origin[i]))
     }
   }
 
@@ -66,7 +65,7 @@ fn to_equations<p>(rows: [Row]) -> List<Equation<Modular<p>>> {
   rows.map(row => Equation { difference: to_expression<p>(row) })
 }
 
-fn to_map<p>(rows: [Row; 3]) -> LinearMap<Modular<p>> {
+fn to_map<p>(rows: [Row]) -> LinearMap<Modular<p>> {
   LinearMap(xyz, [0, 1, 2].map(i => (xyz[i], to_expression<p>(rows[i]))))
 }
 
@@ -107,7 +106,7 @@ fn expect_same_answers<p>(flat: Flat<Modular<p>>, points: Points, row: Row) {
   simplified = to_row(flat.simplify(expression))
   expect points.all(point => evaluate(p, simplified, point) == evaluate(p, row, point))
 
-  probe = arrays.map([0, 1, 2], i => row[i].floor_mod(p))
+  probe = point_by(i => row[i].floor_mod(p))
   expect flat.has(to_coordinates<p>(probe)) == points.has(probe)
 }
 
@@ -144,7 +143,7 @@ type Step =
 
 type Steps = List<(Step, DrawnRow)> where it.size <= 8
 
-fn plain(row: DrawnRow) -> Row { arrays.map(row, digit => Int(digit)) }
+fn plain(row: DrawnRow) -> Row { [row[0], row[1], row[2], row[3]] }
 
 fn run_steps<p>(steps: Steps) {
   var flat = Flat<Modular<p>>.everything(xyz), points = space(p)
@@ -171,15 +170,15 @@ fn run_steps<p>(steps: Steps) {
         shadow = flat.project(xyz.filter(name => name != axis.name))
         flat = flat.forget([axis.name])
         expect shadow.extend(xyz) == flat and shadow.variables().size == 2
-        points = swept(p, points, arrays.map([0, 1, 2], i => Int(i == Int(axis))))
+        points = swept(p, points, point_by(i => Int(i == Int(axis))))
       }
       :image(drawn) => {
-        rows = arrays.map(drawn, plain)
+        rows = drawn.map(plain)
         flat = flat.image(to_map<p>(rows))
         points = Set.of(points.map(point => apply(p, rows, point)))
       }
       :preimage(drawn) => {
-        rows = arrays.map(drawn, plain)
+        rows = drawn.map(plain)
         flat = flat.preimage(to_map<p>(rows))
         points = space(p).filter(point => points.has(apply(p, rows, point)))
       }
