@@ -12,3 +12,15 @@
 4. The span of two sets is the smallest flat that contains both.
 5. An empty intersection comes with a combination of the equations that adds up to `0 = 1`, and no other intersection does.
 6. What I read off a set is true and complete: its dimension, its fixed variables and the relations that hold on it.
+
+## Other rules
+- Variables are ordered by the bytes of their names, so `x10` comes before `x2`. Each canonical equation is solved for the earliest variable that it has.
+- A list of variables may be in any order, and may repeat a name.
+- A point has to give every variable. A direction is 0 in those that it leaves out, and `directions()` leaves out its zeros.
+- Directions with no point make the empty set.
+- The empty set's only equation is `0 = 1`. It implies every equation, has no fixed variables, and simplifies every expression to 0.
+- If equations conflict in several ways, the contradiction is one that ends earliest in the list.
+- A set's variables have to be among a map's inputs for an image, or its outputs for a preimage, so that none is dropped silently. An empty preimage comes with no contradiction.
+- A map can't define an output twice. An assignment's expressions all read the old values.
+- A parsed name starts with a letter or `_`, and may go on with digits, `.` and `'`. Other names print as they are, so their text may not read back.
+- Modulo `p`, text that divides by a multiple of `p` is refused, and that includes a decimal such as `0.5` modulo 2 or 5.

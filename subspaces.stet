@@ -1,4 +1,5 @@
 // Lines, planes and higher flats over an exact field, as values over named variables.
+// README.md has an example, and a table of the calls.
 
 pub module
 
@@ -26,7 +27,7 @@ pub type Contradiction<F: Field = Rational> = contradiction.Contradiction<F>
 pub type Multiple<F: Field = Rational> = contradiction.Multiple<F>
 pub type VariableError = variables.VariableError
 
-// Makes a point or a direction from whole numbers, as in `coordinates([("x", 1), ("y", 2)])`.
+// Makes a point or a direction from whole numbers, as in `coordinates<Rational>([("x", 1)])`.
 pub fn coordinates<F: Field>(pairs: [(Text, Int)]) -> Coordinates<F> {
   Map.of(pairs, ((name, n)) => (name, F.from_int(n)))
 }

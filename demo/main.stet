@@ -8,9 +8,8 @@ import subspaces { Equation, Expression, Flat, LinearMap }
 //     while … { i += 1; offset += 4; left -= 1 }
 fn analyze_loop() {
   variables: List<Text> = ["i", "left", "offset", "size"]
-  var state: Flat =
-    Flat.solve(variables, Equation.parse_list("i = 0, offset = 8, left = size")).flat
-  body: LinearMap = LinearMap.assignment(variables, [
+  var state = Flat.solve(variables, Equation.parse_list("i = 0, offset = 8, left = size")).flat
+  body = LinearMap.assignment(variables, [
     ("i", Expression.parse("i + 1")),
     ("offset", Expression.parse("offset + 4")),
     ("left", Expression.parse("left - 1")),
@@ -33,8 +32,7 @@ fn analyze_loop() {
 // Places a box across a page, one constraint at a time.
 fn lay_out_box() {
   variables: List<Text> = ["center", "left", "right", "width"]
-  var equations: List<Equation> =
-    Equation.parse_list("width = right - left, center = left/2 + right/2")
+  var equations = Equation.parse_list("width = right - left, center = left/2 + right/2")
   var labels: List<Text> = ["width's definition", "center's definition"]
   for rule in ["center = 50", "width = 25", "left = 10"] {
     equations.push(Equation.parse(rule))
