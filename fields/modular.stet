@@ -61,8 +61,11 @@ fn is_prime(n: Int) -> Bool {
 }
 
 fn is_strong_probable_prime(n: Int, base: Int) -> Bool {
+  require 1 < base < n
+
   var exponent = n - 1
   while exponent % 2 == 0 {
+    invariant exponent > 0  // Halving stops at an odd number, so it never reaches 0.
     decreases exponent
 
     exponent /= 2
