@@ -67,7 +67,7 @@ A `Solution` has the `flat` and, exactly when that's empty, a `contradiction`. I
 **Checked on every call:** a contradiction adds up to `0 = 1`, by arithmetic apart from the elimination. So `solve`, `constrain` and `intersect` would panic rather than call a set empty that isn't.
 
 **Only tested:**
-- That each operation gives the right set, that equal sets are stored identically, that a span is the smallest flat, that what you read off is true and complete, and that a contradiction has no needless equation. These are compared with plain lists of points: for intersection, span and containment on every pair of the 185 flats in three variables modulo 3, and for every operation on generated steps modulo 2 and 5. Over the rationals, there are examples and generated tests of laws such as the dimension formula.
+- That each operation gives the right set, that equal sets are stored identically, that a span is the smallest flat, that what you read off is true and complete, and that a contradiction has no needless equation. These are compared with plain lists of points: for intersection, span and containment on every pair of the 185 flats in three variables modulo 3, and for the other operations on generated steps modulo 2 and 5. Over the rationals, there are examples and generated tests of laws such as the dimension formula.
 - That fractions are in lowest terms, inverses modulo `p`, arithmetic modulo other primes, the test for primes, parsing and printing.
 
 Nothing checks that a field of your own obeys the laws of a field.
