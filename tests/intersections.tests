@@ -31,3 +31,13 @@ test "the empty set is its own contradiction" {
   expect "{reason}" == "1 * (0 = 1) gives 0 = 1"
   expect reason.multiples[0].position == 1
 }
+
+test "a set is constrained by all of the equations" {
+  plane = Flat<Rational>.everything(xy)
+  expect plane.constrain(Equation.parse_list("x = 1, y = 2")).flat == flat(xy, "x = 1, y = 2")
+  expect plane.constrain([]).flat == plane
+  expect plane.constrain(Equation.parse_list("x = 1, z = 2")) fails :unknown("z")
+
+  conflict = flat(xy, "x = y").constrain(Equation.parse_list("x = x, x = 1, y = 2"))
+  expect (try conflict.contradiction).multiples.map(multiple => Int(multiple.position)) == [0, 2, 3]
+}

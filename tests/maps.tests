@@ -43,3 +43,9 @@ test "each refusal names its variable" {
   expect "{VariableError.missing("w")}" == "the point has no value for w"
   expect "{VariableError.repeated("w")}" == "the map defines w twice"
 }
+
+test "the empty set's names have to fit a map too" {
+  map = LinearMap(xy, [define("u", "x")])
+  expect Flat.empty(xyz).image(map) fails :unknown("z")
+  expect Flat.empty(["u", "v"]).preimage(map) fails :unknown("v")
+}

@@ -6,14 +6,16 @@ import subspaces {
 import ./helpers { xyz }
 
 type Point = [Int; 3]
-type Points = Set<Point>
+pub type Points = Set<Point>
 
 // The coefficients of x, y and z, and then a constant. As an equation, it says that their sum is 0.
-type Row = [Int; 4]
+pub type Row = [Int; 4]
 
-fn point_by(coordinate: fn(Int) -> Int) -> Point { [coordinate(0), coordinate(1), coordinate(2)] }
+pub fn point_by(coordinate: fn(Int) -> Int) -> Point {
+  [coordinate(0), coordinate(1), coordinate(2)]
+}
 
-fn space(p: Int) -> Points {
+pub fn space(p: Int) -> Points {
   Set.of(List.filled_by(Size(p * p * p), n => [n % p, n / p % p, n / p / p]))
 }
 
@@ -21,14 +23,16 @@ fn evaluate(p: Int, row: Row, point: Point) -> Int {
   (row[0] * point[0] + row[1] * point[1] + row[2] * point[2] + row[3]).floor_mod(p)
 }
 
-fn satisfying(p: Int, points: Points, rows: [Row]) -> Points {
+pub fn satisfying(p: Int, points: Points, rows: [Row]) -> Points {
   points.filter(point => rows.all(row => evaluate(p, row, point) == 0))
 }
 
-fn apply(p: Int, rows: [Row], point: Point) -> Point { point_by(i => evaluate(p, rows[i], point)) }
+pub fn apply(p: Int, rows: [Row], point: Point) -> Point {
+  point_by(i => evaluate(p, rows[i], point))
+}
 
 // Returns the points that are reached by moving along a direction any number of times.
-fn swept(p: Int, points: Points, direction: Point) -> Points {
+pub fn swept(p: Int, points: Points, direction: Point) -> Points {
   var reached = Points()
   for point in points {
     for times in 0..p {
@@ -40,7 +44,7 @@ fn swept(p: Int, points: Points, direction: Point) -> Points {
 }
 
 // A flat that has two points has to run along their difference, and this adds nothing else.
-fn hull(p: Int, points: Points) -> Points {
+pub fn hull(p: Int, points: Points) -> Points {
   origin = points.keys().first() else return points
   var reached = Set.of([origin])
   for point in points {
@@ -56,12 +60,12 @@ fn to_coordinates<p>(point: Point) -> Coordinates<Modular<p>> {
   coordinates([("x", point[0]), ("y", point[1]), ("z", point[2])])
 }
 
-fn to_expression<p>(row: Row) -> Expression<Modular<p>> {
+pub fn to_expression<p>(row: Row) -> Expression<Modular<p>> {
   terms = [0, 1, 2].map(i => Term { coefficient: Modular<p>.from_int(row[i]), variable: xyz[i] })
   Expression(terms, Modular<p>.from_int(row[3]))
 }
 
-fn to_equations<p>(rows: [Row]) -> List<Equation<Modular<p>>> {
+pub fn to_equations<p>(rows: [Row]) -> List<Equation<Modular<p>>> {
   rows.map(row => Equation { difference: to_expression<p>(row) })
 }
 
@@ -82,7 +86,7 @@ fn to_row<p>(expression: Expression<Modular<p>>) -> Row {
   row
 }
 
-fn rows_of<p>(flat: Flat<Modular<p>>) -> List<Row> {
+pub fn rows_of<p>(flat: Flat<Modular<p>>) -> List<Row> {
   flat.equations().map(equation => to_row(equation.difference))
 }
 
@@ -111,7 +115,7 @@ fn expect_same_answers<p>(flat: Flat<Modular<p>>, points: Points, row: Row) {
 }
 
 // Checks that a contradiction adds up, that it needs each equation, and that none ends earlier.
-fn expect_explained<p>(solution: Solution<Modular<p>>, rows: [Row]) {
+pub fn expect_explained<p>(solution: Solution<Modular<p>>, rows: [Row]) {
   expect (solution.contradiction is not none) == solution.flat.is_empty()
   reason = solution.contradiction else return
   used = reason.multiples.map(multiple => rows[multiple.position])
@@ -129,13 +133,14 @@ fn expect_explained<p>(solution: Solution<Modular<p>>, rows: [Row]) {
 }
 
 type Digit = Int where 0 <= it < 5
-type DrawnRow = [Digit; 4]
+pub type DrawnRow = [Digit; 4]
 type DrawnRows = List<DrawnRow> where it.size <= 5
+pub type FewRows = List<DrawnRow> where it.size <= 3
 type Axis = x | y | z
 
 type Step =
   | solve(DrawnRows)
-  | constrain(DrawnRow)
+  | constrain(FewRows)
   | span(DrawnRows)
   | project_away(Axis)
   | image([DrawnRow; 3])
@@ -143,7 +148,7 @@ type Step =
 
 type Steps = List<(Step, DrawnRow)> where it.size <= 8
 
-fn plain(row: DrawnRow) -> Row { [row[0], row[1], row[2], row[3]] }
+pub fn plain(row: DrawnRow) -> Row { [row[0], row[1], row[2], row[3]] }
 
 fn run_steps<p>(steps: Steps) {
   var flat = Flat<Modular<p>>.everything(xyz), points = space(p)
@@ -156,7 +161,7 @@ fn run_steps<p>(steps: Steps) {
         (flat, points) = (solution.flat, satisfying(p, space(p), rows))
       }
       :constrain(drawn) => {
-        rows = [plain(drawn)].list()
+        rows = drawn.map(plain)
         solution = flat.constrain(to_equations<p>(rows))
         expect_explained(solution, rows_of(flat) + rows)
         (flat, points) = (solution.flat, satisfying(p, points, rows))
@@ -194,7 +199,7 @@ test "modulo 2, each operation agrees with a list of points" (steps: Steps) { ru
 test "modulo 5, each operation agrees with a list of points" (steps: Steps) { run_steps<5>(steps) }
 
 // Returns each flat of the space once, by adding a point at a time to the empty set.
-fn every_flat(p: Int) -> List<Points> {
+pub fn every_flat(p: Int) -> List<Points> {
   var found = [Points()].list(), next = 0
   while next < found.size {
     for point in space(p) {

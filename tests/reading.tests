@@ -30,3 +30,9 @@ test "points and flats are tested for being inside" {
   expect plane.contains(flat(xy, "x = 1, y = 1")) and not flat(xy, "x = 1, y = 1").contains(plane)
   expect plane.contains(Flat.empty(["w"])) and not Flat.empty(xy).contains(plane)
 }
+
+test "a variable that the inner set lacks is free in it" {
+  expect not flat(xy, "x = y").contains(flat(["x"], "x = 0"))
+  expect not flat(xy, "y = 0").contains(flat(["x"], "x = 0"))
+  expect flat(xy, "x = 0").contains(flat(["x"], "x = 0"))
+}
