@@ -6,6 +6,8 @@ const digits = ascii_set("0123456789")
 // Reads a sum such as `2*x - y/3 + 0.25`. A term is a product of numbers and at most one variable.
 // A variable's name starts with a letter or `_`, and may go on with digits, `.` and `'` too.
 pub fn Expression.parse(text: Str) -> Expression<F> fails ParseError {
+  claim terminates
+
   var scanner = scan.new(text)
   sum = read_sum<F>(edit scanner)
   scanner.expect_end()
@@ -14,6 +16,8 @@ pub fn Expression.parse(text: Str) -> Expression<F> fails ParseError {
 
 // Reads two expressions with a `=` between them.
 pub fn Equation.parse(text: Str) -> Equation<F> fails ParseError {
+  claim terminates
+
   var scanner = scan.new(text)
   equation = read_equation<F>(edit scanner)
   scanner.expect_end()
@@ -22,6 +26,8 @@ pub fn Equation.parse(text: Str) -> Equation<F> fails ParseError {
 
 // Reads any number of equations, with commas between them.
 pub fn Equation.parse_list(text: Str) -> List<Equation<F>> fails ParseError {
+  claim terminates
+
   var scanner = scan.new(text), equations = List<Equation<F>>()
   while scanner.skip_to_token() is not none {
     if not equations.is_empty() { scanner.expect_token(",") }
@@ -32,25 +38,33 @@ pub fn Equation.parse_list(text: Str) -> List<Equation<F>> fails ParseError {
 }
 
 fn read_equation<F: Field>(edit scanner: Scanner) -> Equation<F> {
+  claim scanner.remaining() <= old scanner.remaining()
+  claim if succeeds { scanner.remaining() < old scanner.remaining() }
+
   left = read_sum<F>(edit scanner)
   scanner.expect_token("=")
   Equation(left, read_sum<F>(edit scanner))
 }
 
 fn read_sum<F: Field>(edit scanner: Scanner) -> Expression<F> {
+  claim scanner.remaining() <= old scanner.remaining()
+
   var terms = [read_term<F>(edit scanner)].list()
-  while scanner.skip_to_token() is some('+' | '-') {
-    is_subtracted = read_sign(edit scanner)
+  while read_sign(edit scanner) is some(sign) {
     term = read_term<F>(edit scanner)
-    terms.push(if is_subtracted { term.scaled(F.from_int(-1)) } else { term })
+    terms.push(if sign < 0 { term.scaled(F.from_int(-1)) } else { term })
   }
 
   Expression.sum(terms)
 }
 
 fn read_term<F: Field>(edit scanner: Scanner) -> Expression<F> {
+  claim scanner.remaining() <= old scanner.remaining()
+
   var product = read_factor<F>(edit scanner)
   while scanner.skip_to_token() is some('*' | '/') {
+    decreases scanner.remaining()
+
     start = scanner.offset()
     is_division = scanner.eat("/")
     if not is_division { scanner.expect_token("*") }
@@ -74,7 +88,9 @@ fn read_term<F: Field>(edit scanner: Scanner) -> Expression<F> {
 }
 
 fn read_factor<F: Field>(edit scanner: Scanner) -> Expression<F> {
-  sign = F.from_int(if read_sign(edit scanner) { -1 } else { 1 })
+  claim scanner.remaining() <= old scanner.remaining()
+
+  sign = F.from_int(read_sign(edit scanner) else 1)
   _ = scanner.skip_to_token()
   match scanner.peek() {
     some(first) if first.is_digit() => Expression.number(sign.mul(read_number<F>(edit scanner)))
@@ -84,12 +100,17 @@ fn read_factor<F: Field>(edit scanner: Scanner) -> Expression<F> {
   }
 }
 
-// Reads a sign if there is one, and returns true for a minus.
-fn read_sign(edit scanner: Scanner) -> Bool {
-  not scanner.eat_token("+") and scanner.eat_token("-")
+// Reads a sign if there is one, and returns 1 for a plus or -1 for a minus.
+fn read_sign(edit scanner: Scanner) -> Int? {
+  claim scanner.remaining() <= old scanner.remaining()
+  claim if result is not none { scanner.remaining() < old scanner.remaining() }
+
+  if scanner.eat_token("+") { 1 } else if scanner.eat_token("-") { -1 } else { none }
 }
 
 fn read_number<F: Field>(edit scanner: Scanner) -> F {
+  claim scanner.remaining() <= old scanner.remaining()
+
   start = scanner.offset()
   whole = scanner.eat_while(digits)
   fraction = if scanner.eat(".") { scanner.eat_while(digits).trim_end_chars("0") } else { "" }
