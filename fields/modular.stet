@@ -1,5 +1,6 @@
 // The integers modulo a prime.
 import ./field { Field }
+import ./residues { add_mod, inverse_mod, mul_mod, neg_mod, pow_mod }
 
 // An integer modulo the prime `p`. With any other `p` there's no field, so making one panics.
 pub type Modular<p> { pub readonly residue: Int } where 0 <= residue < p
@@ -27,14 +28,13 @@ pub Modular<p> is Field {
   fn add(self, other: Modular<p>) -> Modular<p> {
     claim result.residue == (@residue + other.residue) % p
 
-    sum = @residue + other.residue
-    Modular { residue: if sum < p { sum } else { sum - p } }
+    Modular { residue: add_mod(@residue, other.residue, p) }
   }
 
   fn neg(self) -> Modular<p> {
     claim (result.residue + @residue) % p == 0
 
-    Modular { residue: if @residue == 0 { 0 } else { p - @residue } }
+    Modular { residue: neg_mod(@residue, p) }
   }
 
   fn mul(self, other: Modular<p>) -> Modular<p> {
@@ -44,8 +44,11 @@ pub Modular<p> is Field {
   }
 
   fn inverse(self) -> Modular<p>? {
+    claim (result is none) == (@residue == 0)
+    claim if result is some(inverse) { inverse.residue * @residue % p == 1 }
+
     if @residue == 0 { return none }
-    Modular { residue: pow_mod(@residue, p - 2, p) }  // This is Fermat's little theorem.
+    Modular { residue: inverse_mod(@residue, p) else panic("a prime has no factors") }
   }
 }
 
@@ -73,20 +76,4 @@ fn is_strong_probable_prime(n: Int, base: Int) -> Bool {
   }
 
   pow_mod(base, exponent, n) == 1
-}
-
-inline fn mul_mod(a: Int, b: Int, modulus: Int) -> Int {
-  // Dividing an i128 is several times slower.
-  if modulus < 1 << 31 { a * b % modulus } else { Int(i128(a) * b % modulus) }
-}
-
-inline fn pow_mod(base: Int, exponent: Int, modulus: Int) -> Int {
-  var power = 1, square = base, rest = exponent
-  while rest > 0 {
-    if rest % 2 == 1 { power = mul_mod(power, square, modulus) }
-    square = mul_mod(square, square, modulus)
-    rest /= 2
-  }
-
-  power
 }

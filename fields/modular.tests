@@ -35,3 +35,9 @@ test "the test for primes agrees with trial division" {
 test "composites that pass for many bases aren't taken for primes" {
   expect not is_prime(each(3_215_031_751, 341_550_071_728_321, 3_825_123_056_546_413_051))
 }
+
+test "the largest residues multiply exactly on either side of 2^31" {
+  expect Modular<2_147_483_647>.from_int(-1).mul(Modular.from_int(-2)).residue == 2
+  expect Modular<2_147_483_659>.from_int(-1).mul(Modular.from_int(-2)).residue == 2
+  expect Modular<4_294_967_291>.from_int(-1).mul(Modular.from_int(-2)).residue == 2
+}
