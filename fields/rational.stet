@@ -1,5 +1,6 @@
 // Fractions of any size.
 import big { Integer }
+import ./divisors { common_factor, small_common_factor }
 import ./field { Field }
 
 // The least Int is left out, so that negating a small fraction can't overflow.
@@ -52,7 +53,7 @@ pub fn Rational.of(numerator: Integer, denominator: Integer) -> Rational? {
   claim if result is some(number) { number.is_ratio(numerator.value(), denominator.value()) }
 
   if denominator.is_zero() { return none }
-  (top, bottom) = cancel(numerator, denominator)
+  (top, bottom) = cancel(copy numerator, copy denominator)
   if bottom.negative { pack(top.neg(), bottom.neg()) } else { pack(top, bottom) }
 }
 
@@ -110,9 +111,10 @@ pub Rational is Field {
     }
 
     // Only a factor that the denominators share can cancel, which keeps the gcds short.
-    shared = common_factor(@denominator(), other.denominator())
-    own_part = divide_exactly(@denominator(), shared)
-    other_part = divide_exactly(other.denominator(), shared)
+    (own_bottom, other_bottom) = (@denominator(), other.denominator())
+    shared = common_factor(own_bottom, other_bottom)
+    own_part = divide_exactly(own_bottom, shared)
+    other_part = divide_exactly(other_bottom, shared)
     total = @numerator().mul(other_part).add(other.numerator().mul(own_part))
     (top, left_over) = cancel(total, shared)
     pack(top, left_over.mul(own_part).mul(other_part))
@@ -123,7 +125,7 @@ pub Rational is Field {
 
     match @form {
       :small(small) => Rational { form: :small(Small { ..small, top: -small.top }) }
-      :large(large) => pack(large.top.neg(), large.bottom)
+      :large(large) => pack(large.top.neg(), copy large.bottom)
     }
   }
 
@@ -178,12 +180,12 @@ fn Small.reduced(top: Word, bottom: Int) -> Small {
   claim result.top * bottom == top * result.bottom
 
   if bottom == 1 { return Small { top, bottom } }
-  factor = top.gcd(bottom)
+  factor = small_common_factor(top, bottom)
   Small { top: top / factor, bottom: bottom / factor }
 }
 
 // Chooses the stored form of a fraction that's in lowest terms.
-fn pack(top: Integer, bottom: Integer) -> Rational {
+fn pack(take top: Integer, take bottom: Integer) -> Rational {
   claim result.top() == top.value() and result.bottom() == bottom.value()
 
   if to_word(top) is some(small_top) and to_word(bottom) is some(small_bottom) {
@@ -196,7 +198,7 @@ fn pack(top: Integer, bottom: Integer) -> Rational {
 fn to_word(n: Integer) -> Word? { Word.of(try n.to_int()) }
 
 // Puts a fraction in lowest terms.
-fn cancel(top: Integer, bottom: Integer) -> (Integer, Integer) {
+fn cancel(take top: Integer, take bottom: Integer) -> (Integer, Integer) {
   claim result.0.value() * bottom.value() == top.value() * result.1.value()
   claim if bottom.value() != 0 { result.1.value() != 0 }
 
@@ -204,11 +206,10 @@ fn cancel(top: Integer, bottom: Integer) -> (Integer, Integer) {
   (divide_exactly(top, factor), divide_exactly(bottom, factor))
 }
 
-fn common_factor(a: Integer, b: Integer) -> Integer { a.magnitude.gcd(b.magnitude).to_integer() }
-
-fn divide_exactly(n: Integer, factor: Integer) -> Integer {
+fn divide_exactly(take n: Integer, factor: Integer) -> Integer {
   claim result.value() * factor.value() == n.value()
 
+  if factor.to_int() == 1 { return n }
   if n.div_rem_truncated(factor) is some(division) and division.remainder.is_zero() {
     return division.quotient
   }
