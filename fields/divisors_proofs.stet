@@ -2,7 +2,7 @@
 part of divisors
 
 // Returns the factors with which `a` and `b` add up to their gcd.
-spec fn weights(a: Int, b: Int) -> (Int, Int) {
+pub spec fn weights(a: Int, b: Int) -> (Int, Int) {
   opaque
 
   decreases max(b, -b)
@@ -32,11 +32,11 @@ pub spec fn cofactors(a: Int, b: Int) -> (Int, Int) {
 }
 
 // What divides two numbers divides `u*a + v*b`.
-proof fn divides_combination(a: Int, b: Int, u: Int, v: Int) {
+pub proof fn divides_combination(a: Int, b: Int, u: Int, v: Int) {
   claim u * a + v * b == (u * cofactors(a, b).0 + v * cofactors(a, b).1) * gcd(a, b)
 }
 
-proof fn mutual_multiples_are_equal(a: Int, b: Int, m: Int, n: Int) {
+pub proof fn mutual_multiples_are_equal(a: Int, b: Int, m: Int, n: Int) {
   require a >= 0, b >= 0, a == m * b, b == n * a
   claim a == b
 }

@@ -1,6 +1,10 @@
 // Fractions of any size.
 import big { Integer }
-import ./divisors { common_factor, small_common_factor }
+import ./divisors { common_factor, gcd, signs_are_ignored, small_common_factor }
+import ./fractions {
+  inverse_is_in_lowest_terms, cancelling_gives_lowest_terms, lowest_terms_are_unique,
+  product_is_in_lowest_terms, sum_is_in_lowest_terms, is_lowest,
+}
 import ./field { Field }
 
 // The least Int is left out, so that negating a small fraction can't overflow.
@@ -15,8 +19,15 @@ type Form = small(Small) | large(Frozen<Large>)
 // An exact fraction. It's kept in lowest terms, and is `small` whenever it fits, so each number has
 // one stored form.
 pub type Rational { form: Form }
+  claim match @form {
+    :small(small) => is_lowest(small.top, small.bottom)
+    :large(large) => is_lowest(large.top.value(), large.bottom.value())
+      and not (is_word(large.top.value()) and is_word(large.bottom.value()))
+  }
 
 Rational is Equal
+
+spec fn is_word(n: Int) -> Bool { Int.min_value() < n <= Int.max_value() }
 
 spec fn Rational.top(self) -> Int {
   match @form {
@@ -39,6 +50,18 @@ spec fn Rational.is_ratio(self, top: Int, bottom: Int) -> Bool {
   @top() * bottom == top * @bottom()
 }
 
+// Fractions that have the same value are stored identically.
+pub proof fn has_one_form(a: Rational, b: Rational) {
+  require a.is_ratio(b.top(), b.bottom())
+  claim identical(a, b) and a == b
+
+  lowest_terms_are_unique(a.top(), a.bottom(), b.top(), b.bottom())
+  if a.form is :large(x) and b.form is :large(y) {
+    x.top.equals_by_value(y.top)
+    x.bottom.equals_by_value(y.bottom)
+  }
+}
+
 // Returns `numerator / denominator`.
 pub fn Rational.new(numerator: Int, denominator: Int = 1) -> Rational {
   require denominator != 0
@@ -54,6 +77,7 @@ pub fn Rational.of(numerator: Integer, denominator: Integer) -> Rational? {
 
   if denominator.is_zero() { return none }
   (top, bottom) = cancel(copy numerator, copy denominator)
+  proof signs_are_ignored(top.value(), bottom.value(), -top.value(), -bottom.value())
   if bottom.negative { pack(top.neg(), bottom.neg()) } else { pack(top, bottom) }
 }
 
@@ -117,12 +141,23 @@ pub Rational is Field {
     other_part = divide_exactly(other_bottom, shared)
     total = @numerator().mul(other_part).add(other.numerator().mul(own_part))
     (top, left_over) = cancel(total, shared)
+    proof sum_is_in_lowest_terms(
+      @top(),
+      @bottom(),
+      other.top(),
+      other.bottom(),
+      own_part.value(),
+      other_part.value(),
+      top.value(),
+      left_over.value(),
+    )
     pack(top, left_over.mul(own_part).mul(other_part))
   }
 
   fn neg(self) -> Rational {
     claim result.is_ratio(-@top(), @bottom())
 
+    proof signs_are_ignored(@top(), @bottom(), -@top(), @bottom())
     match @form {
       :small(small) => Rational { form: :small(Small { ..small, top: -small.top }) }
       :large(large) => pack(large.top.neg(), copy large.bottom)
@@ -138,6 +173,16 @@ pub Rational is Field {
 
     (own_top, other_bottom) = cancel(@numerator(), other.denominator())
     (other_top, own_bottom) = cancel(other.numerator(), @denominator())
+    proof product_is_in_lowest_terms(
+      @top(),
+      @bottom(),
+      other.top(),
+      other.bottom(),
+      own_top.value(),
+      own_bottom.value(),
+      other_top.value(),
+      other_bottom.value(),
+    )
     pack(own_top.mul(other_top), own_bottom.mul(other_bottom))
   }
 
@@ -146,6 +191,7 @@ pub Rational is Field {
     claim if result is some(number) { number.is_ratio(@bottom(), @top()) }
 
     if @is_zero() { return none }
+    proof inverse_is_in_lowest_terms(@top(), @bottom())
     match @form {
       :small(Small { top, bottom }) => Rational {
         form: :small(Small { top: top.sign() * bottom, bottom: top.abs() }),
@@ -159,6 +205,7 @@ pub Rational is Field {
 fn Small.sum(self, other: Small) -> Small? {
   claim if result is some(sum) {
     sum.top * (@bottom * other.bottom) == (@top * other.bottom + other.top * @bottom) * sum.bottom
+      and is_lowest(sum.top, sum.bottom)
   }
 
   top = try (try @top.checked_mul(other.bottom)).checked_add(try other.top.checked_mul(@bottom))
@@ -169,6 +216,7 @@ fn Small.sum(self, other: Small) -> Small? {
 fn Small.product(self, other: Small) -> Small? {
   claim if result is some(product) {
     product.top * (@bottom * other.bottom) == @top * other.top * product.bottom
+      and is_lowest(product.top, product.bottom)
   }
 
   top = try @top.checked_mul(other.top)
@@ -177,15 +225,17 @@ fn Small.product(self, other: Small) -> Small? {
 
 fn Small.reduced(top: Word, bottom: Int) -> Small {
   require bottom > 0
-  claim result.top * bottom == top * result.bottom
+  claim result.top * bottom == top * result.bottom and is_lowest(result.top, result.bottom)
 
   if bottom == 1 { return Small { top, bottom } }
   factor = small_common_factor(top, bottom)
+  proof cancelling_gives_lowest_terms(top, bottom, top / factor, bottom / factor)
   Small { top: top / factor, bottom: bottom / factor }
 }
 
 // Chooses the stored form of a fraction that's in lowest terms.
 fn pack(take top: Integer, take bottom: Integer) -> Rational {
+  proved require is_lowest(top.value(), bottom.value())
   claim result.top() == top.value() and result.bottom() == bottom.value()
 
   if to_word(top) is some(small_top) and to_word(bottom) is some(small_bottom) {
@@ -197,13 +247,24 @@ fn pack(take top: Integer, take bottom: Integer) -> Rational {
 
 fn to_word(n: Integer) -> Word? { Word.of(try n.to_int()) }
 
-// Puts a fraction in lowest terms.
+// Divides both numbers by their gcd.
 fn cancel(take top: Integer, take bottom: Integer) -> (Integer, Integer) {
-  claim result.0.value() * bottom.value() == top.value() * result.1.value()
-  claim if bottom.value() != 0 { result.1.value() != 0 }
+  spec factor = gcd((old top).value(), (old bottom).value())
 
-  factor = common_factor(top, bottom)
-  (divide_exactly(top, factor), divide_exactly(bottom, factor))
+  claim result.0.value() * factor == top.value() and result.1.value() * factor == bottom.value()
+  claim result.0.value() * bottom.value() == top.value() * result.1.value()
+  claim if bottom.value() != 0 {
+    result.1.value() != 0 and gcd(result.0.value(), result.1.value()) == 1
+  }
+
+  shared = common_factor(top, bottom)
+  spec before = (top.value(), bottom.value())
+  parts = (divide_exactly(top, shared), divide_exactly(bottom, shared))
+  proof if before.1 != 0 {
+    cancelling_gives_lowest_terms(before.0, before.1, parts.0.value(), parts.1.value())
+  }
+
+  parts
 }
 
 fn divide_exactly(take n: Integer, factor: Integer) -> Integer {
