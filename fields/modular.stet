@@ -1,6 +1,7 @@
 // The integers modulo a prime.
 import ./field { Field }
-import ./residues { add_mod, inverse_mod, mul_mod, neg_mod, pow_mod }
+import ./residues { add_mod, inverse_mod, mul_mod, neg_mod, pow_mod, reduced, remainders_obey_laws }
+import ./scalar { Scalar }
 
 // An integer modulo the prime `p`. With any other `p` there's no field, so making one panics.
 pub type Modular<p> { pub readonly residue: Int } where 0 <= residue < p
@@ -50,6 +51,35 @@ pub Modular<p> is Field {
     if @residue == 0 { return none }
     Modular { residue: inverse_mod(@residue, p) else panic("a prime has no factors") }
   }
+
+  spec fn model(self) -> Scalar<Modular<p>> { Scalar { top: @residue, bottom: 1 } }
+
+  spec fn model_of_int(n: Int) -> Scalar<Modular<p>> {
+    opaque
+    Scalar { top: reduced(n, p), bottom: 1 }
+  }
+
+  spec fn model_sum(a: Scalar<Modular<p>>, b: Scalar<Modular<p>>) -> Scalar<Modular<p>> {
+    opaque
+    Scalar { top: reduced(a.top + b.top, p), bottom: 1 }
+  }
+
+  spec fn model_product(a: Scalar<Modular<p>>, b: Scalar<Modular<p>>) -> Scalar<Modular<p>> {
+    opaque
+    Scalar { top: reduced(a.top * b.top, p), bottom: 1 }
+  }
+
+  spec fn model_is_lawful(
+    a: Scalar<Modular<p>>,
+    b: Scalar<Modular<p>>,
+    c: Scalar<Modular<p>>,
+  ) -> Bool {
+    opaque
+    remainders_obey_laws(a.top, b.top, c.top, p)
+    true
+  }
+
+  spec fn is_faithful() -> Bool { p > 1 }
 }
 
 // This is worked out once, when the program is built.

@@ -1,11 +1,14 @@
 // Fractions of any size.
+part rational_proofs
+
 import big { Integer }
-import ./divisors { common_factor, gcd, signs_are_ignored, small_common_factor }
+import ./divisors { common_factor, cofactors, gcd, signs_are_ignored, small_common_factor }
 import ./fractions {
   inverse_is_in_lowest_terms, cancelling_gives_lowest_terms, lowest_terms_are_unique,
   product_is_in_lowest_terms, sum_is_in_lowest_terms, is_lowest,
 }
 import ./field { Field }
+import ./scalar { Scalar, obey_laws }
 
 // The least Int is left out, so that negating a small fraction can't overflow.
 type Word = Int where it > Int.min_value()
@@ -125,10 +128,13 @@ pub Rational is Field {
   }
 
   fn add(self, other: Rational) -> Rational {
-    claim result.is_ratio(
-      @top() * other.bottom() + other.top() * @bottom(),
-      @bottom() * other.bottom(),
-    )
+    spec sum_top = @top() * other.bottom() + other.top() * @bottom()
+    spec sum_bottom = @bottom() * other.bottom()
+
+    claim result.is_ratio(sum_top, sum_bottom)
+    claim result.model() == fraction(sum_top, sum_bottom) by {
+      fraction_is(sum_top, sum_bottom, result.model())
+    }
 
     if @form is :small(a) and other.form is :small(b) and a.sum(b) is some(sum) {
       return Rational { form: :small(sum) }
@@ -198,6 +204,39 @@ pub Rational is Field {
       }
       :large(large) => pack(large.bottom.mul_int(large.top.sign()), large.top.abs())
     }
+  }
+
+  spec fn model(self) -> Scalar<Rational> { Scalar { top: @top(), bottom: @bottom() } }
+
+  spec fn model_of_int(n: Int) -> Scalar<Rational> { Scalar { top: n, bottom: 1 } }
+
+  spec fn model_sum(a: Scalar<Rational>, b: Scalar<Rational>) -> Scalar<Rational> {
+    fraction(a.top * b.bottom + b.top * a.bottom, a.bottom * b.bottom)
+  }
+
+  spec fn model_product(a: Scalar<Rational>, b: Scalar<Rational>) -> Scalar<Rational> {
+    fraction(a.top * b.top, a.bottom * b.bottom)
+  }
+
+  spec fn model_is_lawful(a: Scalar<Rational>, b: Scalar<Rational>, c: Scalar<Rational>) -> Bool {
+    opaque
+    fractions_obey_laws(a, b, c)
+    true
+  }
+
+  spec fn is_faithful() -> Bool {
+    opaque
+
+    claim result
+    claim every a: Rational {
+      every b: Rational {
+        if a.model() == b.model() { identical(a, b) }
+      }
+    } by {
+      has_one_form(a, b)
+    }
+
+    true
   }
 }
 

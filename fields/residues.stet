@@ -66,3 +66,43 @@ pub fn inverse_mod(n: Int, modulus: Int) -> Int? {
   prove modulus % a == 0
   if a == 1 { x } else { none }
 }
+
+// A modulus of 0 has no numbers, so it doesn't matter what this gives for it.
+pub spec fn reduced(n: Int, modulus: Int) -> Int {
+  if modulus > 0 { n.floor_mod(modulus) } else { 0 }
+}
+
+proof fn multiples_are_dropped(n: Int, times: Int, m: Int) {
+  require m > 0
+  claim reduced(n + times * m, m) == reduced(n, m)
+
+  prove n + times * m == (n.floor_div(m) + times) * m + n.floor_mod(m)
+}
+
+proof fn reducing_early_is_harmless(a: Int, b: Int, m: Int) {
+  claim reduced(reduced(a, m) + b, m) == reduced(a + b, m)
+  claim reduced(reduced(a, m) * b, m) == reduced(a * b, m)
+
+  if m <= 0 { return }
+  prove a == reduced(a, m) + a.floor_div(m) * m
+  multiples_are_dropped(reduced(a, m) + b, a.floor_div(m), m)
+  multiples_are_dropped(reduced(a, m) * b, a.floor_div(m) * b, m)
+}
+
+pub proof fn remainders_obey_laws(a: Int, b: Int, c: Int, m: Int) {
+  claim reduced(reduced(a + b, m) + c, m) == reduced(a + reduced(b + c, m), m)
+  claim reduced(a + reduced(reduced(-1, m) * a, m), m) == 0
+  claim reduced(reduced(a * b, m) * c, m) == reduced(a * reduced(b * c, m), m)
+  claim reduced(a * reduced(b + c, m), m) == reduced(reduced(a * b, m) + reduced(a * c, m), m)
+  claim reduced(a * reduced(1, m), m) == reduced(a, m)
+
+  reducing_early_is_harmless(a + b, c, m)
+  reducing_early_is_harmless(b + c, a, m)
+  reducing_early_is_harmless(-1, a, m)
+  reducing_early_is_harmless(-a, a, m)
+  reducing_early_is_harmless(a * b, c, m)
+  reducing_early_is_harmless(b * c, a, m)
+  reducing_early_is_harmless(a * b, reduced(a * c, m), m)
+  reducing_early_is_harmless(a * c, a * b, m)
+  reducing_early_is_harmless(1, a, m)
+}

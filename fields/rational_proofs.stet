@@ -1,0 +1,114 @@
+// Shows that fractions in lowest terms obey the laws of a field.
+part of rational
+
+// Returns `top / bottom` in lowest terms.
+spec fn fraction(top: Int, bottom: Int) -> Scalar<Rational> {
+  opaque
+
+  require bottom > 0
+  claim is_lowest(result.top, result.bottom) and result.top * bottom == top * result.bottom
+
+  (new_top, new_bottom) = cofactors(top, bottom)
+  cancelling_gives_lowest_terms(top, bottom, new_top, new_bottom)
+  Scalar { top: new_top, bottom: new_bottom }
+}
+
+// So an answer that has the right value, and is in lowest terms, is the model's answer.
+proof fn fraction_is_the_only_one(top: Int, bottom: Int) {
+  about fraction(top, bottom)
+
+  require bottom > 0
+
+  claim every a: Scalar<Rational> {
+    if is_lowest(a.top, a.bottom) and a.top * bottom == top * a.bottom {
+      a == fraction(top, bottom)
+    }
+  } by {
+    fraction_is(top, bottom, a)
+  }
+}
+
+proof fn fraction_is(top: Int, bottom: Int, a: Scalar<Rational>) {
+  require bottom > 0, is_lowest(a.top, a.bottom), a.top * bottom == top * a.bottom
+  claim fraction(top, bottom) == a
+
+  b = fraction(top, bottom)
+  prove a.top * b.bottom * bottom == b.top * a.bottom * bottom
+  lowest_terms_are_unique(a.top, a.bottom, b.top, b.bottom)
+}
+
+proof fn equal_fractions(a: Int, b: Int, c: Int, d: Int) {
+  require b > 0, d > 0, a * d == c * b
+  claim fraction(a, b) == fraction(c, d)
+
+  x = fraction(a, b)
+  prove x.top * d * b == c * x.bottom * b
+  fraction_is(c, d, x)
+}
+
+proof fn cancelling_early_is_harmless(top: Int, bottom: Int, c: Scalar<Rational>) {
+  require bottom > 0
+  claim fraction(top, bottom).plus(c)
+    == fraction(top * c.bottom + c.top * bottom, bottom * c.bottom)
+  claim fraction(top, bottom).times(c) == fraction(top * c.top, bottom * c.bottom)
+
+  a = fraction(top, bottom)
+  equal_fractions(
+    a.top * c.bottom + c.top * a.bottom,
+    a.bottom * c.bottom,
+    top * c.bottom + c.top * bottom,
+    bottom * c.bottom,
+  )
+  equal_fractions(a.top * c.top, a.bottom * c.bottom, top * c.top, bottom * c.bottom)
+}
+
+proof fn sums_obey_laws(a: Scalar<Rational>, b: Scalar<Rational>, c: Scalar<Rational>) {
+  claim a.plus(b) == b.plus(a)
+  claim a.plus(b).plus(c) == b.plus(c).plus(a)
+  claim a.negated().plus(a) == Scalar { top: 0, bottom: 1 }
+
+  cancelling_early_is_harmless(a.top * b.bottom + b.top * a.bottom, a.bottom * b.bottom, c)
+  cancelling_early_is_harmless(b.top * c.bottom + c.top * b.bottom, b.bottom * c.bottom, a)
+  cancelling_early_is_harmless(-a.top, a.bottom, a)
+  fraction_is(0, a.bottom * a.bottom, Scalar { top: 0, bottom: 1 })
+}
+
+proof fn products_obey_laws(a: Scalar<Rational>, b: Scalar<Rational>, c: Scalar<Rational>) {
+  claim a.times(b) == b.times(a)
+  claim a.times(b).times(c) == b.times(c).times(a)
+
+  cancelling_early_is_harmless(a.top * b.top, a.bottom * b.bottom, c)
+  cancelling_early_is_harmless(b.top * c.top, b.bottom * c.bottom, a)
+}
+
+proof fn products_distribute(a: Scalar<Rational>, b: Scalar<Rational>, c: Scalar<Rational>) {
+  claim b.plus(c).times(a) == a.times(b).plus(a.times(c))
+
+  (ab_top, ab_bottom) = (a.top * b.top, a.bottom * b.bottom)
+  (ac_top, ac_bottom) = (a.top * c.top, a.bottom * c.bottom)
+  sum_top = b.top * c.bottom + c.top * b.bottom
+  cancelling_early_is_harmless(sum_top, b.bottom * c.bottom, a)
+  cancelling_early_is_harmless(ab_top, ab_bottom, a.times(c))
+  cancelling_early_is_harmless(ac_top, ac_bottom, Scalar { top: ab_top, bottom: ab_bottom })
+  equal_fractions(
+    sum_top * a.top,
+    b.bottom * c.bottom * a.bottom,
+    ac_top * ab_bottom + ab_top * ac_bottom,
+    ac_bottom * ab_bottom,
+  )
+}
+
+proof fn fractions_obey_laws(a: Scalar<Rational>, b: Scalar<Rational>, c: Scalar<Rational>) {
+  claim obey_laws(a, b, c)
+
+  sums_obey_laws(a, b, c)
+  sums_obey_laws(a, b.plus(c), c)
+  sums_obey_laws(a, a.negated(), c)
+  products_obey_laws(a, b, c)
+  products_obey_laws(a, b.times(c), c)
+  products_obey_laws(a, b.plus(c), c)
+  products_distribute(a, b, c)
+  fraction_is(a.plus(b).top, a.plus(b).bottom, a.plus(b))
+  fraction_is(a.times(b).top, a.times(b).bottom, a.times(b))
+  fraction_is(1, 1, Scalar { top: 1, bottom: 1 })
+}
