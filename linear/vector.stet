@@ -1,5 +1,11 @@
 // Sparse vectors. A matrix is a list of them, one for each row.
+part vector_proofs
+
 import ../fields/field { Field }
+import ../fields/scalar {
+  Scalar, is_scalar, distribute, regroup_product, regroup_sum, total, total_ignores_order,
+  total_of_both, zero,
+}
 
 pub data Entry<F: Field> { column: Size, value: F }
 
@@ -24,19 +30,67 @@ pub spec fn has_column<F: Field>(entries: [Entry<F>], column: Int) -> Bool {
   any entry in entries { entry.column == column }
 }
 
+// A number for each column. What a vector means is its dot product with each such point.
+pub spec data Point<F: Field> { values: List<Scalar<F>> }
+
+pub spec fn Point.at(self, column: Int) -> Scalar<F> {
+  claim is_scalar(result)
+
+  if 0 <= column < @values.size and is_scalar(@values[column]) {
+    @values[column]
+  } else {
+    zero<F>()
+  }
+}
+
+pub spec fn Entry.dot(self, point: Point<F>) -> Scalar<F> {
+  @value.model().times(point.at(@column))
+}
+
+pub spec fn dot<F: Field>(entries: [Entry<F>], point: Point<F>) -> Scalar<F> {
+  claim is_scalar(result)
+
+  last = entries.last() else return zero<F>()
+  dot(entries[..entries.size - 1], point).plus(last.dot(point))
+}
+
+pub spec fn Vector.dot(self, point: Point<F>) -> Scalar<F> { dot(@entries, point) }
+
+pub spec fn agree<F: Field>(a: [Entry<F>], b: [Entry<F>]) -> Bool {
+  every point: Point<F> { dot(a, point) == dot(b, point) }
+}
+
+// Says that `sum` is `base + factor * other`.
+pub spec fn is_plus_multiple<F: Field>(
+  sum: [Entry<F>],
+  base: [Entry<F>],
+  factor: F,
+  other: [Entry<F>],
+) -> Bool {
+  every point: Point<F> {
+    dot(sum, point) == dot(base, point).plus(factor.model().times(dot(other, point)))
+  }
+}
+
 // Adds up entries that may come in any order, and may share columns.
 pub fn Vector.sum(take entries: List<Entry<F>>) -> Vector<F> {
   claim every entry in result.entries { has_column(old entries, entry.column) }
+  claim agree(result.entries, old entries)
 
   var sorted = entries, totals = List<Entry<F>>()
   sorted.sort_by_int(entry => entry.column)
+  proof reordered_entries_agree(sorted, old entries)
   for at, entry in sorted {
     // The totals stay in order, since none is past the last entry that was read.
     invariant is_in_order(totals)
     invariant every total in totals { at > 0 and total.column <= sorted[at - 1].column }
+    invariant agree(totals, sorted[..at])
 
+    spec before = totals
+    proof sum_step(totals, sorted, at)
     if edit totals.last() is some(total) and total.column == entry.column {
       total.value = total.value.add(entry.value)
+      proof merging_step(before, sorted, at, total)
       if total.value.is_zero() { _ = totals.pop() }
     } else if not entry.value.is_zero() {
       totals.push(entry)
@@ -48,6 +102,9 @@ pub fn Vector.sum(take entries: List<Entry<F>>) -> Vector<F> {
 
 // Returns the vector that has a 1 in this column, and nothing else.
 pub fn Vector.unit(column: Size) -> Vector<F> {
+  claim every entry in result.entries { entry.column == column }
+  claim every point: Point<F> { result.dot(point) == point.at(column) }
+
   Vector.sum([Entry { column, value: F.from_int(1) }])
 }
 
@@ -55,10 +112,18 @@ pub fn Vector.is_zero(self) -> Bool { @entries.is_empty() }
 
 // Removes and returns the first entry, or returns none if the vector is 0.
 pub fn Vector.pop_first(edit self) -> Entry<F>? {
+  claim if result is some(first) {
+    identical(old @entries, [first] + @entries)
+  } else {
+    (old @entries).is_empty() and @entries.is_empty()
+  }
+
   if @is_zero() { none } else { @entries.remove(0) }
 }
 
 pub fn Vector.scaled(self, factor: F) -> Vector<F> {
+  claim every point: Point<F> { result.dot(point) == factor.model().times(@dot(point)) }
+
   Vector<F> { entries: [] }.plus_multiple(factor, self)
 }
 
@@ -68,28 +133,36 @@ pub fn Vector.plus_multiple(self, factor: F, other: Vector<F>) -> Vector<F> {
     has_column(@entries, entry.column) or has_column(other.entries, entry.column)
   }
 
+  claim is_plus_multiple(result.entries, @entries, factor, other.entries)
+
   var merged = List<Entry<F>>(), next: Size = 0
   merged.reserve(max(@entries.size, other.entries.size))
   for at, entry in other.entries {
     invariant next <= @entries.size and is_in_order(merged)
     invariant all_precede(merged, @entries, next) and all_precede(merged, other.entries, at)
+    invariant is_plus_multiple(merged, @entries[..next], factor, other.entries[..at])
 
     while next < @entries.size and @entries[next].column < entry.column {
       invariant all_precede(merged, @entries, next) and all_precede(merged, other.entries, at)
+      invariant is_plus_multiple(merged, @entries[..next], factor, other.entries[..at])
 
+      proof copying_step(merged, @entries, next, next + 1, factor, other.entries[..at])
       merged.push(@entries[next])
       next += 1
     }
 
+    spec start = next
     var value = factor.mul(entry.value)
     if next < @entries.size and @entries[next].column == entry.column {
       value = value.add(@entries[next].value)
       next += 1
     }
 
+    proof multiple_step(merged, @entries, start, next, factor, other.entries, at, value)
     if not value.is_zero() { merged.push(Entry { column: entry.column, value }) }
   }
 
+  proof copying_step(merged, @entries, next, @entries.size, factor, other.entries)
   merged.extend(@entries[next..])
   Vector { entries: merged }
 }
@@ -106,8 +179,23 @@ pub fn Vector.times(self, matrix: [Vector<F>]) -> Vector<F> {
 
 // Appends the entries of `factor * self`, for `Vector.sum` to add up.
 pub fn Vector.add_multiple_to(self, edit parts: List<Entry<F>>, factor: F) {
-  for entry in @entries {
-    parts.push(Entry { column: entry.column, value: factor.mul(entry.value) })
+  claim is_plus_multiple(parts, old parts, factor, @entries)
+
+  for at, entry in @entries {
+    invariant is_plus_multiple(parts, old parts, factor, @entries[..at])
+
+    value = factor.mul(entry.value)
+    proof multiple_step(
+      parts,
+      old parts,
+      (old parts).size,
+      (old parts).size,
+      factor,
+      @entries,
+      at,
+      value,
+    )
+    parts.push(Entry { column: entry.column, value })
   }
 }
 

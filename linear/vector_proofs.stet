@@ -1,0 +1,141 @@
+// Facts about dot products.
+part of vector
+
+proof fn dot_is_a_total<F: Field>(entries: [Entry<F>], point: Point<F>) {
+  claim dot(entries, point) == total(entries.map(entry => entry.dot(point)))
+
+  if entries.size > 0 { dot_is_a_total(entries[..entries.size - 1], point) }
+}
+
+proof fn dot_ignores_order<F: Field>(a: [Entry<F>], b: [Entry<F>], point: Point<F>) {
+  require is_permutation(a, b)
+  claim dot(a, point) == dot(b, point)
+
+  dot_is_a_total(a, point)
+  dot_is_a_total(b, point)
+  permutation_map(a, b, entry => entry.dot(point))
+  total_ignores_order(a.map(entry => entry.dot(point)), b.map(entry => entry.dot(point)))
+}
+
+pub proof fn dot_of_both<F: Field>(a: [Entry<F>], b: [Entry<F>], point: Point<F>) {
+  claim dot(a + b, point) == dot(a, point).plus(dot(b, point))
+
+  if b.last() is some(last) {
+    dot_of_both(a, b[..b.size - 1], point)
+    regroup_sum(dot(a, point), dot(b[..b.size - 1], point), last.dot(point))
+  }
+}
+
+proof fn reordered_entries_agree<F: Field>(a: [Entry<F>], b: [Entry<F>]) {
+  require is_permutation(a, b)
+  claim agree(a, b)
+
+  prove every point: Point<F> { dot(a, point) == dot(b, point) } by {
+    dot_ignores_order(a, b, point)
+  }
+}
+
+proof fn sum_step<F: Field>(totals: [Entry<F>], entries: [Entry<F>], at: Int) {
+  require 0 <= at < entries.size, agree(totals, entries[..at])
+  claim agree(totals + [entries[at]], entries[..at + 1])
+  claim if entries[at].value.model() == zero<F>() { agree(totals, entries[..at + 1]) }
+}
+
+// The last total takes in an entry of the same column.
+proof fn merging_step<F: Field>(
+  totals: [Entry<F>],
+  entries: [Entry<F>],
+  at: Int,
+  merged: Entry<F>,
+) {
+  spec rest = totals[..totals.size - 1]
+  spec last = totals[totals.size - 1]
+
+  require totals.size > 0, 0 <= at < entries.size, agree(totals, entries[..at])
+  require merged.column == last.column, merged.column == entries[at].column
+  require merged.value.model() == last.value.model().plus(entries[at].value.model())
+
+  claim agree(rest + [merged], entries[..at + 1])
+  claim if merged.value.model() == zero<F>() { agree(rest, entries[..at + 1]) }
+
+  prove every point: Point<F> {
+    dot(rest, point).plus(merged.dot(point)) == dot(entries[..at + 1], point)
+  } by {
+    distribute(point.at(merged.column), last.value.model(), entries[at].value.model())
+    regroup_sum(dot(rest, point), last.dot(point), entries[at].dot(point))
+  }
+}
+
+// Entries of `base` are copied to the sum.
+proof fn copying_step<F: Field>(
+  sum: [Entry<F>],
+  base: [Entry<F>],
+  start: Int,
+  end: Int,
+  factor: F,
+  other: [Entry<F>],
+) {
+  require 0 <= start <= end <= base.size, is_plus_multiple(sum, base[..start], factor, other)
+  claim is_plus_multiple(sum + base[start..end], base[..end], factor, other)
+
+  prove every point: Point<F> {
+    dot(sum + base[start..end], point)
+      == dot(base[..end], point).plus(factor.model().times(dot(other, point)))
+  } by {
+    dot_of_both(sum, base[start..end], point)
+    dot_of_both(base[..start], base[start..end], point)
+    regroup_sum(
+      dot(base[..start], point),
+      dot(base[start..end], point),
+      factor.model().times(dot(other, point)),
+    )
+  }
+}
+
+// A multiple of one entry of `other` joins the sum, with the entry of `base` in that column if
+// there is one.
+proof fn multiple_step<F: Field>(
+  sum: [Entry<F>],
+  base: [Entry<F>],
+  start: Int,
+  end: Int,
+  factor: F,
+  other: [Entry<F>],
+  at: Int,
+  value: F,
+) {
+  spec multiple = factor.model().times(other[at].value.model())
+  spec entry = Entry { column: other[at].column, value }
+
+  require 0 <= start <= end <= base.size, 0 <= at < other.size
+  require is_plus_multiple(sum, base[..start], factor, other[..at])
+  require if end == start {
+    value.model() == multiple
+  } else {
+    end == start + 1
+      and base[start].column == entry.column
+      and value.model() == multiple.plus(base[start].value.model())
+  }
+
+  claim is_plus_multiple(sum + [entry], base[..end], factor, other[..at + 1])
+  claim if value.model() == zero<F>() {
+    is_plus_multiple(sum, base[..end], factor, other[..at + 1])
+  }
+
+  prove every point: Point<F> {
+    dot(sum, point).plus(entry.dot(point))
+      == dot(base[..end], point).plus(factor.model().times(dot(other[..at + 1], point)))
+  } by {
+    own = dot(base[..start], point)
+    earlier = factor.model().times(dot(other[..at], point))
+    added = factor.model().times(other[at].dot(point))
+    regroup_product(factor.model(), other[at].value.model(), point.at(entry.column))
+    distribute(factor.model(), dot(other[..at], point), other[at].dot(point))
+    regroup_sum(own, earlier, added)
+    if end > start {
+      distribute(point.at(entry.column), multiple, base[start].value.model())
+      regroup_sum(own.plus(earlier), added, base[start].dot(point))
+      regroup_sum(own, earlier.plus(added), base[start].dot(point))
+    }
+  }
+}
