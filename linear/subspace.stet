@@ -1,6 +1,11 @@
 // Linear subspaces in reduced row echelon form. All of the package's elimination is done here.
+part subspace_proofs
+
 import ../fields/field { Field }
-import ./vector { Entry, Vector, transpose }
+import ../fields/scalar { Scalar, distribute, one, opposites, regroup_product, regroup_sum, zero }
+import ./vector {
+  Entry, Point, Vector, dot_of_both, dot_sum, has_column, is_plus_multiple, transpose,
+}
 
 // The basis has a row for each column that has a tail: a 1 in that column, which is the row's
 // *pivot*, and then the tail. A subspace has only one such basis in which no tail touches a pivot.
@@ -29,14 +34,43 @@ spec fn is_reduced_from<F: Field>(tails: [Vector<F>?], start: Int) -> Bool {
   }
 }
 
+// Read as equations, these vectors all hold at the point.
+pub spec fn all_vanish<F: Field>(vectors: [Vector<F>], point: Point<F>) -> Bool {
+  every vector in vectors { vector.dot(point) == zero<F>() }
+}
+
+spec fn row_vanishes<F: Field>(pivot: Int, tail: Vector<F>, point: Point<F>) -> Bool {
+  point.at(pivot).plus(tail.dot(point)) == zero<F>()
+}
+
+spec fn vanish_from<F: Field>(tails: [Vector<F>?], start: Int, point: Point<F>) -> Bool {
+  every pivot in 0..tails.size {
+    if pivot >= start and tails[pivot] is some(tail) { row_vanishes(pivot, tail, point) }
+  }
+}
+
+// Says that the point solves each row of the basis.
+pub spec fn Subspace.vanishes_at(self, point: Point<F>) -> Bool { vanish_from(@tails, 0, point) }
+
 // Returns the smallest subspace that has all of these vectors.
 pub fn Subspace.spanned_by(width: Size, take vectors: List<Vector<F>>) -> Subspace<F> {
+  claim result.width() == width
+
+  // Elimination loses no solution, and makes none up.
+  claim every point: Point<F> { result.vanishes_at(point) == all_vanish(vectors, point) }
+
   var tails = eliminate_forward(width, vectors)
   for pivot in reverse 0..width {
     // A tail only touches later pivots, whose own tails are already reduced.
     invariant tails.size == width and is_triangular(tails) and is_reduced_from(tails, pivot)
+    invariant every point: Point<F> {
+      vanish_from(tails, 0, point) == all_vanish(old vectors, point)
+    }
 
-    if tails[pivot] is some(tail) { tails[pivot] = without_pivots(tail, tails) }
+    tail = tails[pivot] else continue
+    reduced = without_pivots(tail, tails)
+    proof replacing_a_tail(tails, pivot, reduced)
+    tails[pivot] = reduced
   }
 
   Subspace { tails }
@@ -62,8 +96,14 @@ pub fn Subspace.is_pivot(self, column: Size) -> Bool { @tails[column] is not non
 
 // Returns the rows of the basis, in order of their pivots.
 pub fn Subspace.basis(self) -> List<Vector<F>> {
+  claim every point: Point<F> { all_vanish(result, point) == @vanishes_at(point) }
+
   var rows = List<Vector<F>>()
   for pivot, each in @tails {
+    invariant every point: Point<F> {
+      all_vanish(rows, point) == vanish_from(@tails[..pivot], 0, point)
+    }
+
     if each is some(tail) {
       rows.push(tail.plus_multiple(F.from_int(1), Vector.unit(pivot)))
     }
@@ -119,14 +159,23 @@ fn without_pivots<F: Field>(vector: Vector<F>, tails: [Vector<F>?]) -> Vector<F>
     is_off_pivots(result.entries, tails) and every entry in result.entries { entry.column >= start }
   }
 
+  claim every point: Point<F> {
+    if vanish_from(tails, start, point) { result.dot(point) == vector.dot(point) }
+  }
+
   var parts = List<Entry<F>>()
-  for entry in vector.entries {
+  for at, entry in vector.entries {
     invariant if is_ready {
       is_off_pivots(parts, tails) and every part in parts { part.column >= start }
     }
 
+    invariant agree_on_solutions(tails, start, parts, vector.entries[..at])
+
     if tails[entry.column] is some(tail) {
-      tail.add_multiple_to(edit parts, entry.value.neg())
+      spec before = parts
+      factor = entry.value.neg()
+      tail.add_multiple_to(edit parts, factor)
+      proof substituting_a_tail(tails, start, before, parts, vector.entries, at, factor)
     } else {
       parts.push(entry)
     }
@@ -144,13 +193,32 @@ spec fn is_filed<F: Field>(waiting: [List<Waiting<F>>]) -> Bool {
   }
 }
 
+spec fn Waiting.vanishes(self, column: Int, point: Point<F>) -> Bool {
+  @first.model().times(point.at(column)).plus(@rest.dot(point)) == zero<F>()
+}
+
+spec fn group_vanishes<F: Field>(column: Int, group: [Waiting<F>], point: Point<F>) -> Bool {
+  every row in group { row.vanishes(column, point) }
+}
+
+spec fn waiting_vanish<F: Field>(waiting: [List<Waiting<F>>], point: Point<F>) -> Bool {
+  every column in 0..waiting.size { group_vanishes(column, waiting[column], point) }
+}
+
 // The first half of Gaussian elimination. Returns the tails of a basis, which may touch later
 // pivots.
 fn eliminate_forward<F: Field>(width: Size, take rows: List<Vector<F>>) -> List<Vector<F>?> {
   claim result.size == width and is_triangular(result)
+  claim every point: Point<F> { vanish_from(result, 0, point) == all_vanish(rows, point) }
 
   var waiting = List.filled(width, List<Waiting<F>>()), tails = List<Vector<F>?>()
-  for row in take rows { enqueue(edit waiting, row) }
+  for at, row in take rows {
+    invariant every point: Point<F> {
+      waiting_vanish(waiting, point) == all_vanish((old rows)[..at], point)
+    }
+
+    enqueue(edit waiting, row)
+  }
 
   for column in 0..width {
     invariant waiting.size == width and is_filed(waiting) and tails.size == column
@@ -158,6 +226,13 @@ fn eliminate_forward<F: Field>(width: Size, take rows: List<Vector<F>>) -> List<
       if tails[pivot] is some(tail) { is_between(tail, pivot, width) }
     }
 
+    invariant every earlier in 0..column { waiting[earlier].is_empty() }
+    invariant every point: Point<F> {
+      (vanish_from(tails, 0, point) and waiting_vanish(waiting, point))
+        == all_vanish(old rows, point)
+    }
+
+    spec filed = waiting
     var group = replace(edit waiting[column], [])
     best = group.find_min_by(row => cost_as_pivot(row.rest)) else {
       tails.push(none)
@@ -165,9 +240,33 @@ fn eliminate_forward<F: Field>(width: Size, take rows: List<Vector<F>>) -> List<
     }
 
     chosen = group.swap_remove(best)
-    tail = chosen.rest.scaled(chosen.first.inverse() else panic("only 0 has no inverse"))
-    for row in group {
-      enqueue(edit waiting, row.rest.plus_multiple(row.first.neg(), tail))
+    inverse = chosen.first.inverse() else panic("only 0 has no inverse")
+    tail = chosen.rest.scaled(inverse)
+    proof scaling_keeps_solutions(column, chosen, inverse, tail)
+    spec later = waiting
+    prove every point: Point<F> {
+      waiting_vanish(filed, point)
+        == (waiting_vanish(later, point)
+          and row_vanishes(column, tail, point)
+          and group_vanishes(column, group, point))
+    } by {
+      taking_a_group(filed, column, best, point)
+    }
+
+    for at, row in group {
+      invariant waiting.size == width and is_filed(waiting)
+      invariant every earlier in 0..=column { waiting[earlier].is_empty() }
+      invariant every point: Point<F> {
+        if row_vanishes(column, tail, point) {
+          waiting_vanish(waiting, point)
+            == (waiting_vanish(later, point) and group_vanishes(column, group[..at], point))
+        }
+      }
+
+      factor = row.first.neg()
+      reduced = row.rest.plus_multiple(factor, tail)
+      proof subtracting_keeps_solutions(column, row, factor, tail, reduced)
+      enqueue(edit waiting, reduced)
     }
 
     tails.push(tail)
@@ -180,9 +279,18 @@ fn enqueue<F: Field>(edit waiting: List<List<Waiting<F>>>, take row: Vector<F>) 
   require if row.entries.last() is some(last) { last.column < waiting.size }
   claim waiting.size == old waiting.size
   claim if is_filed(old waiting) { is_filed(waiting) }
+  claim every column in 0..waiting.size {
+    if not has_column(row.entries, column) { identical(waiting[column], (old waiting)[column]) }
+  }
+
+  claim every point: Point<F> {
+    waiting_vanish(waiting, point)
+      == (waiting_vanish(old waiting, point) and row.dot(point) == zero<F>())
+  }
 
   var rest = row
   first = rest.pop_first() else return
+  proof filing_a_row(waiting, first, rest)
   waiting[first.column].push(Waiting { first: first.value, rest })
 }
 

@@ -47,17 +47,17 @@ pub spec fn Entry.dot(self, point: Point<F>) -> Scalar<F> {
   @value.model().times(point.at(@column))
 }
 
-pub spec fn dot<F: Field>(entries: [Entry<F>], point: Point<F>) -> Scalar<F> {
+pub spec fn dot_sum<F: Field>(entries: [Entry<F>], point: Point<F>) -> Scalar<F> {
   claim is_scalar(result)
 
   last = entries.last() else return zero<F>()
-  dot(entries[..entries.size - 1], point).plus(last.dot(point))
+  dot_sum(entries[..entries.size - 1], point).plus(last.dot(point))
 }
 
-pub spec fn Vector.dot(self, point: Point<F>) -> Scalar<F> { dot(@entries, point) }
+pub spec fn Vector.dot(self, point: Point<F>) -> Scalar<F> { dot_sum(@entries, point) }
 
 pub spec fn agree<F: Field>(a: [Entry<F>], b: [Entry<F>]) -> Bool {
-  every point: Point<F> { dot(a, point) == dot(b, point) }
+  every point: Point<F> { dot_sum(a, point) == dot_sum(b, point) }
 }
 
 // Says that `sum` is `base + factor * other`.
@@ -68,7 +68,7 @@ pub spec fn is_plus_multiple<F: Field>(
   other: [Entry<F>],
 ) -> Bool {
   every point: Point<F> {
-    dot(sum, point) == dot(base, point).plus(factor.model().times(dot(other, point)))
+    dot_sum(sum, point) == dot_sum(base, point).plus(factor.model().times(dot_sum(other, point)))
   }
 }
 

@@ -2,14 +2,14 @@
 part of vector
 
 proof fn dot_is_a_total<F: Field>(entries: [Entry<F>], point: Point<F>) {
-  claim dot(entries, point) == total(entries.map(entry => entry.dot(point)))
+  claim dot_sum(entries, point) == total(entries.map(entry => entry.dot(point)))
 
   if entries.size > 0 { dot_is_a_total(entries[..entries.size - 1], point) }
 }
 
 proof fn dot_ignores_order<F: Field>(a: [Entry<F>], b: [Entry<F>], point: Point<F>) {
   require is_permutation(a, b)
-  claim dot(a, point) == dot(b, point)
+  claim dot_sum(a, point) == dot_sum(b, point)
 
   dot_is_a_total(a, point)
   dot_is_a_total(b, point)
@@ -18,11 +18,11 @@ proof fn dot_ignores_order<F: Field>(a: [Entry<F>], b: [Entry<F>], point: Point<
 }
 
 pub proof fn dot_of_both<F: Field>(a: [Entry<F>], b: [Entry<F>], point: Point<F>) {
-  claim dot(a + b, point) == dot(a, point).plus(dot(b, point))
+  claim dot_sum(a + b, point) == dot_sum(a, point).plus(dot_sum(b, point))
 
   if b.last() is some(last) {
     dot_of_both(a, b[..b.size - 1], point)
-    regroup_sum(dot(a, point), dot(b[..b.size - 1], point), last.dot(point))
+    regroup_sum(dot_sum(a, point), dot_sum(b[..b.size - 1], point), last.dot(point))
   }
 }
 
@@ -30,7 +30,7 @@ proof fn reordered_entries_agree<F: Field>(a: [Entry<F>], b: [Entry<F>]) {
   require is_permutation(a, b)
   claim agree(a, b)
 
-  prove every point: Point<F> { dot(a, point) == dot(b, point) } by {
+  prove every point: Point<F> { dot_sum(a, point) == dot_sum(b, point) } by {
     dot_ignores_order(a, b, point)
   }
 }
@@ -59,10 +59,10 @@ proof fn merging_step<F: Field>(
   claim if merged.value.model() == zero<F>() { agree(rest, entries[..at + 1]) }
 
   prove every point: Point<F> {
-    dot(rest, point).plus(merged.dot(point)) == dot(entries[..at + 1], point)
+    dot_sum(rest, point).plus(merged.dot(point)) == dot_sum(entries[..at + 1], point)
   } by {
     distribute(point.at(merged.column), last.value.model(), entries[at].value.model())
-    regroup_sum(dot(rest, point), last.dot(point), entries[at].dot(point))
+    regroup_sum(dot_sum(rest, point), last.dot(point), entries[at].dot(point))
   }
 }
 
@@ -79,15 +79,15 @@ proof fn copying_step<F: Field>(
   claim is_plus_multiple(sum + base[start..end], base[..end], factor, other)
 
   prove every point: Point<F> {
-    dot(sum + base[start..end], point)
-      == dot(base[..end], point).plus(factor.model().times(dot(other, point)))
+    dot_sum(sum + base[start..end], point)
+      == dot_sum(base[..end], point).plus(factor.model().times(dot_sum(other, point)))
   } by {
     dot_of_both(sum, base[start..end], point)
     dot_of_both(base[..start], base[start..end], point)
     regroup_sum(
-      dot(base[..start], point),
-      dot(base[start..end], point),
-      factor.model().times(dot(other, point)),
+      dot_sum(base[..start], point),
+      dot_sum(base[start..end], point),
+      factor.model().times(dot_sum(other, point)),
     )
   }
 }
@@ -123,14 +123,14 @@ proof fn multiple_step<F: Field>(
   }
 
   prove every point: Point<F> {
-    dot(sum, point).plus(entry.dot(point))
-      == dot(base[..end], point).plus(factor.model().times(dot(other[..at + 1], point)))
+    dot_sum(sum, point).plus(entry.dot(point))
+      == dot_sum(base[..end], point).plus(factor.model().times(dot_sum(other[..at + 1], point)))
   } by {
-    own = dot(base[..start], point)
-    earlier = factor.model().times(dot(other[..at], point))
+    own = dot_sum(base[..start], point)
+    earlier = factor.model().times(dot_sum(other[..at], point))
     added = factor.model().times(other[at].dot(point))
     regroup_product(factor.model(), other[at].value.model(), point.at(entry.column))
-    distribute(factor.model(), dot(other[..at], point), other[at].dot(point))
+    distribute(factor.model(), dot_sum(other[..at], point), other[at].dot(point))
     regroup_sum(own, earlier, added)
     if end > start {
       distribute(point.at(entry.column), multiple, base[start].value.model())
