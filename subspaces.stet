@@ -10,6 +10,11 @@ import ./fields/modular
 import ./fields/rational
 import ./flats/flat
 import ./flats/variables
+import ./fields/scalar
+
+pub type Valuation<F: Field> = expression.Valuation<F>
+
+pub type Scalar<F: Field> = scalar.Scalar<F>
 
 pub trait Field = field.Field
 pub type Rational = rational.Rational

@@ -1,10 +1,14 @@
 // Linear expressions and equations over named variables.
-part parsing
+part parsing, expression_proofs
 
 import scan { ParseError, Scanner }
 import unicode
 import ../fields/field { Field }
 import ../fields/rational { Rational }
+import ../fields/scalar {
+  Scalar, difference_is_zero, distribute, is_scalar, regroup_product, regroup_sum, total,
+  total_ignores_order, total_of_both, zero,
+}
 
 pub data Term<F: Field = Rational> { coefficient: F, variable: Text }
 
@@ -17,22 +21,65 @@ pub type Expression<F: Field = Rational> {
 
 Expression is Equal
 
+// A number for every name, which is 0 for those that aren't listed. The claims use these as the
+// points of a set.
+pub spec data Valuation<F: Field> { names: List<Text>, values: List<Scalar<F>> }
+
+pub spec fn Valuation.of(self, name: Text) -> Scalar<F> {
+  opaque
+
+  claim is_scalar(result)
+
+  at = @names.find(name) else return zero<F>()
+  if at < @values.size and is_scalar(@values[at]) { @values[at] } else { zero<F>() }
+}
+
+pub spec fn Term.at(self, point: Valuation<F>) -> Scalar<F> {
+  @coefficient.model().times(point.of(@variable))
+}
+
+pub spec fn sum_at<F: Field>(terms: [Term<F>], point: Valuation<F>) -> Scalar<F> {
+  claim is_scalar(result)
+
+  last = terms.last() else return zero<F>()
+  sum_at(terms[..terms.size - 1], point).plus(last.at(point))
+}
+
+pub spec fn Expression.at(self, point: Valuation<F>) -> Scalar<F> {
+  sum_at(@terms, point).plus(@constant.model())
+}
+
 // Returns the sum of the terms and the constant. Terms may share a variable.
 pub fn Expression.new(terms: [Term<F>], take constant: F) -> Expression<F> {
+  claim every point: Valuation<F> {
+    result.at(point) == sum_at(terms, point).plus(constant.model())
+  }
+
   var totals = List<Term<F>>()
-  for term in take terms.sorted_by(each => each.variable[..]) {
-    if edit totals.last() is some(total) and total.variable == term.variable {
-      total.coefficient = total.coefficient.add(term.coefficient)
+  sorted = terms.sorted_by(each => each.variable[..])
+  spec all = sorted
+  proof reordered_terms_agree(all, terms)
+  for at, term in take sorted {
+    invariant agree(totals, all[..at])
+
+    spec before = totals
+    if edit totals.last() is some(last) and last.variable == term.variable {
+      last.coefficient = last.coefficient.add(term.coefficient)
+      proof merging_step(before, all, at, last)
     } else {
       totals.push(term)
     }
   }
 
+  spec merged = totals
   totals.retain(term => not term.coefficient.is_zero())
+  proof zeros_add_nothing(merged)
   Expression { terms: totals, constant }
 }
 
 pub fn Expression.variable(name: Str) -> Expression<F> {
+  claim every point: Valuation<F> { result.at(point) == point.of(name) }
+
   Expression([Term { coefficient: F.from_int(1), variable: name }], F.from_int(0))
 }
 
@@ -42,21 +89,50 @@ pub fn Expression.number(take value: F) -> Expression<F> {
 
 // Adds up many expressions, faster than `add` would.
 pub fn Expression.sum(parts: [Expression<F>]) -> Expression<F> {
+  claim every point: Valuation<F> {
+    result.at(point) == total(parts.map(part => part.at(point)))
+  } by {
+    sum_of_parts(parts, point)
+  }
+
   var constant = F.from_int(0)
-  for part in parts { constant = constant.add(part.constant) }
+  for at, part in parts {
+    invariant constant.model() == total(parts[..at].map(each => each.constant.model()))
+
+    constant = constant.add(part.constant)
+  }
+
   Expression(parts.flat_map(part => part.terms), constant)
 }
 
 pub fn Expression.add(self, other: Expression<F>) -> Expression<F> {
+  claim every point: Valuation<F> { result.at(point) == @at(point).plus(other.at(point)) } by {
+    sum_of_two(@terms, @constant.model(), other.terms, other.constant.model(), point)
+  }
+
   Expression(@terms + other.terms, @constant.add(other.constant))
 }
 
 pub fn Expression.sub(self, other: Expression<F>) -> Expression<F> {
+  claim every point: Valuation<F> {
+    result.at(point) == @at(point).plus(other.at(point).negated())
+  }
+
   @add(other.scaled(F.from_int(-1)))
 }
 
 pub fn Expression.scaled(self, factor: F) -> Expression<F> {
+  claim every point: Valuation<F> { result.at(point) == factor.model().times(@at(point)) }
+
   terms = @terms.map(term => Term { ..term, coefficient: factor.mul(term.coefficient) })
+  prove every point: Valuation<F> {
+    sum_at(terms, point).plus(factor.model().times(@constant.model()))
+      == factor.model().times(@at(point))
+  } by {
+    scaled_terms(@terms, factor.model(), terms, point)
+    distribute(factor.model(), sum_at(@terms, point), @constant.model())
+  }
+
   Expression(terms, factor.mul(@constant))
 }
 
@@ -94,8 +170,22 @@ fn split_sign(number: Str) -> (Bool, Text) {
 // left and its constant on the right.
 pub data Equation<F: Field = Rational> { difference: Expression<F> }
 
+pub spec fn Equation.holds_at(self, point: Valuation<F>) -> Bool {
+  @difference.at(point) == zero<F>()
+}
+
+pub spec fn all_hold<F: Field>(equations: [Equation<F>], point: Valuation<F>) -> Bool {
+  every equation in equations { equation.holds_at(point) }
+}
+
 // Returns the equation `left = right`.
 pub fn Equation.new(left: Expression<F>, right: Expression<F>) -> Equation<F> {
+  claim every point: Valuation<F> {
+    result.holds_at(point) == (left.at(point) == right.at(point))
+  } by {
+    difference_is_zero(left.at(point), right.at(point))
+  }
+
   Equation { difference: left.sub(right) }
 }
 

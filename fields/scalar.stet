@@ -103,6 +103,14 @@ proof fn about_products<F: Field>(a: Scalar<F>, b: Scalar<F>) {
   regroup_sum(a.times(b), a.times(b), a.times(b).negated())
 }
 
+pub proof fn difference_is_zero<F: Field>(a: Scalar<F>, b: Scalar<F>) {
+  require is_scalar(a), is_scalar(b)
+  claim (a.plus(b.negated()) == zero<F>()) == (a == b)
+
+  opposites(b, a)
+  regroup_sum(a, b.negated(), b)
+}
+
 pub spec fn total<F: Field>(parts: [Scalar<F>]) -> Scalar<F> {
   claim is_scalar(result) by { about_zero_and_one<F>() }
 
