@@ -111,6 +111,13 @@ pub proof fn difference_is_zero<F: Field>(a: Scalar<F>, b: Scalar<F>) {
   regroup_sum(a, b.negated(), b)
 }
 
+pub proof fn minus_one_is_not_zero<F: Field>() {
+  claim if F.is_faithful() { zero<F>().plus(F.model_of_int(-1)) != zero<F>() }
+
+  opposites(one<F>(), one<F>())
+  laws(F.model_of_int(-1), one<F>(), one<F>())
+}
+
 pub spec fn total<F: Field>(parts: [Scalar<F>]) -> Scalar<F> {
   claim is_scalar(result) by { about_zero_and_one<F>() }
 

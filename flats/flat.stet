@@ -2,10 +2,11 @@
 part solving, spanning, projecting, reading, mapping
 
 import ../algebra/contradiction { Contradiction, Multiple }
-import ../algebra/expression { Equation, Expression }
+import ../algebra/expression { Equation, Expression, Valuation, all_hold }
 import ../fields/field { Field }
 import ../fields/rational { Rational }
-import ../linear/subspace { Subspace, find_combination }
+import ../fields/scalar { minus_one_is_not_zero, one, zero }
+import ../linear/subspace { Subspace, all_vanish, find_combination }
 import ../linear/vector { Vector, transpose }
 import ./variables { Coordinates, VariableError, Variables }
 
@@ -15,33 +16,59 @@ import ./variables { Coordinates, VariableError, Variables }
 // They depend only on the set, so `==` compares sets, and a Flat can be the key of a Map.
 pub type Flat<F: Field = Rational> { scope: Variables, relations: Subspace<F> }
   claim @relations.width() == @scope.width()
+  claim if @relations.is_pivot(@scope.constant_column()) { @relations.is_whole() }
 
 Flat is Equal
 
+// Says that the point is in the set, whatever it gives the variables that the set doesn't have.
+pub spec fn Flat.holds_at(self, point: Valuation<F>) -> Bool {
+  @relations.vanishes_at(@scope.point(point))
+}
+
 // Returns the whole space, in which each variable is free.
 pub fn Flat.everything(variables: [Text]) -> Flat<F> {
+  claim if F.is_faithful() {
+    every point: Valuation<F> { result.holds_at(point) }
+  }
+
   Flat.from_relations(Variables(variables), [])
 }
 
 // Returns the set that has no points.
-pub fn Flat.empty(variables: [Text]) -> Flat<F> { Flat.nowhere(Variables(variables)) }
+pub fn Flat.empty(variables: [Text]) -> Flat<F> {
+  claim result.is_empty()
+
+  Flat.nowhere(Variables(variables))
+}
 
 // Every expression is a relation of the empty set, so it needs no special case in a span or a map.
 fn Flat.nowhere(take scope: Variables) -> Flat<F> {
-  units = List.filled_by(scope.width(), column => Vector<F>.unit(column))
-  Flat { relations: Subspace.spanned_by(scope.width(), units), scope }
+  Flat { relations: Subspace.whole(scope.width()), scope }
 }
 
 // Returns the set on which each of these encoded expressions is 0.
 fn Flat.from_relations(take scope: Variables, take rows: List<Vector<F>>) -> Flat<F> {
+  claim result.scope == scope
+  claim if F.is_faithful() {
+    every point: Valuation<F> {
+      result.holds_at(point) == all_vanish(rows, scope.point(point))
+    }
+  }
+
   Flat.canonical(Subspace.spanned_by(scope.width(), rows), scope)
 }
 
 fn Flat.canonical(take relations: Subspace<F>, take scope: Variables) -> Flat<F> {
   require relations.width() == scope.width()
+  claim result.scope == scope
+  claim if F.is_faithful() {
+    every point: Valuation<F> {
+      result.holds_at(point) == relations.vanishes_at(scope.point(point))
+    }
+  }
 
-  flat = Flat { scope, relations }
-  if flat.is_empty() { Flat.nowhere(flat.scope) } else { flat }
+  is_empty = relations.is_pivot(scope.constant_column())
+  if is_empty { Flat.nowhere(scope) } else { Flat { scope, relations } }
 }
 
 // Returns the names of the variables, in order.
@@ -58,6 +85,11 @@ pub fn Flat.dimension(self) -> Size? {
 // them. Each one's first variable has the coefficient 1, and appears in none of the others. The
 // empty set has just `0 = 1`.
 pub fn Flat.equations(self) -> List<Equation<F>> {
+  claim if F.is_faithful() {
+    every point: Valuation<F> { all_hold(result, point) == @holds_at(point) }
+  }
+
+  proof minus_one_is_not_zero<F>()
   if @is_empty() { return [Equation.impossible()] }
   @relations.basis().map(row => Equation { difference: @scope.decode(row) })
 }

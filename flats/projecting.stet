@@ -10,6 +10,14 @@ pub fn Flat.project(self, onto: [Text]) -> Flat<F> fails VariableError {
 
 // Adds variables, which are free. Any that the set already has are left as they are.
 pub fn Flat.extend(self, variables: [Text]) -> Flat<F> {
+  claim every name: Text {
+    result.variables().has(name) == (@variables().has(name) or variables.has(name))
+  }
+
+  claim if F.is_faithful() {
+    every point: Valuation<F> { result.holds_at(point) == @holds_at(point) }
+  }
+
   scope = Variables(@variables() + variables)
   Flat.from_relations(scope, @relations.basis().map(row => @scope.translate(row, scope)))
 }

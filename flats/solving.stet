@@ -12,6 +12,14 @@ pub type Solution<F: Field = Rational> {
 // Finds the points over these variables that satisfy all of the equations.
 pub fn Flat.solve(variables: [Text], equations: [Equation<F>]) -> Solution<F> fails VariableError {
   claim if succeeds and result.contradiction is some(reason) { quotes(reason.multiples, equations) }
+  claim succeeds == mention_only(equations, variables)
+  claim if succeeds {
+    every name: Text { result.flat.variables().has(name) == variables.has(name) }
+  }
+
+  claim if succeeds and F.is_faithful() {
+    every point: Valuation<F> { result.flat.holds_at(point) == all_hold(equations, point) }
+  }
 
   scope = Variables(variables)
   rows = equations.map(equation => scope.encode(equation.difference))
@@ -25,14 +33,32 @@ pub fn Flat.solve(variables: [Text], equations: [Equation<F>]) -> Solution<F> fa
 // Finds the points of this set that also satisfy the equations. A contradiction's positions are in
 // `self.equations() + equations`.
 pub fn Flat.constrain(self, equations: [Equation<F>]) -> Solution<F> fails VariableError {
+  claim if succeeds and F.is_faithful() {
+    every point: Valuation<F> {
+      result.flat.holds_at(point) == (@holds_at(point) and all_hold(equations, point))
+    }
+  }
+
   Flat.solve(@variables(), @equations() + equations)
 }
 
 // Finds the points that are in both sets, over the variables of both. A contradiction's positions
 // are in `self.equations() + other.equations()`.
 pub fn Flat.intersect(self, other: Flat<F>) -> Solution<F> {
+  claim if F.is_faithful() {
+    every point: Valuation<F> {
+      result.flat.holds_at(point) == (@holds_at(point) and other.holds_at(point))
+    }
+  }
+
   Flat.solve(@variables() + other.variables(), @equations() + other.equations()) catch _ {
     panic("a flat's equations only mention its own variables")
+  }
+}
+
+spec fn mention_only<F: Field>(equations: [Equation<F>], variables: [Text]) -> Bool {
+  every equation in equations {
+    every term in equation.difference.terms { variables.has(term.variable) }
   }
 }
 

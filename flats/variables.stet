@@ -1,8 +1,9 @@
 // Translates between named variables and the columns of vectors.
-import ../algebra/expression { Expression, Term }
+import ../algebra/expression { Expression, Term, Valuation, sum_at }
 import ../fields/field { Field }
 import ../fields/rational { Rational }
-import ../linear/vector { Entry, Vector }
+import ../fields/scalar { one, zero }
+import ../linear/vector { Entry, Point, Vector, dot_sum }
 
 // A value for each of some variables: a point or a direction.
 pub type Coordinates<F: Field = Rational> = Map<Text, F>
@@ -41,7 +42,45 @@ pub fn Variables.constant_column(self) -> Size { @names.size }
 
 pub fn Variables.width(self) -> Size { @names.size + 1 }
 
+// Returns the point that has each variable's value in its column, and a 1 for the constants.
+pub spec fn Variables.point<F: Field>(self, valuation: Valuation<F>) -> Point<F> {
+  opaque
+
+  claim every column in 0..@names.size { result.at(column) == valuation.of(@names[column]) }
+  claim result.at(@names.size) == one<F>()
+
+  Point { values: @names.map(name => valuation.of(name)) + [one<F>()] }
+}
+
+// Reads a point of `other` in these columns. A variable that it lacks is 0.
+pub spec fn Variables.point_from<F: Field>(self, other: Variables, point: Point<F>) -> Point<F> {
+  opaque
+
+  claim every column in 0..@names.size {
+    result.at(column) == point.at(other.names.find(@names[column]) else -1)
+  }
+
+  claim result.at(@names.size) == point.at(other.names.size)
+
+  Point {
+    values: @names.map(name => point.at(other.names.find(name) else -1))
+      + [point.at(other.names.size)],
+  }
+}
+
+pub spec fn Variables.is_within(self, other: Variables) -> Bool {
+  every name in @names { other.names.has(name) }
+}
+
 pub fn Variables.find(self, name: Str) -> Size? {
+  claim if result is some(at) {
+    at < @names.size and @names[at] == name
+  } else {
+    not @names.has(name)
+  }
+
+  claim result == @names.find(name)
+
   at = @names.partition_point(each => each < name)
   if at < @names.size and @names[at] == name { at } else { none }
 }
@@ -56,17 +95,36 @@ pub fn Variables.check_known(self, names: [Text]) fails VariableError {
 
 pub fn Variables.encode<F: Field>(self, expression: Expression<F>) -> Vector<F>
     fails VariableError {
-  var entries = expression.terms.map(term => {
-    Entry { column: @column(term.variable), value: term.coefficient }
-  })
+  claim succeeds == every term in expression.terms { @names.has(term.variable) }
+  claim if succeeds {
+    every point: Valuation<F> { result.dot(@point(point)) == expression.at(point) }
+  }
+
+  var entries = List<Entry<F>>()
+  for at, term in expression.terms {
+    invariant every point: Valuation<F> {
+      dot_sum(entries, @point(point)) == sum_at(expression.terms[..at], point)
+    }
+
+    entries.push(Entry { column: @column(term.variable), value: term.coefficient })
+  }
 
   entries.push(Entry { column: @constant_column(), value: expression.constant })
   Vector.sum(entries)
 }
 
 pub fn Variables.decode<F: Field>(self, vector: Vector<F>) -> Expression<F> {
+  claim every point: Valuation<F> { result.at(point) == vector.dot(@point(point)) }
+
   var terms = List<Term<F>>(), constant = F.from_int(0)
-  for entry in vector.entries {
+  for at, entry in vector.entries {
+    // The constant can only be the last entry.
+    invariant constant.model() == zero<F>()
+      or (at > 0 and vector.entries[at - 1].column == @names.size)
+    invariant every point: Valuation<F> {
+      sum_at(terms, point).plus(constant.model()) == dot_sum(vector.entries[..at], @point(point))
+    }
+
     if entry.column == @constant_column() {
       constant = entry.value
     } else {
@@ -98,6 +156,14 @@ pub fn Variables.decode_coordinates<F: Field>(self, vector: Vector<F>) -> Coordi
 
 // Returns the vector in the columns of `target`, without the variables that aren't there.
 pub fn Variables.translate<F: Field>(self, vector: Vector<F>, target: Variables) -> Vector<F> {
+  claim if vector.fits(@width()) {
+    every point: Point<F> { result.dot(point) == vector.dot(@point_from(target, point)) }
+  }
+
+  claim if vector.fits(@width()) and @is_within(target) {
+    every point: Valuation<F> { result.dot(target.point(point)) == vector.dot(@point(point)) }
+  }
+
   vector.moved(column => {
     if column == @constant_column() {
       target.constant_column()

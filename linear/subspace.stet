@@ -76,8 +76,21 @@ pub fn Subspace.spanned_by(width: Size, take vectors: List<Vector<F>>) -> Subspa
   Subspace { tails }
 }
 
+// Returns the subspace of all vectors.
+pub fn Subspace.whole(width: Size) -> Subspace<F> {
+  claim result.width() == width and result.is_whole()
+
+  Subspace { tails: List.filled(width, some(Vector<F>.sum([]))) }
+}
+
+pub spec fn Subspace.is_whole(self) -> Bool {
+  every tail in @tails { tail is not none }
+}
+
 // Returns the subspace of all vectors whose dot product with each of these is 0.
 pub fn Subspace.annihilator(width: Size, vectors: [Vector<F>]) -> Subspace<F> {
+  claim result.width() == width
+
   // A kernel's vectors end in their free columns, where a basis has to start with its pivots. So
   // working in mirror image gives a kernel that needs no second elimination.
   kernel = Subspace.spanned_by(width, mirrored(width, vectors)).kernel()
@@ -96,6 +109,7 @@ pub fn Subspace.is_pivot(self, column: Size) -> Bool { @tails[column] is not non
 
 // Returns the rows of the basis, in order of their pivots.
 pub fn Subspace.basis(self) -> List<Vector<F>> {
+  claim every row in result { row.fits(@width()) }
   claim every point: Point<F> { all_vanish(result, point) == @vanishes_at(point) }
 
   var rows = List<Vector<F>>()

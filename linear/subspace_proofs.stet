@@ -128,3 +128,11 @@ proof fn replacing_a_tail<F: Field>(tails: [Vector<F>?], pivot: Int, reduced: Ve
     cases vanish_from(tails, pivot + 1, point)
   }
 }
+
+// A pivot in the last column has no tail, so it says that the last coordinate is 0.
+pub proof fn Subspace.last_pivot_is_zero(self, point: Point<F>) {
+  about @vanishes_at(point)
+  claim if @vanishes_at(point) and @tails.last() is some(some(_)) {
+    point.at(@tails.size - 1) == zero<F>()
+  }
+}

@@ -72,6 +72,10 @@ pub spec fn is_plus_multiple<F: Field>(
   }
 }
 
+pub spec fn Vector.fits(self, width: Int) -> Bool {
+  every entry in @entries { entry.column < width }
+}
+
 // Adds up entries that may come in any order, and may share columns.
 pub fn Vector.sum(take entries: List<Entry<F>>) -> Vector<F> {
   claim every entry in result.entries { has_column(old entries, entry.column) }
@@ -201,7 +205,32 @@ pub fn Vector.add_multiple_to(self, edit parts: List<Entry<F>>, factor: F) {
 
 // Moves each entry to another column, or drops it if `destination` returns none.
 pub fn Vector.moved(self, destination: fn(Size) -> Size?) -> Vector<F> {
-  Vector.sum(@entries.filter_map(entry => Entry { ..entry, column: try destination(entry.column) }))
+  claim every source: Point<F> {
+    every target: Point<F> {
+      if every entry in @entries {
+        source.at(entry.column) == target.at(destination(entry.column) else -1)
+      } {
+        result.dot(target) == @dot(source)
+      }
+    }
+  }
+
+  var parts = List<Entry<F>>()
+  for at, entry in @entries {
+    invariant every source: Point<F> {
+      every target: Point<F> {
+        if every each in @entries {
+          source.at(each.column) == target.at(destination(each.column) else -1)
+        } {
+          dot_sum(parts, target) == dot_sum(@entries[..at], source)
+        }
+      }
+    }
+
+    if destination(entry.column) is some(column) { parts.push(Entry { ..entry, column }) }
+  }
+
+  Vector.sum(parts)
 }
 
 // Returns the columns of a matrix that has `width` of them.
