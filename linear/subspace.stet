@@ -1,8 +1,12 @@
 // Linear subspaces in reduced row echelon form. All of the package's elimination is done here.
-part subspace_proofs
+part subspace_proofs, solutions_proofs
 
 import ../fields/field { Field }
 import ../fields/scalar { Scalar, distribute, one, opposites, regroup_product, regroup_sum, zero }
+import ./points {
+  dot_is_linear, dot_of_unit, dot_of_zeros, dot_reads_only_its_columns, equal_dots_mean_identical,
+  moved_along, moved_coordinate, regroup_multiples, unit_point,
+}
 import ./vector {
   Entry, Point, Vector, dot_of_both, dot_sum, has_column, is_plus_multiple, transpose,
 }
@@ -143,7 +147,17 @@ pub fn Subspace.kernel(self) -> List<Vector<F>> {
 // Returns the one vector that touches no pivot, and differs from this one by a member.
 pub fn Subspace.remainder(self, vector: Vector<F>) -> Vector<F> { without_pivots(vector, @tails) }
 
-pub fn Subspace.has(self, vector: Vector<F>) -> Bool { @remainder(vector).is_zero() }
+pub fn Subspace.has(self, vector: Vector<F>) -> Bool {
+  claim if F.is_faithful() {
+    result == every point: Point<F> {
+      if @vanishes_at(point) { vector.dot(point) == zero<F>() }
+    }
+  }
+
+  remainder = @remainder(vector)
+  proof if F.is_faithful() and not remainder.is_zero() { @remainder_shows(remainder) }
+  remainder.is_zero()
+}
 
 // Returns factors with which the rows add up to `target`, or none if there aren't any. It uses no
 // row that's a combination of earlier ones, so none of those that it uses could be left out.
