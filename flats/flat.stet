@@ -1,13 +1,17 @@
 // Flats, and their stored form.
-part solving, spanning, projecting, reading, mapping
+part solving, spanning, projecting, reading, mapping, flat_proofs
 
 import ../algebra/contradiction { Contradiction, Multiple }
 import ../algebra/expression { Equation, Expression, Valuation, all_hold }
 import ../fields/field { Field }
 import ../fields/rational { Rational }
-import ../fields/scalar { minus_one_is_not_zero, one, zero }
-import ../linear/subspace { Subspace, all_vanish, find_combination }
-import ../linear/vector { Vector, transpose }
+import ../fields/scalar { minus_one_is_not_zero, one, opposites, regroup_sum, zero }
+import ../linear/points {
+  dot_is_linear, dot_of_zeros, dot_reads_only_its_columns, moved_along, moved_coordinate,
+  unit_point,
+}
+import ../linear/subspace { Subspace, all_vanish, equal_solutions_mean_identical, find_combination }
+import ../linear/vector { Point, Vector, transpose }
 import ./variables { Coordinates, VariableError, Variables }
 
 // The solutions of some linear equations: a point, a line, a plane and so on, or the empty set.
@@ -23,6 +27,28 @@ Flat is Equal
 // Says that the point is in the set, whatever it gives the variables that the set doesn't have.
 pub spec fn Flat.holds_at(self, point: Valuation<F>) -> Bool {
   @relations.vanishes_at(@scope.point(point))
+}
+
+pub spec fn Flat.is_inside(self, other: Flat<F>) -> Bool {
+  every point: Valuation<F> {
+    if @holds_at(point) { other.holds_at(point) }
+  }
+}
+
+// Equal sets over the same variables have identical stored forms, however they were made.
+pub proof fn equal_sets_are_identical<F: Field>(a: Flat<F>, b: Flat<F>) {
+  require F.is_faithful(), a.variables() == b.variables()
+  require every point: Valuation<F> { a.holds_at(point) == b.holds_at(point) }
+  claim identical(a, b)
+
+  prove every point: Point<F> {
+    a.relations.vanishes_at(point) == b.relations.vanishes_at(point)
+  } by {
+    if a.relations.vanishes_at(point) { inner_set_has_no_other_solutions(a, b, point) }
+    if b.relations.vanishes_at(point) { inner_set_has_no_other_solutions(b, a, point) }
+  }
+
+  equal_solutions_mean_identical(a.relations, b.relations)
 }
 
 // Returns the whole space, in which each variable is free.
@@ -74,7 +100,14 @@ fn Flat.canonical(take relations: Subspace<F>, take scope: Variables) -> Flat<F>
 // Returns the names of the variables, in order.
 pub fn Flat.variables(self) -> [Text] { @scope.names }
 
-pub fn Flat.is_empty(self) -> Bool { @relations.is_pivot(@scope.constant_column()) }
+pub fn Flat.is_empty(self) -> Bool {
+  claim if F.is_faithful() {
+    result == every point: Valuation<F> { not @holds_at(point) }
+  }
+
+  proof @has_a_point()
+  @relations.is_pivot(@scope.constant_column())
+}
 
 // Returns 0 for a point, 1 for a line and so on, or none for the empty set.
 pub fn Flat.dimension(self) -> Size? {

@@ -28,7 +28,16 @@ pub fn Flat.simplify(self, expression: Expression<F>) -> Expression<F> fails Var
 
 // Says whether the equation holds at each point of the set. On the empty set, they all do.
 pub fn Flat.implies(self, equation: Equation<F>) -> Bool fails VariableError {
-  @relations.has(@scope.encode(equation.difference))
+  claim succeeds == mention_only([equation], @variables())
+  claim if succeeds and F.is_faithful() {
+    result == every point: Valuation<F> {
+      if @holds_at(point) { equation.holds_at(point) }
+    }
+  }
+
+  row = @scope.encode(equation.difference)
+  proof @relations_are_complete(row)
+  @relations.has(row)
 }
 
 // Says whether a point is in the set. It has to give every variable.
@@ -38,6 +47,21 @@ pub fn Flat.has(self, point: Coordinates<F>) -> Bool fails VariableError {
 
 // Says whether each point of `other` is in this set, over the variables of both.
 pub fn Flat.contains(self, other: Flat<F>) -> Bool {
+  claim if F.is_faithful() { result == other.is_inside(self) }
+
   inner = other.extend(@variables())
-  @relations.basis().all(row => inner.relations.has(@scope.translate(row, inner.scope)))
+  rows = @relations.basis()
+  for at, row in rows {
+    invariant if F.is_faithful() {
+      every point: Valuation<F> {
+        if other.holds_at(point) { all_vanish(rows[..at], @scope.point(point)) }
+      }
+    }
+
+    relation = @scope.translate(row, inner.scope)
+    proof inner.relations_are_complete(relation)
+    if not inner.relations.has(relation) { return false }
+  }
+
+  true
 }

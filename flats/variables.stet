@@ -52,6 +52,16 @@ pub spec fn Variables.point<F: Field>(self, valuation: Valuation<F>) -> Point<F>
   Point { values: @names.map(name => valuation.of(name)) + [one<F>()] }
 }
 
+// Gives each variable the value in its column.
+pub spec fn Variables.valuation<F: Field>(self, point: Point<F>) -> Valuation<F> {
+  opaque
+
+  claim every column in 0..@names.size { result.of(@names[column]) == point.at(column) }
+  claim every name: Text { @names.has(name) or result.of(name) == zero<F>() }
+
+  Valuation { names: @names, values: range_list(0, @names.size).map(column => point.at(column)) }
+}
+
 // Reads a point of `other` in these columns. A variable that it lacks is 0.
 pub spec fn Variables.point_from<F: Field>(self, other: Variables, point: Point<F>) -> Point<F> {
   opaque
@@ -95,6 +105,7 @@ pub fn Variables.check_known(self, names: [Text]) fails VariableError {
 
 pub fn Variables.encode<F: Field>(self, expression: Expression<F>) -> Vector<F>
     fails VariableError {
+  claim if succeeds { result.fits(@width()) }
   claim succeeds == every term in expression.terms { @names.has(term.variable) }
   claim if succeeds {
     every point: Valuation<F> { result.dot(@point(point)) == expression.at(point) }
@@ -156,6 +167,7 @@ pub fn Variables.decode_coordinates<F: Field>(self, vector: Vector<F>) -> Coordi
 
 // Returns the vector in the columns of `target`, without the variables that aren't there.
 pub fn Variables.translate<F: Field>(self, vector: Vector<F>, target: Variables) -> Vector<F> {
+  claim result.fits(target.width())
   claim if vector.fits(@width()) {
     every point: Point<F> { result.dot(point) == vector.dot(@point_from(target, point)) }
   }

@@ -34,18 +34,32 @@ pub proof fn Subspace.solution_solves(self, free: Point<F>) {
   }
 }
 
+// Moving along a solution never changes whether a point is one.
 pub proof fn Subspace.solutions_move_along(self, a: Point<F>, factor: Scalar<F>, b: Point<F>) {
-  require @vanishes_at(a), @vanishes_at(b)
-  claim @vanishes_at(moved_along(a, factor, b))
+  require @vanishes_at(b)
+  claim @vanishes_at(moved_along(a, factor, b)) == @vanishes_at(a)
 
   prove every pivot in 0..@tails.size {
-    if @tails[pivot] is some(tail) { row_vanishes(pivot, tail, moved_along(a, factor, b)) }
+    if @tails[pivot] is some(tail) {
+      row_vanishes(pivot, tail, moved_along(a, factor, b)) == row_vanishes(pivot, tail, a)
+    }
   } by {
     if @tails[pivot] is some(tail) {
       moved_coordinate(a, factor, b, pivot)
       dot_is_linear(tail.entries, a, factor, b)
       regroup_multiples(a.at(pivot), b.at(pivot), tail.dot(a), tail.dot(b), factor)
     }
+  }
+}
+
+pub proof fn Subspace.zero_is_a_solution(self, point: Point<F>) {
+  require every column in 0..@width() { point.at(column) == zero<F>() }
+  claim @vanishes_at(point)
+
+  prove every pivot in 0..@tails.size {
+    if @tails[pivot] is some(tail) { tail.dot(point) == zero<F>() }
+  } by {
+    if @tails[pivot] is some(tail) { dot_of_zeros(tail.entries, point) }
   }
 }
 
