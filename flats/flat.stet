@@ -8,10 +8,9 @@ import ../fields/rational { Rational }
 import ../fields/scalar { minus_one_is_not_zero, one, opposites, regroup_sum, zero }
 import ../linear/points {
   dot_is_linear, dot_of_zeros, dot_reads_only_its_columns, moved_along, moved_coordinate,
-  unit_point,
 }
 import ../linear/subspace { Subspace, all_vanish, equal_solutions_mean_identical, find_combination }
-import ../linear/vector { Point, Vector, transpose }
+import ../linear/vector { unit_point, all_fit, Point, Vector, transpose }
 import ./variables { Coordinates, VariableError, Variables }
 
 // The solutions of some linear equations: a point, a line, a plane and so on, or the empty set.

@@ -1,22 +1,7 @@
 // Facts about points, and about what a vector's dot products say of its entries. None of this runs.
 import ../fields/field { Field }
-import ../fields/scalar { Scalar, distribute, one, regroup_product, regroup_sum, zero }
-import ./vector { Entry, Point, Vector, dot_of_both, dot_sum, has_column }
-
-// Returns the point that has a 1 in this column, and nothing else.
-pub spec fn unit_point<F: Field>(column: Int) -> Point<F> {
-  opaque
-
-  require column >= 0
-  claim result.values.size == column + 1
-  claim every i in 0..=column {
-    result.at(i) == if i == column { one<F>() } else { zero<F>() }
-  }
-
-  Point {
-    values: range_list(0, column + 1).map(i => if i == column { one<F>() } else { zero<F>() }),
-  }
-}
+import ../fields/scalar { Scalar, distribute, regroup_product, regroup_sum, zero }
+import ./vector { Entry, Point, Vector, dot_of_both, dot_sum, unit_point }
 
 // Returns `a + factor * b`.
 pub spec fn moved_along<F: Field>(a: Point<F>, factor: Scalar<F>, b: Point<F>) -> Point<F> {

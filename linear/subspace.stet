@@ -1,14 +1,19 @@
 // Linear subspaces in reduced row echelon form. All of the package's elimination is done here.
-part subspace_proofs, solutions_proofs
+part subspace_proofs, solutions_proofs, kernel_proofs
 
 import ../fields/field { Field }
 import ../fields/scalar { Scalar, distribute, one, opposites, regroup_product, regroup_sum, zero }
+import ./forms {
+  as_form, dot_is_a_pairing, flipped, flipping_either_side, pairing, pairing_is_linear,
+  pairing_of_zeros, pairings_agree,
+}
 import ./points {
   dot_is_linear, dot_of_unit, dot_of_zeros, dot_reads_only_its_columns, equal_dots_mean_identical,
-  moved_along, moved_coordinate, regroup_multiples, unit_point,
+  moved_along, moved_coordinate, regroup_multiples,
 }
 import ./vector {
-  Entry, Point, Vector, dot_of_both, dot_sum, has_column, is_plus_multiple, transpose,
+  unit_point, all_fit, Entry, Point, Vector, dot_of_both, dot_sum, has_column, is_plus_multiple,
+  transpose,
 }
 
 // The basis has a row for each column that has a tail: a 1 in that column, which is the row's
@@ -56,6 +61,20 @@ spec fn vanish_from<F: Field>(tails: [Vector<F>?], start: Int, point: Point<F>) 
 // Says that the point solves each row of the basis.
 pub spec fn Subspace.vanishes_at(self, point: Point<F>) -> Bool { vanish_from(@tails, 0, point) }
 
+// Says that the form is 0 at each solution.
+pub spec fn Subspace.implies(self, form: Point<F>) -> Bool {
+  every point: Point<F> {
+    if @vanishes_at(point) { pairing(form, point, @width()) == zero<F>() }
+  }
+}
+
+// Says that the point meets each equation that all of the vectors meet.
+pub spec fn is_spanned<F: Field>(vectors: [Vector<F>], point: Point<F>, width: Size) -> Bool {
+  every form: Point<F> {
+    if all_vanish(vectors, form) { pairing(form, point, width) == zero<F>() }
+  }
+}
+
 // Returns the smallest subspace that has all of these vectors.
 pub fn Subspace.spanned_by(width: Size, take vectors: List<Vector<F>>) -> Subspace<F> {
   claim result.width() == width
@@ -94,14 +113,37 @@ pub spec fn Subspace.is_whole(self) -> Bool {
 // Returns the subspace of all vectors whose dot product with each of these is 0.
 pub fn Subspace.annihilator(width: Size, vectors: [Vector<F>]) -> Subspace<F> {
   claim result.width() == width
+  claim if all_fit(vectors, width) {
+    every point: Point<F> {
+      result.vanishes_at(point) == is_spanned(vectors, point, width)
+    }
+  }
 
   // A kernel's vectors end in their free columns, where a basis has to start with its pivots. So
   // working in mirror image gives a kernel that needs no second elimination.
-  kernel = Subspace.spanned_by(width, mirrored(width, vectors)).kernel()
-  Subspace.spanned_by(width, mirrored(width, kernel))
+  mirror = Subspace.spanned_by(width, mirrored(width, vectors))
+  prove if all_fit(vectors, width) {
+    every point: Point<F> {
+      mirror.implies(flipped(point, width)) == is_spanned(vectors, point, width)
+    }
+  } by {
+    prove every point: Point<F> {
+      mirror.implies(flipped(point, width)) == is_spanned(vectors, point, width)
+    } by {
+      mirror_images_agree(vectors, mirror, point)
+    }
+  }
+
+  Subspace.spanned_by(width, mirrored(width, mirror.kernel()))
 }
 
 fn mirrored<F: Field>(width: Size, vectors: [Vector<F>]) -> List<Vector<F>> {
+  claim if all_fit(vectors, width) {
+    every point: Point<F> {
+      all_vanish(result, point) == all_vanish(vectors, flipped(point, width))
+    }
+  }
+
   vectors.map(vector => vector.moved(column => width - 1 - column))
 }
 
@@ -134,13 +176,23 @@ pub fn Subspace.basis(self) -> List<Vector<F>> {
 // column that isn't a pivot, in order. It has a 1 in that column, and is otherwise 0 but for
 // pivots.
 pub fn Subspace.kernel(self) -> List<Vector<F>> {
+  claim all_fit(result, @width())
+  claim every form: Point<F> { all_vanish(result, form) == @implies(form) }
+
   var vectors = List<Vector<F>>()
   for column, terms in transpose(@tails.map(tail => tail else Vector<F>.sum([])), @width()) {
-    if not @is_pivot(column) {
-      vectors.push(Vector<F>.unit(column).plus_multiple(F.from_int(-1), terms))
+    invariant all_fit(vectors, @width())
+    invariant every form: Point<F> {
+      all_vanish(vectors, form) == @is_zero_at_generators(form, column)
     }
+
+    if @is_pivot(column) { continue }
+    generator = Vector<F>.unit(column).plus_multiple(F.from_int(-1), terms)
+    proof @generator_is_a_solution(column, terms, generator)
+    vectors.push(generator)
   }
 
+  proof @generators_suffice()
   vectors
 }
 

@@ -3,7 +3,7 @@ part vector_proofs
 
 import ../fields/field { Field }
 import ../fields/scalar {
-  Scalar, is_scalar, distribute, regroup_product, regroup_sum, total, total_ignores_order,
+  Scalar, is_scalar, distribute, one, regroup_product, regroup_sum, total, total_ignores_order,
   total_of_both, zero,
 }
 
@@ -43,6 +43,21 @@ pub spec fn Point.at(self, column: Int) -> Scalar<F> {
   }
 }
 
+// Returns the point that has a 1 in this column, and nothing else.
+pub spec fn unit_point<F: Field>(column: Int) -> Point<F> {
+  opaque
+
+  require column >= 0
+  claim result.values.size == column + 1
+  claim every i in 0..=column {
+    result.at(i) == if i == column { one<F>() } else { zero<F>() }
+  }
+
+  Point {
+    values: range_list(0, column + 1).map(i => if i == column { one<F>() } else { zero<F>() }),
+  }
+}
+
 pub spec fn Entry.dot(self, point: Point<F>) -> Scalar<F> {
   @value.model().times(point.at(@column))
 }
@@ -74,6 +89,10 @@ pub spec fn is_plus_multiple<F: Field>(
 
 pub spec fn Vector.fits(self, width: Int) -> Bool {
   every entry in @entries { entry.column < width }
+}
+
+pub spec fn all_fit<F: Field>(vectors: [Vector<F>], width: Int) -> Bool {
+  every vector in vectors { vector.fits(width) }
 }
 
 // Adds up entries that may come in any order, and may share columns.
@@ -205,6 +224,10 @@ pub fn Vector.add_multiple_to(self, edit parts: List<Entry<F>>, factor: F) {
 
 // Moves each entry to another column, or drops it if `destination` returns none.
 pub fn Vector.moved(self, destination: fn(Size) -> Size?) -> Vector<F> {
+  claim every entry in result.entries {
+    any each in @entries { destination(each.column) == entry.column }
+  }
+
   claim every source: Point<F> {
     every target: Point<F> {
       if every entry in @entries {
@@ -235,9 +258,22 @@ pub fn Vector.moved(self, destination: fn(Size) -> Size?) -> Vector<F> {
 
 // Returns the columns of a matrix that has `width` of them.
 pub fn transpose<F: Field>(rows: [Vector<F>], width: Size) -> List<Vector<F>> {
+  claim result.size == width and all_fit(result, rows.size)
+  claim every column in 0..width {
+    every row in 0..rows.size {
+      result[column].dot(unit_point<F>(row)) == rows[row].dot(unit_point<F>(column))
+    }
+  }
+
   var columns = List.filled(width, List<Entry<F>>())
   for at, row in rows {
-    for entry in row.entries { columns[entry.column].push(Entry { ..entry, column: at }) }
+    invariant columns.size == width and is_transposed(columns, rows, at, 0)
+
+    for done, entry in row.entries {
+      invariant columns.size == width and is_transposed(columns, rows, at, done)
+
+      columns[entry.column].push(Entry { ..entry, column: at })
+    }
   }
 
   columns.map(entries => Vector.sum(entries))

@@ -139,3 +139,27 @@ proof fn multiple_step<F: Field>(
     }
   }
 }
+
+// Says that `columns` has the rows before `at`, and the first `done` entries of that one.
+spec fn is_transposed<F: Field>(
+  columns: [List<Entry<F>>],
+  rows: [Vector<F>],
+  at: Int,
+  done: Int,
+) -> Bool {
+  every column in 0..columns.size {
+    (every entry in columns[column] { entry.column < rows.size }) and every row in 0..rows.size {
+      entries = rows[row].entries
+      count = if row < at {
+        entries.size
+      } else if row == at {
+        done.clamp(0, entries.size)
+      } else {
+        0
+      }
+
+      dot_sum(columns[column], unit_point<F>(row))
+        == dot_sum(entries[..count], unit_point<F>(column))
+    }
+  }
+}
