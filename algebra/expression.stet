@@ -34,6 +34,17 @@ pub spec fn Valuation.of(self, name: Text) -> Scalar<F> {
   if at < @values.size and is_scalar(@values[at]) { @values[at] } else { zero<F>() }
 }
 
+pub spec fn Valuation.with_value(self, name: Text, value: Scalar<F>) -> Valuation<F> {
+  opaque
+
+  require is_scalar(value)
+  claim every each: Text {
+    result.of(each) == if each == name { value } else { @of(each) }
+  }
+
+  Valuation { names: [name] + @names, values: [value] + @values }
+}
+
 pub spec fn Term.at(self, point: Valuation<F>) -> Scalar<F> {
   @coefficient.model().times(point.of(@variable))
 }

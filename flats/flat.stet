@@ -1,15 +1,20 @@
 // Flats, and their stored form.
-part solving, spanning, projecting, reading, mapping, flat_proofs
+part solving, spanning, projecting, reading, mapping, flat_proofs, spanning_proofs
 
 import ../algebra/contradiction { Contradiction, Multiple }
 import ../algebra/expression { Equation, Expression, Valuation, all_hold }
 import ../fields/field { Field }
 import ../fields/rational { Rational }
 import ../fields/scalar { minus_one_is_not_zero, one, opposites, regroup_sum, zero }
+import ../linear/forms {
+  pairing, pairing_is_linear, pairing_of_some_columns, pairings_agree, pairings_differ,
+}
 import ../linear/points {
   dot_is_linear, dot_of_zeros, dot_reads_only_its_columns, moved_along, moved_coordinate,
 }
-import ../linear/subspace { Subspace, all_vanish, equal_solutions_mean_identical, find_combination }
+import ../linear/subspace {
+  Subspace, all_vanish, equal_solutions_mean_identical, find_combination, is_spanned,
+}
 import ../linear/vector { unit_point, all_fit, Point, Vector, transpose }
 import ./variables { Coordinates, VariableError, Variables }
 

@@ -17,8 +17,23 @@ pub fn Flat.from_points(
 
 // Returns the smallest flat that contains both sets, over the variables of both.
 pub fn Flat.span(self, other: Flat<F>) -> Flat<F> {
+  claim every name: Text {
+    result.variables().has(name) == (@variables().has(name) or other.variables().has(name))
+  }
+
+  claim if F.is_faithful() { @is_inside(result) and other.is_inside(result) }
+  claim if F.is_faithful() {
+    every bound: Flat<F> {
+      if bound.variables() == result.variables() and @is_inside(bound) and other.is_inside(bound) {
+        result.is_inside(bound)
+      }
+    }
+  }
+
   scope = Variables(@variables() + other.variables())
-  Flat.from_generators(scope, @generators_over(scope) + other.generators_over(scope))
+  joined = Flat.from_generators(scope, @generators_over(scope) + other.generators_over(scope))
+  proof if F.is_faithful() { join_is_smallest(joined, self, other) }
+  joined
 }
 
 // Returns the point of the set at which each variable that starts no equation is 0, or none if the
@@ -36,6 +51,13 @@ pub fn Flat.directions(self) -> List<Coordinates<F>> {
 }
 
 fn Flat.from_generators(take scope: Variables, generators: [Vector<F>]) -> Flat<F> {
+  claim result.scope == scope
+  claim if F.is_faithful() and all_fit(generators, scope.width()) {
+    every point: Valuation<F> {
+      result.holds_at(point) == is_spanned(generators, scope.point(point), scope.width())
+    }
+  }
+
   Flat.canonical(Subspace.annihilator(scope.width(), generators), scope)
 }
 
@@ -45,11 +67,24 @@ fn Flat.generators(self) -> List<Vector<F>> { @relations.kernel() }
 // Returns generators in the columns of `scope`, which drops the variables that aren't there, and
 // leaves free those that are new.
 fn Flat.generators_over(self, scope: Variables) -> List<Vector<F>> {
+  claim all_fit(result, scope.width())
+  claim if F.is_faithful() and @scope.is_within(scope) {
+    every form: Point<F> { all_vanish(result, form) == @meets(scope, form) }
+  }
+
   if @is_empty() { return [] }
   var generators = @generators().map(generator => @scope.translate(generator, scope))
   for column, name in scope.names {
+    invariant all_fit(generators, scope.width())
+    invariant every form: Point<F> {
+      all_vanish(generators, form)
+        == (@relations.implies(@scope.point_from(scope, form))
+          and @knows_variables(scope, form, column))
+    }
+
     if @scope.find(name) is none { generators.push(Vector.unit(column)) }
   }
 
+  proof if @scope.is_within(scope) { @meets_in_wider_scope(scope) }
   generators
 }

@@ -134,3 +134,40 @@ proof fn mirror_images_agree<F: Field>(vectors: [Vector<F>], mirror: Subspace<F>
     }
   }
 }
+
+proof fn Subspace.row_is_a_form(self, pivot: Size, tail: Vector<F>, point: Point<F>) {
+  spec form = moved_along(as_form(tail, @width()), one<F>(), unit_point<F>(pivot))
+
+  require pivot < @width(), is_between(tail, pivot, @width())
+
+  claim pairing(form, point, @width()) == point.at(pivot).plus(tail.dot(point))
+
+  dot_is_a_pairing(tail, point, @width())
+  dot_of_zeros(tail.entries, unit_point<F>(pivot))
+  pairings_differ(as_form(tail, @width()), point, form, point, pivot, @width())
+}
+
+// Returns a row of the basis that the point doesn't solve.
+pub spec fn Subspace.broken_form(self, point: Point<F>) -> Point<F> {
+  opaque
+
+  require not @vanishes_at(point)
+  claim @implies(result) and pairing(result, point, @width()) != zero<F>()
+
+  for pivot, each in @tails {
+    invariant vanish_from(@tails[..pivot], 0, point)
+
+    if each is some(tail) and not row_vanishes(pivot, tail, point) {
+      form = moved_along(as_form(tail, @width()), one<F>(), unit_point<F>(pivot))
+      prove every other: Point<F> {
+        pairing(form, other, @width()) == other.at(pivot).plus(tail.dot(other))
+      } by {
+        @row_is_a_form(pivot, tail, other)
+      }
+
+      return form
+    }
+  }
+
+  never
+}

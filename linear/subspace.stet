@@ -5,7 +5,7 @@ import ../fields/field { Field }
 import ../fields/scalar { Scalar, distribute, one, opposites, regroup_product, regroup_sum, zero }
 import ./forms {
   as_form, dot_is_a_pairing, flipped, flipping_either_side, pairing, pairing_is_linear,
-  pairing_of_zeros, pairings_agree,
+  pairing_of_zeros, pairings_agree, pairings_differ,
 }
 import ./points {
   dot_is_linear, dot_of_unit, dot_of_zeros, dot_reads_only_its_columns, equal_dots_mean_identical,
