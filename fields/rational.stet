@@ -8,7 +8,7 @@ import ./fractions {
   product_is_in_lowest_terms, sum_is_in_lowest_terms, is_lowest,
 }
 import ./field { Field }
-import ./scalar { Scalar, obey_laws }
+import ./scalar { Scalar, is_scalar, obey_laws, one, zero }
 
 // The least Int is left out, so that negating a small fraction can't overflow.
 type Word = Int where it > Int.min_value()
@@ -162,6 +162,9 @@ pub Rational is Field {
 
   fn neg(self) -> Rational {
     claim result.is_ratio(-@top(), @bottom())
+    claim result.model() == fraction(-@top(), @bottom()) by {
+      fraction_is(-@top(), @bottom(), result.model())
+    }
 
     proof signs_are_ignored(@top(), @bottom(), -@top(), @bottom())
     match @form {
@@ -171,7 +174,13 @@ pub Rational is Field {
   }
 
   fn mul(self, other: Rational) -> Rational {
-    claim result.is_ratio(@top() * other.top(), @bottom() * other.bottom())
+    spec product_top = @top() * other.top()
+    spec product_bottom = @bottom() * other.bottom()
+
+    claim result.is_ratio(product_top, product_bottom)
+    claim result.model() == fraction(product_top, product_bottom) by {
+      fraction_is(product_top, product_bottom, result.model())
+    }
 
     if @form is :small(a) and other.form is :small(b) and a.product(b) is some(product) {
       return Rational { form: :small(product) }
@@ -195,6 +204,9 @@ pub Rational is Field {
   fn inverse(self) -> Rational? {
     claim (result is none) == (@top() == 0)
     claim if result is some(number) { number.is_ratio(@bottom(), @top()) }
+    claim if result is some(number) { number.model().times(@model()) == one<Rational>() } by {
+      if result is some(number) { reciprocals_multiply_to_one(number.model(), @model()) }
+    }
 
     if @is_zero() { return none }
     proof inverse_is_in_lowest_terms(@top(), @bottom())
@@ -206,7 +218,11 @@ pub Rational is Field {
     }
   }
 
-  spec fn model(self) -> Scalar<Rational> { Scalar { top: @top(), bottom: @bottom() } }
+  spec fn model(self) -> Scalar<Rational> {
+    claim is_scalar(result) by { adding_zero_cancels(result) }
+
+    Scalar { top: @top(), bottom: @bottom() }
+  }
 
   spec fn model_of_int(n: Int) -> Scalar<Rational> { Scalar { top: n, bottom: 1 } }
 

@@ -14,20 +14,6 @@ spec fn fraction(top: Int, bottom: Int) -> Scalar<Rational> {
 }
 
 // So an answer that has the right value, and is in lowest terms, is the model's answer.
-proof fn fraction_is_the_only_one(top: Int, bottom: Int) {
-  about fraction(top, bottom)
-
-  require bottom > 0
-
-  claim every a: Scalar<Rational> {
-    if is_lowest(a.top, a.bottom) and a.top * bottom == top * a.bottom {
-      a == fraction(top, bottom)
-    }
-  } by {
-    fraction_is(top, bottom, a)
-  }
-}
-
 proof fn fraction_is(top: Int, bottom: Int, a: Scalar<Rational>) {
   require bottom > 0, is_lowest(a.top, a.bottom), a.top * bottom == top * a.bottom
   claim fraction(top, bottom) == a
@@ -35,6 +21,13 @@ proof fn fraction_is(top: Int, bottom: Int, a: Scalar<Rational>) {
   b = fraction(top, bottom)
   prove a.top * b.bottom * bottom == b.top * a.bottom * bottom
   lowest_terms_are_unique(a.top, a.bottom, b.top, b.bottom)
+}
+
+proof fn reciprocals_multiply_to_one(a: Scalar<Rational>, b: Scalar<Rational>) {
+  require a.top * b.top == b.bottom * a.bottom
+  claim a.times(b) == one<Rational>()
+
+  fraction_is(a.top * b.top, a.bottom * b.bottom, one<Rational>())
 }
 
 proof fn equal_fractions(a: Int, b: Int, c: Int, d: Int) {
@@ -98,6 +91,22 @@ proof fn products_distribute(a: Scalar<Rational>, b: Scalar<Rational>, c: Scalar
   )
 }
 
+proof fn adding_zero_cancels(a: Scalar<Rational>) {
+  claim a.plus(zero<Rational>()) == fraction(a.top, a.bottom)
+  claim a.times(one<Rational>()) == fraction(a.top, a.bottom)
+  claim if is_lowest(a.top, a.bottom) { is_scalar(a) }
+
+  if is_lowest(a.top, a.bottom) { fraction_is(a.top, a.bottom, a) }
+}
+
+proof fn results_are_scalars(a: Scalar<Rational>, b: Scalar<Rational>) {
+  claim is_scalar(a.plus(b)) and is_scalar(a.times(b)) and is_scalar(one<Rational>())
+
+  adding_zero_cancels(a.plus(b))
+  adding_zero_cancels(a.times(b))
+  adding_zero_cancels(one<Rational>())
+}
+
 proof fn fractions_obey_laws(a: Scalar<Rational>, b: Scalar<Rational>, c: Scalar<Rational>) {
   claim obey_laws(a, b, c)
 
@@ -108,7 +117,6 @@ proof fn fractions_obey_laws(a: Scalar<Rational>, b: Scalar<Rational>, c: Scalar
   products_obey_laws(a, b.times(c), c)
   products_obey_laws(a, b.plus(c), c)
   products_distribute(a, b, c)
-  fraction_is(a.plus(b).top, a.plus(b).bottom, a.plus(b))
-  fraction_is(a.times(b).top, a.times(b).bottom, a.times(b))
-  fraction_is(1, 1, Scalar { top: 1, bottom: 1 })
+  adding_zero_cancels(a)
+  results_are_scalars(a, b)
 }

@@ -176,11 +176,11 @@ pub fn Variables.translate<F: Field>(self, vector: Vector<F>, target: Variables)
     every point: Valuation<F> { result.dot(target.point(point)) == vector.dot(@point(point)) }
   }
 
-  vector.moved(column => {
-    if column == @constant_column() {
-      target.constant_column()
+  vector.moved(vector.entries.map(entry => {
+    if entry.column == @constant_column() {
+      some(target.constant_column())
     } else {
-      target.find(@names[column])
+      target.find(@names[entry.column])
     }
-  })
+  }))
 }

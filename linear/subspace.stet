@@ -144,7 +144,9 @@ fn mirrored<F: Field>(width: Size, vectors: [Vector<F>]) -> List<Vector<F>> {
     }
   }
 
-  vectors.map(vector => vector.moved(column => width - 1 - column))
+  vectors.map(
+    vector => vector.moved(vector.entries.map(entry => some(Size(width - 1 - entry.column))))
+  )
 }
 
 pub fn Subspace.width(self) -> Size { @tails.size }
@@ -285,6 +287,10 @@ spec fn waiting_vanish<F: Field>(waiting: [List<Waiting<F>>], point: Point<F>) -
   every column in 0..waiting.size { group_vanishes(column, waiting[column], point) }
 }
 
+spec fn tail_vanishes<F: Field>(pivot: Int, tail: Vector<F>?, point: Point<F>) -> Bool {
+  if tail is some(vector) { row_vanishes(pivot, vector, point) }
+}
+
 // The first half of Gaussian elimination. Returns the tails of a basis, which may touch later
 // pivots.
 fn eliminate_forward<F: Field>(width: Size, take rows: List<Vector<F>>) -> List<Vector<F>?> {
@@ -293,6 +299,7 @@ fn eliminate_forward<F: Field>(width: Size, take rows: List<Vector<F>>) -> List<
 
   var waiting = List.filled(width, List<Waiting<F>>()), tails = List<Vector<F>?>()
   for at, row in take rows {
+    invariant waiting.size == width and is_filed(waiting)
     invariant every point: Point<F> {
       waiting_vanish(waiting, point) == all_vanish((old rows)[..at], point)
     }
@@ -312,47 +319,53 @@ fn eliminate_forward<F: Field>(width: Size, take rows: List<Vector<F>>) -> List<
         == all_vanish(old rows, point)
     }
 
-    spec filed = waiting
-    var group = replace(edit waiting[column], [])
-    best = group.find_min_by(row => cost_as_pivot(row.rest)) else {
-      tails.push(none)
-      continue
-    }
-
-    chosen = group.swap_remove(best)
-    inverse = chosen.first.inverse() else panic("only 0 has no inverse")
-    tail = chosen.rest.scaled(inverse)
-    proof scaling_keeps_solutions(column, chosen, inverse, tail)
-    spec later = waiting
-    prove every point: Point<F> {
-      waiting_vanish(filed, point)
-        == (waiting_vanish(later, point)
-          and row_vanishes(column, tail, point)
-          and group_vanishes(column, group, point))
-    } by {
-      taking_a_group(filed, column, best, point)
-    }
-
-    for at, row in group {
-      invariant waiting.size == width and is_filed(waiting)
-      invariant every earlier in 0..=column { waiting[earlier].is_empty() }
-      invariant every point: Point<F> {
-        if row_vanishes(column, tail, point) {
-          waiting_vanish(waiting, point)
-            == (waiting_vanish(later, point) and group_vanishes(column, group[..at], point))
-        }
-      }
-
-      factor = row.first.neg()
-      reduced = row.rest.plus_multiple(factor, tail)
-      proof subtracting_keeps_solutions(column, row, factor, tail, reduced)
-      enqueue(edit waiting, reduced)
-    }
-
+    tail = clear_column(edit waiting, column)
+    proof adding_a_tail(tails, tail)
     tails.push(tail)
   }
 
   tails
+}
+
+// Makes one of the rows that start in this column its pivot row, and subtracts that from the
+// others. Returns its tail, or none if no row starts there.
+fn clear_column<F: Field>(edit waiting: List<List<Waiting<F>>>, column: Size) -> Vector<F>? {
+  require column < waiting.size
+  proved require is_filed(waiting)
+  claim waiting.size == old waiting.size and is_filed(waiting) and waiting[column].is_empty()
+  claim every earlier in 0..column { identical(waiting[earlier], (old waiting)[earlier]) }
+  claim if result is some(tail) { is_between(tail, column, waiting.size) }
+  claim every point: Point<F> {
+    waiting_vanish(old waiting, point)
+      == (waiting_vanish(waiting, point) and tail_vanishes(column, result, point))
+  }
+
+  best = try waiting[column].find_min_by(row => cost_as_pivot(row.rest))
+  proof taking_a_group(waiting, column, best)
+  var group = replace(edit waiting[column], [])
+  chosen = group.swap_remove(best)
+  inverse = chosen.first.inverse() else panic("only 0 has no inverse")
+  tail = chosen.rest.scaled(inverse)
+  proof scaling_keeps_solutions(column, chosen, inverse, tail)
+
+  spec later = waiting
+  for at, row in group {
+    invariant waiting.size == later.size and is_filed(waiting)
+    invariant every earlier in 0..=column { identical(waiting[earlier], later[earlier]) }
+    invariant every point: Point<F> {
+      if row_vanishes(column, tail, point) {
+        waiting_vanish(waiting, point)
+          == (waiting_vanish(later, point) and group_vanishes(column, group[..at], point))
+      }
+    }
+
+    factor = row.first.neg()
+    reduced = row.rest.plus_multiple(factor, tail)
+    proof subtracting_keeps_solutions(column, row, factor, tail, reduced)
+    enqueue(edit waiting, reduced)
+  }
+
+  tail
 }
 
 fn enqueue<F: Field>(edit waiting: List<List<Waiting<F>>>, take row: Vector<F>) {

@@ -11,17 +11,21 @@ proof fn filing_a_row<F: Field>(waiting: [List<Waiting<F>>], first: Entry<F>, re
   }
 }
 
-proof fn taking_a_group<F: Field>(
-  waiting: [List<Waiting<F>>],
-  column: Int,
-  best: Int,
-  point: Point<F>,
-) {
+proof fn taking_a_group<F: Field>(waiting: [List<Waiting<F>>], column: Int, best: Int) {
   require 0 <= column < waiting.size, 0 <= best < waiting[column].size
-  claim waiting_vanish(waiting, point)
-    == (waiting_vanish(waiting.with_item_at(column, []), point)
-      and waiting[column][best].vanishes(column, point)
-      and group_vanishes(column, waiting[column].swap_removed(best), point))
+  claim every point: Point<F> {
+    waiting_vanish(waiting, point)
+      == (waiting_vanish(waiting.with_item_at(column, []), point)
+        and waiting[column][best].vanishes(column, point)
+        and group_vanishes(column, waiting[column].swap_removed(best), point))
+  }
+}
+
+proof fn adding_a_tail<F: Field>(tails: [Vector<F>?], tail: Vector<F>?) {
+  claim every point: Point<F> {
+    vanish_from(tails + [tail], 0, point)
+      == (vanish_from(tails, 0, point) and tail_vanishes(tails.size, tail, point))
+  }
 }
 
 proof fn scaling_keeps_solutions<F: Field>(

@@ -145,6 +145,7 @@ pub fn Vector.pop_first(edit self) -> Entry<F>? {
 }
 
 pub fn Vector.scaled(self, factor: F) -> Vector<F> {
+  claim every entry in result.entries { has_column(@entries, entry.column) }
   claim every point: Point<F> { result.dot(point) == factor.model().times(@dot(point)) }
 
   Vector<F> { entries: [] }.plus_multiple(factor, self)
@@ -202,9 +203,17 @@ pub fn Vector.times(self, matrix: [Vector<F>]) -> Vector<F> {
 
 // Appends the entries of `factor * self`, for `Vector.sum` to add up.
 pub fn Vector.add_multiple_to(self, edit parts: List<Entry<F>>, factor: F) {
+  claim every part in parts {
+    has_column(old parts, part.column) or has_column(@entries, part.column)
+  }
+
   claim is_plus_multiple(parts, old parts, factor, @entries)
 
   for at, entry in @entries {
+    invariant every part in parts {
+      has_column(old parts, part.column) or has_column(@entries, part.column)
+    }
+
     invariant is_plus_multiple(parts, old parts, factor, @entries[..at])
 
     value = factor.mul(entry.value)
@@ -222,38 +231,35 @@ pub fn Vector.add_multiple_to(self, edit parts: List<Entry<F>>, factor: F) {
   }
 }
 
-// Moves each entry to another column, or drops it if `destination` returns none.
-pub fn Vector.moved(self, destination: fn(Size) -> Size?) -> Vector<F> {
-  claim every entry in result.entries {
-    any each in @entries { destination(each.column) == entry.column }
-  }
-
-  claim every source: Point<F> {
-    every target: Point<F> {
-      if every entry in @entries {
-        source.at(entry.column) == target.at(destination(entry.column) else -1)
-      } {
-        result.dot(target) == @dot(source)
-      }
-    }
-  }
+// Moves each entry to the column that's listed for it, or drops it if that's none.
+pub fn Vector.moved(self, columns: [Size?]) -> Vector<F> {
+  require columns.size == @entries.size
+  claim every entry in result.entries { columns.has(entry.column) }
+  claim is_moved(result.entries, @entries, columns)
 
   var parts = List<Entry<F>>()
   for at, entry in @entries {
-    invariant every source: Point<F> {
-      every target: Point<F> {
-        if every each in @entries {
-          source.at(each.column) == target.at(destination(each.column) else -1)
-        } {
-          dot_sum(parts, target) == dot_sum(@entries[..at], source)
-        }
-      }
-    }
+    invariant every part in parts { columns.has(part.column) }
+    invariant is_moved(parts, @entries[..at], columns)
 
-    if destination(entry.column) is some(column) { parts.push(Entry { ..entry, column }) }
+    if columns[at] is some(column) { parts.push(Entry { ..entry, column }) }
   }
 
   Vector.sum(parts)
+}
+
+// Says that `moved` is worth at one point what `entries` is at another, if the move matches them
+// up.
+pub spec fn is_moved<F: Field>(moved: [Entry<F>], entries: [Entry<F>], columns: [Size?]) -> Bool {
+  entries.size <= columns.size and every source: Point<F> {
+    every target: Point<F> {
+      if every i in 0..entries.size {
+        source.at(entries[i].column) == target.at(columns[i] else -1)
+      } {
+        dot_sum(moved, target) == dot_sum(entries, source)
+      }
+    }
+  }
 }
 
 // Returns the columns of a matrix that has `width` of them.

@@ -28,6 +28,6 @@ test "a vector is multiplied by a matrix and by its transpose" (a: Dense, rows: 
 }
 
 test "entries can be moved and dropped" {
-  moved = sparse([1, 2, 1]).moved(column => if column == 2 { none } else { 3 - column })
+  moved = sparse([1, 2, 1]).moved([3, 2, none])
   expect moved == sparse([0, 0, 2, 1])
 }
