@@ -3,7 +3,8 @@
 part divisors_proofs
 
 import big {
-  Integer, Nat, limb_and_carry_value, limbs_value, place_value, prefix_value_step, value_after_push,
+  Integer, Nat, bit_size, limb_and_carry_value, limbs_value, place_value, prefix_value_step,
+  value_after_push,
 }
 
 // Euclid's definition.
@@ -23,20 +24,33 @@ pub fn common_factor(first: Integer, second: Integer) -> Integer {
 
   var a = copy first.magnitude, b = copy second.magnitude
   proof signs_are_ignored(first.value(), second.value(), a.value(), b.value())
+  var bits = total_bits(a, b)
   loop {
     invariant gcd(a.value(), b.value()) == gcd(first.value(), second.value())
-    decreases b.value()
+    invariant bits == total_bits(a, b)
+    decreases bits
 
     if to_int(a) is some(x) and to_int(b) is some(y) {
       return Integer.from_int(small_common_factor(x, y))
     }
 
+    proof reversible_steps_keep_gcd(a.value(), b.value(), 0, 1, 1, 0)
+    if a.compare(b) < 0 { swap(edit a, edit b) }
     (a, b) = leap(a, b) else {
       division = a.div_rem(b) else return a.to_integer()
+      proof remainder_is_shorter(a.value(), b.value())
       (b, division.remainder)
     }
+
+    // This is proved, and the test only shows it to an importer's check, which reads no proofs.
+    left = total_bits(a, b)
+    prove left < bits
+    if left >= bits { panic("each step shortens the pair") }
+    bits = left
   }
 }
+
+fn total_bits(a: Nat, b: Nat) -> Size { a.bit_length() + b.bit_length() }
 
 fn to_int(n: Nat) -> Int? { Int.of(try n.to_u64()) }
 
@@ -49,11 +63,11 @@ pub inline fn small_common_factor(a: Int, b: Int) -> Int {
   factor
 }
 
-// Returns a smaller pair that has the same common factors, or none if the leading bits don't give
+// Returns a shorter pair that has the same common factors, or none if the leading bits don't give
 // one, as when one number is far larger than the other.
 fn leap(a: Nat, b: Nat) -> (Nat, Nat)? {
   claim if result is some((x, y)) {
-    y.value() < b.value() and gcd(x.value(), y.value()) == gcd(a.value(), b.value())
+    total_bits(x, y) < total_bits(a, b) and gcd(x.value(), y.value()) == gcd(a.value(), b.value())
   }
 
   steps = guess_steps(a, b)
@@ -61,7 +75,7 @@ fn leap(a: Nat, b: Nat) -> (Nat, Nat)? {
   x = try combine(try Weight.of(steps.p), a, try Weight.of(steps.q), b)
   y = try combine(try Weight.of(steps.r), a, try Weight.of(steps.s), b)
   proof reversible_steps_keep_gcd(a.value(), b.value(), steps.p, steps.q, steps.r, steps.s)
-  if y.compare(b) < 0 { (x, y) } else { none }
+  if total_bits(x, y) < total_bits(a, b) { (x, y) } else { none }
 }
 
 // Two limbs times such weights add up in an i128.
@@ -110,7 +124,7 @@ data Steps { p: Int, q: Int, r: Int, s: Int }
 
 const no_steps = Steps { p: 1, q: 0, r: 0, s: 1 }
 
-fn Steps.is_reversible(self) -> Bool { i128(@p) * @s - i128(@q) * @r is 1 | -1 }
+fn Steps.is_reversible(self) -> Bool { (i128(@p) * @s).checked_sub(i128(@q) * @r) is some(1 | -1) }
 
 // Runs Euclid's algorithm on the leading bits, in two rounds that each fit in an Int. This needs no
 // proof, since `leap` tests the steps, and so a wrong guess only costs time.

@@ -100,3 +100,20 @@ proof fn low_value_step(n: Nat, at: Size) {
 
   if at < n.limbs.size { prefix_value_step(n.limbs, at) }
 }
+
+proof fn remainder_is_shorter(a: Int, b: Int) {
+  require a >= b > 0
+  claim bit_size(a % b) < bit_size(a)
+
+  prove a / b >= 1 and a % b <= a / 2
+
+  bit_sizes_grow(a % b, a / 2)
+}
+
+proof fn bit_sizes_grow(low: Int, high: Int) {
+  require 0 <= low <= high
+  decreases high
+  claim bit_size(low) <= bit_size(high)
+
+  if low > 0 { bit_sizes_grow(low / 2, high / 2) }
+}

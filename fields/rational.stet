@@ -70,7 +70,8 @@ pub fn Rational.new(numerator: Int, denominator: Int = 1) -> Rational {
   require denominator != 0
   claim result.is_ratio(numerator, denominator)
 
-  Rational.of(Integer.from_int(numerator), Integer.from_int(denominator)) else never
+  Rational.of(Integer.from_int(numerator), Integer.from_int(denominator))
+    else panic("only a denominator of 0 is refused")
 }
 
 // Returns `numerator / denominator`, or none if the denominator is 0.
@@ -285,7 +286,10 @@ fn Small.reduced(top: Word, bottom: Int) -> Small {
   if bottom == 1 { return Small { top, bottom } }
   factor = small_common_factor(top, bottom)
   proof cancelling_gives_lowest_terms(top, bottom, top / factor, bottom / factor)
-  Small { top: top / factor, bottom: bottom / factor }
+  lowest = bottom / factor
+  prove lowest > 0  // So the panic below is never reached.
+  if lowest <= 0 { panic("a common factor is no larger than the denominator") }
+  Small { top: top / factor, bottom: lowest }
 }
 
 // Chooses the stored form of a fraction that's in lowest terms.
@@ -293,10 +297,14 @@ fn pack(take top: Integer, take bottom: Integer) -> Rational {
   proved require is_lowest(top.value(), bottom.value())
   claim result.top() == top.value() and result.bottom() == bottom.value()
 
-  if to_word(top) is some(small_top) and to_word(bottom) is some(small_bottom) {
+  if to_word(top) is some(small_top)
+      and to_word(bottom) is some(small_bottom)
+      and small_bottom > 0 {
     return Rational { form: :small(Small { top: small_top, bottom: small_bottom }) }
   }
 
+  prove top.value() != 0 and bottom.value() > 0  // So the panic below is never reached.
+  if top.is_zero() or bottom.sign() <= 0 { panic("a fraction is packed in lowest terms") }
   Rational { form: :large(Frozen.of(Large { top, bottom })) }
 }
 

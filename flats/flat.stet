@@ -15,7 +15,7 @@ import ../linear/points {
 import ../linear/subspace {
   Subspace, all_vanish, equal_solutions_mean_identical, find_combination, is_spanned,
 }
-import ../linear/vector { unit_point, all_fit, Point, Vector, transpose }
+import ../linear/vector { unit_point, all_fit, Point, Vector, no_such_column, transpose }
 import ./variables { Coordinates, VariableError, Variables }
 
 // The solutions of some linear equations: a point, a line, a plane and so on, or the empty set.
@@ -89,7 +89,7 @@ fn Flat.from_relations(take scope: Variables, take rows: List<Vector<F>>) -> Fla
 }
 
 fn Flat.canonical(take relations: Subspace<F>, take scope: Variables) -> Flat<F> {
-  require relations.width() == scope.width()
+  proved require relations.width() == scope.width()
   claim result.scope == scope
   claim if F.is_faithful() {
     every point: Valuation<F> {
@@ -115,7 +115,8 @@ pub fn Flat.is_empty(self) -> Bool {
 
 // Returns 0 for a point, 1 for a line and so on, or none for the empty set.
 pub fn Flat.dimension(self) -> Size? {
-  if @is_empty() { none } else { @scope.names.size - @relations.dimension() }
+  if @is_empty() { return none }
+  Size.of(@scope.names.size - @relations.dimension()) else panic("only variables are pivots")
 }
 
 // Returns the canonical equations. Every linear relation that holds on the set is a combination of

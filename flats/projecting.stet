@@ -19,7 +19,7 @@ pub fn Flat.extend(self, variables: [Text]) -> Flat<F> {
   }
 
   scope = Variables(@variables() + variables)
-  Flat.from_relations(scope, @relations.basis().map(row => @scope.translate(row, scope)))
+  Flat.from_relations(scope, @relations_over(scope))
 }
 
 // Sets some variables free, and keeps every relation among the others.
@@ -28,4 +28,27 @@ pub fn Flat.forget(self, variables: [Text]) -> Flat<F> fails VariableError {
     @scope,
     @generators() + variables.map(name => Vector<F>.unit(@scope.column(name))),
   )
+}
+
+// Returns the relations in the columns of `scope`, which has all of the set's variables.
+fn Flat.relations_over(self, scope: Variables) -> List<Vector<F>> {
+  claim all_fit(result, scope.width())
+  claim if @scope.is_within(scope) {
+    every point: Valuation<F> { all_vanish(result, scope.point(point)) == @holds_at(point) }
+  }
+
+  basis = @relations.basis()
+  var rows = List<Vector<F>>()
+  for at, row in basis {
+    invariant all_fit(rows, scope.width())
+    invariant if @scope.is_within(scope) {
+      every point: Valuation<F> {
+        all_vanish(rows, scope.point(point)) == all_vanish(basis[..at], @scope.point(point))
+      }
+    }
+
+    rows.push(@scope.translate(row, scope))
+  }
+
+  rows
 }

@@ -50,17 +50,16 @@ pub fn Flat.contains(self, other: Flat<F>) -> Bool {
   claim if F.is_faithful() { result == other.is_inside(self) }
 
   inner = other.extend(@variables())
-  rows = @relations.basis()
+  rows = @relations_over(inner.scope)
   for at, row in rows {
     invariant if F.is_faithful() {
       every point: Valuation<F> {
-        if other.holds_at(point) { all_vanish(rows[..at], @scope.point(point)) }
+        if other.holds_at(point) { all_vanish(rows[..at], inner.scope.point(point)) }
       }
     }
 
-    relation = @scope.translate(row, inner.scope)
-    proof inner.relations_are_complete(relation)
-    if not inner.relations.has(relation) { return false }
+    proof inner.relations_are_complete(row)
+    if not inner.relations.has(row) { return false }
   }
 
   true

@@ -81,7 +81,8 @@ fn explain<F: Field>(
   factors = find_combination(scope.width(), rows, impossible)
     else panic("equations with no solution can be combined into 0 = 1")
   multiples = factors.entries.map(entry => {
-    Multiple { position: entry.column, factor: entry.value, equation: equations[entry.column] }
+    equation = equations.get(entry.column) else no_such_column()
+    Multiple { position: entry.column, factor: entry.value, equation }
   })
 
   Contradiction.of(multiples) else panic("the factors that were found give 0 = 1")

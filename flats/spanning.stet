@@ -46,13 +46,14 @@ pub fn Flat.point(self) -> Coordinates<F>? {
 // Returns a basis of the directions in which the set runs, without their zeros. There's one for
 // each variable that starts no equation, and it adds 1 to that variable.
 pub fn Flat.directions(self) -> List<Coordinates<F>> {
-  count = @dimension() else return []
-  @generators()[..count].map(direction => @scope.decode_coordinates(direction))
+  var generators = @generators()
+  _ = generators.pop()  // The last is a point.
+  generators.map(direction => @scope.decode_coordinates(direction))
 }
 
 fn Flat.from_generators(take scope: Variables, generators: [Vector<F>]) -> Flat<F> {
   claim result.scope == scope
-  claim if F.is_faithful() and all_fit(generators, scope.width()) {
+  claim if F.is_faithful() {
     every point: Valuation<F> {
       result.holds_at(point) == is_spanned(generators, scope.point(point), scope.width())
     }

@@ -3,7 +3,8 @@ import ../algebra/expression { Expression, Term, Valuation, sum_at }
 import ../fields/field { Field }
 import ../fields/rational { Rational }
 import ../fields/scalar { one, zero }
-import ../linear/vector { Entry, Point, Vector, dot_sum }
+import ../linear/points { dot_reads_only_its_columns }
+import ../linear/vector { Entry, Point, Vector, dot_sum, no_such_column }
 
 // A value for each of some variables: a point or a direction.
 pub type Coordinates<F: Field = Rational> = Map<Text, F>
@@ -95,6 +96,8 @@ pub fn Variables.find(self, name: Str) -> Size? {
   if at < @names.size and @names[at] == name { at } else { none }
 }
 
+fn Variables.name(self, column: Size) -> Str { @names.get(column) else no_such_column() }
+
 pub fn Variables.column(self, name: Str) -> Size fails VariableError {
   @find(name) else fail :unknown(name)
 }
@@ -139,7 +142,7 @@ pub fn Variables.decode<F: Field>(self, vector: Vector<F>) -> Expression<F> {
     if entry.column == @constant_column() {
       constant = entry.value
     } else {
-      terms.push(Term { coefficient: entry.value, variable: @names[entry.column] })
+      terms.push(Term { coefficient: entry.value, variable: @name(entry.column) })
     }
   }
 
@@ -168,19 +171,35 @@ pub fn Variables.decode_coordinates<F: Field>(self, vector: Vector<F>) -> Coordi
 // Returns the vector in the columns of `target`, without the variables that aren't there.
 pub fn Variables.translate<F: Field>(self, vector: Vector<F>, target: Variables) -> Vector<F> {
   claim result.fits(target.width())
-  claim if vector.fits(@width()) {
-    every point: Point<F> { result.dot(point) == vector.dot(@point_from(target, point)) }
+  claim every point: Point<F> { result.dot(point) == vector.dot(@point_from(target, point)) }
+  claim every point: Valuation<F> {
+    if @is_within(target) { result.dot(target.point(point)) == vector.dot(@point(point)) }
+  } by {
+    dot_reads_only_its_columns(
+      vector.entries,
+      @point_from(target, target.point(point)),
+      @point(point),
+    )
   }
 
-  claim if vector.fits(@width()) and @is_within(target) {
-    every point: Valuation<F> { result.dot(target.point(point)) == vector.dot(@point(point)) }
-  }
-
-  vector.moved(vector.entries.map(entry => {
-    if entry.column == @constant_column() {
-      some(target.constant_column())
-    } else {
-      target.find(@names[entry.column])
+  var columns = List<Size?>()
+  for at, entry in vector.entries {
+    invariant columns.size == at and every i in 0..at { vector.entries[i].column <= @names.size }
+    invariant every i in 0..at {
+      column = vector.entries[i].column
+      columns[i]
+        == if column < @names.size {
+          target.names.find(@names[column])
+        } else {
+          some(target.names.size)
+        }
     }
-  }))
+
+    is_constant = entry.column == @constant_column()
+    columns.push(
+      if is_constant { target.constant_column() } else { target.find(@name(entry.column)) }
+    )
+  }
+
+  vector.moved(columns)
 }

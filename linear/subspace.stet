@@ -12,8 +12,8 @@ import ./points {
   moved_along, moved_coordinate, regroup_multiples,
 }
 import ./vector {
-  unit_point, all_fit, Entry, Point, Vector, dot_of_both, dot_sum, has_column, is_plus_multiple,
-  transpose,
+  unit_point, all_fit, Entry, Point, Vector, dot_of_both, dot_sum, has_column, no_such_column,
+  is_plus_multiple, transpose,
 }
 
 // The basis has a row for each column that has a tail: a 1 in that column, which is the row's
@@ -83,7 +83,7 @@ pub fn Subspace.spanned_by(width: Size, take vectors: List<Vector<F>>) -> Subspa
   claim every point: Point<F> { result.vanishes_at(point) == all_vanish(vectors, point) }
 
   var tails = eliminate_forward(width, vectors)
-  for pivot in reverse 0..width {
+  for pivot in reverse 0..tails.size {
     // A tail only touches later pivots, whose own tails are already reduced.
     invariant tails.size == width and is_triangular(tails) and is_reduced_from(tails, pivot)
     invariant every point: Point<F> {
@@ -113,47 +113,53 @@ pub spec fn Subspace.is_whole(self) -> Bool {
 // Returns the subspace of all vectors whose dot product with each of these is 0.
 pub fn Subspace.annihilator(width: Size, vectors: [Vector<F>]) -> Subspace<F> {
   claim result.width() == width
-  claim if all_fit(vectors, width) {
-    every point: Point<F> {
-      result.vanishes_at(point) == is_spanned(vectors, point, width)
-    }
+  claim every point: Point<F> {
+    result.vanishes_at(point) == is_spanned(vectors, point, width)
   }
 
   // A kernel's vectors end in their free columns, where a basis has to start with its pivots. So
   // working in mirror image gives a kernel that needs no second elimination.
   mirror = Subspace.spanned_by(width, mirrored(width, vectors))
-  prove if all_fit(vectors, width) {
-    every point: Point<F> {
-      mirror.implies(flipped(point, width)) == is_spanned(vectors, point, width)
-    }
+  prove every point: Point<F> {
+    mirror.implies(flipped(point, width)) == is_spanned(vectors, point, width)
   } by {
-    prove every point: Point<F> {
-      mirror.implies(flipped(point, width)) == is_spanned(vectors, point, width)
-    } by {
-      mirror_images_agree(vectors, mirror, point)
-    }
+    mirror_images_agree(vectors, mirror, point)
   }
 
   Subspace.spanned_by(width, mirrored(width, mirror.kernel()))
 }
 
 fn mirrored<F: Field>(width: Size, vectors: [Vector<F>]) -> List<Vector<F>> {
-  claim if all_fit(vectors, width) {
-    every point: Point<F> {
-      all_vanish(result, point) == all_vanish(vectors, flipped(point, width))
-    }
+  claim all_fit(vectors, width) and all_fit(result, width)
+  claim every point: Point<F> {
+    all_vanish(result, point) == all_vanish(vectors, flipped(point, width))
   }
 
-  vectors.map(
-    vector => vector.moved(vector.entries.map(entry => some(Size(width - 1 - entry.column))))
-  )
+  vectors.map(vector => mirror_image(width, vector))
+}
+
+fn mirror_image<F: Field>(width: Size, vector: Vector<F>) -> Vector<F> {
+  claim vector.fits(width) and result.fits(width)
+  claim every point: Point<F> { result.dot(point) == vector.dot(flipped(point, width)) }
+
+  var columns = List<Size?>()
+  for at, entry in vector.entries {
+    invariant columns.size == at
+      and every i in 0..at { columns[i] == width - 1 - vector.entries[i].column }
+
+    columns.push(Size.of(width - 1 - entry.column) else no_such_column())
+  }
+
+  vector.moved(columns)
 }
 
 pub fn Subspace.width(self) -> Size { @tails.size }
 
 pub fn Subspace.dimension(self) -> Size { @tails.count(tail => tail is not none) }
 
-pub fn Subspace.is_pivot(self, column: Size) -> Bool { @tails[column] is not none }
+pub fn Subspace.is_pivot(self, column: Size) -> Bool {
+  (@tails.get(column) else no_such_column()) is not none
+}
 
 // Returns the rows of the basis, in order of their pivots.
 pub fn Subspace.basis(self) -> List<Vector<F>> {
@@ -218,14 +224,15 @@ pub fn Subspace.has(self, vector: Vector<F>) -> Bool {
 pub fn find_combination<F: Field>(width: Size, rows: [Vector<F>], target: Vector<F>) -> Vector<F>? {
   // The factors are the unknowns here, and the target's own factor is -1.
   tails = eliminate_forward(rows.size + 1, transpose(rows + [target], width))
-  if tails[rows.size] is not none { return none }
+  if (tails.get(rows.size) else no_such_column()) is not none { return none }
 
   var factors = List.filled(rows.size, F.from_int(0))
   factors.push(F.from_int(-1))
   for pivot in reverse 0..rows.size {
     tail = tails[pivot] else continue
     for entry in tail.entries {
-      factors[pivot] = factors[pivot].sub(entry.value.mul(factors[entry.column]))
+      factors[pivot] =
+        factors[pivot].sub(entry.value.mul(factors.get(entry.column) else no_such_column()))
     }
   }
 
@@ -253,7 +260,7 @@ fn without_pivots<F: Field>(vector: Vector<F>, tails: [Vector<F>?]) -> Vector<F>
 
     invariant agree_on_solutions(tails, start, parts, vector.entries[..at])
 
-    if tails[entry.column] is some(tail) {
+    if (tails.get(entry.column) else no_such_column()) is some(tail) {
       spec before = parts
       factor = entry.value.neg()
       tail.add_multiple_to(edit parts, factor)
@@ -369,7 +376,6 @@ fn clear_column<F: Field>(edit waiting: List<List<Waiting<F>>>, column: Size) ->
 }
 
 fn enqueue<F: Field>(edit waiting: List<List<Waiting<F>>>, take row: Vector<F>) {
-  require if row.entries.last() is some(last) { last.column < waiting.size }
   claim waiting.size == old waiting.size
   claim if is_filed(old waiting) { is_filed(waiting) }
   claim every column in 0..waiting.size {
@@ -383,6 +389,8 @@ fn enqueue<F: Field>(edit waiting: List<List<Waiting<F>>>, take row: Vector<F>) 
 
   var rest = row
   first = rest.pop_first() else return
+  last = rest.entries.last()?.column else first.column
+  if max(first.column, last) >= waiting.size { no_such_column() }
   proof filing_a_row(waiting, first, rest)
   waiting[first.column].push(Waiting { first: first.value, rest })
 }

@@ -95,6 +95,9 @@ pub spec fn all_fit<F: Field>(vectors: [Vector<F>], width: Int) -> Bool {
   every vector in vectors { vector.fits(width) }
 }
 
+// Ends a call that was given a vector of the wrong width, which only a bug here could do.
+pub fn no_such_column() -> never { panic("a vector has only the columns of its space") }
+
 // Adds up entries that may come in any order, and may share columns.
 pub fn Vector.sum(take entries: List<Entry<F>>) -> Vector<F> {
   claim every entry in result.entries { has_column(old entries, entry.column) }
@@ -195,7 +198,8 @@ pub fn Vector.plus_multiple(self, factor: F, other: Vector<F>) -> Vector<F> {
 pub fn Vector.times(self, matrix: [Vector<F>]) -> Vector<F> {
   var parts = List<Entry<F>>()
   for factor in @entries {
-    matrix[factor.column].add_multiple_to(edit parts, factor.value)
+    row = matrix.get(factor.column) else no_such_column()
+    row.add_multiple_to(edit parts, factor.value)
   }
 
   Vector.sum(parts)
@@ -278,6 +282,7 @@ pub fn transpose<F: Field>(rows: [Vector<F>], width: Size) -> List<Vector<F>> {
     for done, entry in row.entries {
       invariant columns.size == width and is_transposed(columns, rows, at, done)
 
+      if entry.column >= columns.size { no_such_column() }
       columns[entry.column].push(Entry { ..entry, column: at })
     }
   }
