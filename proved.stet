@@ -1,6 +1,23 @@
-// A generic function is only proved for the types that it's called with. These calls choose them.
-import ./fields/field { Field }
-import ./fields/modular { Modular }
+// A generic function is only proved for the types that it's called with, so this file calls the
+// package with the fields that come with it.
+import ./flats/flat { equal_sets_are_identical }
+import ./algebra/expression { Valuation }
+import ./subspaces { Equation, Expression, Field, Flat, Modular, Rational }
+
+// The claims about sets are for faithful fields, and these are.
+pub proof fn fields_are_faithful() {
+  claim Rational.is_faithful() and Modular<2>.is_faithful() and Modular<2_147_483_647>.is_faithful()
+}
+
+// So `==` compares rational sets.
+pub proof fn equality_compares_sets(a: Flat, b: Flat) {
+  require a.variables() == b.variables()
+  claim (a == b) == every point: Valuation<Rational> { a.holds_at(point) == b.holds_at(point) }
+
+  if every point: Valuation<Rational> { a.holds_at(point) == b.holds_at(point) } {
+    equal_sets_are_identical(a, b)
+  }
+}
 
 // The least and greatest primes that a Modular takes, and those on either side of 2^31, where its
 // multiplication widens.
@@ -14,4 +31,17 @@ pub fn use_moduli(n: Int) {
 fn use_arithmetic<F: Field>(n: Int) {
   number = F.from_int(n)
   _ = number.sub(number).div(number)?.is_zero()
+}
+
+pub fn use_fields(text: Str) {
+  use_sets<Rational>(text)
+  use_sets<Modular<2>>(text)
+  use_sets<Modular<2_147_483_647>>(text)
+}
+
+fn use_sets<F: Field>(text: Str) {
+  equation = Equation<F>.parse(text)
+  set = Flat.solve([], Equation<F>.parse_list(text)).flat.constrain([equation]).flat
+  _ = set.span(Flat.empty([])).contains(set.intersect(Flat.everything([])).flat)
+  _ = set.implies(Equation(Expression<F>.parse(text), equation.difference))
 }

@@ -62,6 +62,10 @@ pub spec fn Expression.at(self, point: Valuation<F>) -> Scalar<F> {
 
 // Returns the sum of the terms and the constant. Terms may share a variable.
 pub fn Expression.new(terms: [Term<F>], take constant: F) -> Expression<F> {
+  claim every term in result.terms {
+    any given in terms { given.variable == term.variable }
+  }
+
   claim every point: Valuation<F> {
     result.at(point) == sum_at(terms, point).plus(constant.model())
   }
@@ -71,6 +75,10 @@ pub fn Expression.new(terms: [Term<F>], take constant: F) -> Expression<F> {
   spec all = sorted
   proof reordered_terms_agree(all, terms)
   for at, term in take sorted {
+    invariant every kept in totals {
+      any given in all { given.variable == kept.variable }
+    }
+
     invariant agree(totals, all[..at])
 
     spec before = totals

@@ -123,6 +123,7 @@ pub fn Flat.dimension(self) -> Size? {
 // them. Each one's first variable has the coefficient 1, and appears in none of the others. The
 // empty set has just `0 = 1`.
 pub fn Flat.equations(self) -> List<Equation<F>> {
+  claim mention_only(result, @variables())
   claim if F.is_faithful() {
     every point: Valuation<F> { all_hold(result, point) == @holds_at(point) }
   }

@@ -33,6 +33,11 @@ pub fn Flat.solve(variables: [Text], equations: [Equation<F>]) -> Solution<F> fa
 // Finds the points of this set that also satisfy the equations. A contradiction's positions are in
 // `self.equations() + equations`.
 pub fn Flat.constrain(self, equations: [Equation<F>]) -> Solution<F> fails VariableError {
+  claim succeeds == mention_only(equations, @variables())
+  claim if succeeds {
+    every name: Text { result.flat.variables().has(name) == @variables().has(name) }
+  }
+
   claim if succeeds and F.is_faithful() {
     every point: Valuation<F> {
       result.flat.holds_at(point) == (@holds_at(point) and all_hold(equations, point))
@@ -45,6 +50,10 @@ pub fn Flat.constrain(self, equations: [Equation<F>]) -> Solution<F> fails Varia
 // Finds the points that are in both sets, over the variables of both. A contradiction's positions
 // are in `self.equations() + other.equations()`.
 pub fn Flat.intersect(self, other: Flat<F>) -> Solution<F> {
+  claim every name: Text {
+    result.flat.variables().has(name) == (@variables().has(name) or other.variables().has(name))
+  }
+
   claim if F.is_faithful() {
     every point: Valuation<F> {
       result.flat.holds_at(point) == (@holds_at(point) and other.holds_at(point))

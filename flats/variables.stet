@@ -128,10 +128,13 @@ pub fn Variables.encode<F: Field>(self, expression: Expression<F>) -> Vector<F>
 }
 
 pub fn Variables.decode<F: Field>(self, vector: Vector<F>) -> Expression<F> {
+  claim every term in result.terms { @names.has(term.variable) }
   claim every point: Valuation<F> { result.at(point) == vector.dot(@point(point)) }
 
   var terms = List<Term<F>>(), constant = F.from_int(0)
   for at, entry in vector.entries {
+    invariant every term in terms { @names.has(term.variable) }
+
     // The constant can only be the last entry.
     invariant constant.model() == zero<F>()
       or (at > 0 and vector.entries[at - 1].column == @names.size)
