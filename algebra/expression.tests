@@ -81,3 +81,20 @@ test "a list of equations has commas between them" {
   expect Equation<Rational>.parse_list(" ").is_empty()
   expect Equation<Rational>.parse_list("x = 1 y = 2") fails ParseError { offset: 6, .. }
 }
+
+const tokens = [
+  "x", "θ'", "0", "2", "0.50", "1234567890123456789", "+", "-", "*", "/", "=", ",", " ",
+]
+
+type Token = Int where 0 <= it < 13
+
+test "any run of tokens is refused, or gives what reads back the same" (drawn: List<Token>) {
+  text = drawn.map(token => tokens[token]).join("")
+  _ = Equation<Modular<2>>.parse_list(text) catch _ { [] }
+  expression = Expression<Rational>.parse(text) catch error {
+    expect error.offset <= text.size
+    return
+  }
+
+  expect Expression<Rational>.parse("{expression}") == expression
+}
