@@ -79,8 +79,6 @@ pub fn Expression.new(terms: [Term<F>], take constant: F) -> Expression<F> {
       any given in all { given.variable == kept.variable }
     }
 
-    invariant agree(totals, all[..at])
-
     spec before = totals
     if edit totals.last() is some(last) and last.variable == term.variable {
       last.coefficient = last.coefficient.add(term.coefficient)

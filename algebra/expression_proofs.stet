@@ -17,8 +17,6 @@ proof fn reordered_terms_agree<F: Field>(a: [Term<F>], b: [Term<F>]) {
 
   prove every point: Valuation<F> { sum_at(a, point) == sum_at(b, point) } by {
     sum_is_a_total(a, point)
-    sum_is_a_total(b, point)
-    permutation_map(a, b, term => term.at(point))
     total_ignores_order(a.map(term => term.at(point)), b.map(term => term.at(point)))
   }
 }

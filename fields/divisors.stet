@@ -42,8 +42,10 @@ pub fn common_factor(first: Integer, second: Integer) -> Integer {
       (b, division.remainder)
     }
 
-    // This is proved, and the test only shows it to an importer's check, which reads no proofs.
     left = total_bits(a, b)
+
+    // The panic is never reached. It shows an importer's check, which reads no proofs, that this
+    // ends.
     prove left < bits
     if left >= bits { panic("each step shortens the pair") }
     bits = left

@@ -52,10 +52,7 @@ proof fn reversible_steps_keep_gcd(a: Int, b: Int, p: Int, q: Int, r: Int, s: In
   prove a == sign * (s * x - q * y) and b == sign * (p * y - r * x)
   (u, v) = weights(a, b)
   (m, n) = weights(x, y)
-  prove gcd(a, b) == sign * (u * s - v * r) * x + sign * (v * p - u * q) * y
-  prove gcd(x, y) == (m * p + n * r) * a + (m * q + n * s) * b
   divides_combination(x, y, sign * (u * s - v * r), sign * (v * p - u * q))
-  divides_combination(a, b, m * p + n * r, m * q + n * s)
   mutual_multiples_are_equal(
     gcd(a, b),
     gcd(x, y),
@@ -67,8 +64,6 @@ proof fn reversible_steps_keep_gcd(a: Int, b: Int, p: Int, q: Int, r: Int, s: In
 pub proof fn signs_are_ignored(a: Int, b: Int, x: Int, y: Int) {
   require x == a or x == -a, y == b or y == -b
   claim gcd(x, y) == gcd(a, b)
-
-  reversible_steps_keep_gcd(a, b, if x == a { 1 } else { -1 }, 0, 0, if y == b { 1 } else { -1 })
 }
 
 // This is all that std claims of `Int.gcd`.
@@ -85,8 +80,6 @@ proof fn is_greatest(a: Int, b: Int, factor: Int) {
   if a == 0 and b == 0 { return }
   d = gcd(a, b)
   (x, y) = cofactors(a, b)
-  prove a % d == 0 and b % d == 0 and d <= Int.max_value()
-  prove factor % d == 0
   (u, v) = weights(a, b)
   mutual_multiples_are_equal(factor, d, factor / d, u * (a / factor) + v * (b / factor))
 }

@@ -8,7 +8,6 @@ proof fn is_coprime_by(a: Int, b: Int, u: Int, v: Int) {
   claim gcd(a, b) == 1
 
   divides_combination(a, b, u, v)
-  mutual_multiples_are_equal(1, gcd(a, b), u * cofactors(a, b).0 + v * cofactors(a, b).1, gcd(a, b))
 }
 
 proof fn factors_are_coprime(a: Int, b: Int, m: Int, n: Int) {
@@ -17,7 +16,6 @@ proof fn factors_are_coprime(a: Int, b: Int, m: Int, n: Int) {
 
   (u, v) = weights(a * m, b * n)
   is_coprime_by(a, b, u * m, v * n)
-  is_coprime_by(b, a, v * n, u * m)
 }
 
 proof fn product_is_coprime(a: Int, b: Int, c: Int) {
@@ -26,7 +24,6 @@ proof fn product_is_coprime(a: Int, b: Int, c: Int) {
 
   (u, v) = weights(a, b)
   (m, n) = weights(a, c)
-  prove (u * a + v * b) * (m * a + n * c) == 1
   is_coprime_by(a, b * c, u * m * a + u * n * c + v * b * m, v * n)
   factors_are_coprime(a, b * c, 1, 1)
 }
@@ -36,7 +33,6 @@ pub proof fn cancelling_gives_lowest_terms(a: Int, b: Int, top: Int, bottom: Int
   claim gcd(top, bottom) == 1
 
   (u, v) = weights(a, b)
-  prove (u * top + v * bottom) * gcd(a, b) == gcd(a, b)
   is_coprime_by(top, bottom, u, v)
 }
 
@@ -46,7 +42,6 @@ pub proof fn lowest_terms_are_unique(a: Int, b: Int, c: Int, d: Int) {
 
   (u, v) = weights(a, b)
   (m, n) = weights(c, d)
-  prove d == (u * a + v * b) * d and b == (m * c + n * d) * b
   mutual_multiples_are_equal(b, d, m * a + n * b, u * c + v * d)
 }
 
@@ -54,7 +49,6 @@ pub proof fn inverse_is_in_lowest_terms(a: Int, b: Int) {
   require is_lowest(a, b)
   claim gcd(b, a) == 1 and gcd(-b, -a) == 1
 
-  factors_are_coprime(a, b, 1, 1)
   factors_are_coprime(-a, -b, -1, -1)
 }
 
@@ -80,7 +74,6 @@ pub proof fn product_is_in_lowest_terms(
   factors_are_coprime(new_c, new_d, gcd(c, b), gcd(a, d))
   product_is_coprime(new_a, new_b, new_d)
   product_is_coprime(new_c, new_b, new_d)
-  product_is_coprime(new_b * new_d, new_a, new_c)
 }
 
 // In a/b + c/d, only the factor that `b` and `d` share can cancel. The parts are what they have
@@ -108,13 +101,10 @@ pub proof fn sum_is_in_lowest_terms(
   factors_are_coprime(b_part, d_part, 1, 1)
   factors_are_coprime(a, b_part, 1, shared)
   factors_are_coprime(c, d_part, 1, shared)
-  product_is_coprime(b_part, a, d_part)
-  product_is_coprime(d_part, c, b_part)
 
   (u, v) = weights(a * d_part, b_part)
   is_coprime_by(top, b_part, u * gcd(total, shared), v - u * c)
   (m, n) = weights(c * b_part, d_part)
   is_coprime_by(top, d_part, m * gcd(total, shared), n - m * a)
-  product_is_coprime(top, left_over, b_part)
   product_is_coprime(top, left_over * b_part, d_part)
 }

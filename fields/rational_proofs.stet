@@ -19,7 +19,6 @@ proof fn fraction_is(top: Int, bottom: Int, a: Scalar<Rational>) {
   claim fraction(top, bottom) == a
 
   b = fraction(top, bottom)
-  prove a.top * b.bottom * bottom == b.top * a.bottom * bottom
   lowest_terms_are_unique(a.top, a.bottom, b.top, b.bottom)
 }
 
@@ -35,7 +34,6 @@ proof fn equal_fractions(a: Int, b: Int, c: Int, d: Int) {
   claim fraction(a, b) == fraction(c, d)
 
   x = fraction(a, b)
-  prove x.top * d * b == c * x.bottom * b
   fraction_is(c, d, x)
 }
 
@@ -95,8 +93,6 @@ proof fn adding_zero_cancels(a: Scalar<Rational>) {
   claim a.plus(zero<Rational>()) == fraction(a.top, a.bottom)
   claim a.times(one<Rational>()) == fraction(a.top, a.bottom)
   claim if is_lowest(a.top, a.bottom) { is_scalar(a) }
-
-  if is_lowest(a.top, a.bottom) { fraction_is(a.top, a.bottom, a) }
 }
 
 proof fn results_are_scalars(a: Scalar<Rational>, b: Scalar<Rational>) {
@@ -111,11 +107,7 @@ proof fn fractions_obey_laws(a: Scalar<Rational>, b: Scalar<Rational>, c: Scalar
   claim obey_laws(a, b, c)
 
   sums_obey_laws(a, b, c)
-  sums_obey_laws(a, b.plus(c), c)
-  sums_obey_laws(a, a.negated(), c)
   products_obey_laws(a, b, c)
-  products_obey_laws(a, b.times(c), c)
-  products_obey_laws(a, b.plus(c), c)
   products_distribute(a, b, c)
   adding_zero_cancels(a)
   results_are_scalars(a, b)

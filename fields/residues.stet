@@ -75,8 +75,6 @@ pub spec fn reduced(n: Int, modulus: Int) -> Int {
 proof fn multiples_are_dropped(n: Int, times: Int, m: Int) {
   require m > 0
   claim reduced(n + times * m, m) == reduced(n, m)
-
-  prove n + times * m == (n.floor_div(m) + times) * m + n.floor_mod(m)
 }
 
 proof fn reducing_early_is_harmless(a: Int, b: Int, m: Int) {
@@ -84,7 +82,6 @@ proof fn reducing_early_is_harmless(a: Int, b: Int, m: Int) {
   claim reduced(reduced(a, m) * b, m) == reduced(a * b, m)
 
   if m <= 0 { return }
-  prove a == reduced(a, m) + a.floor_div(m) * m
   multiples_are_dropped(reduced(a, m) + b, a.floor_div(m), m)
   multiples_are_dropped(reduced(a, m) * b, a.floor_div(m) * b, m)
 }
@@ -98,8 +95,6 @@ pub proof fn remainders_obey_laws(a: Int, b: Int, c: Int, m: Int) {
 
   reducing_early_is_harmless(a + b, c, m)
   reducing_early_is_harmless(b + c, a, m)
-  reducing_early_is_harmless(-1, a, m)
-  reducing_early_is_harmless(-a, a, m)
   reducing_early_is_harmless(a * b, c, m)
   reducing_early_is_harmless(b * c, a, m)
   reducing_early_is_harmless(a * b, reduced(a * c, m), m)

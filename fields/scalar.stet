@@ -97,8 +97,6 @@ proof fn about_products<F: Field>(a: Scalar<F>, b: Scalar<F>) {
   claim if b == one<F>() and is_scalar(a) { a.times(b) == a }
 
   laws(a, b, b)
-  about_zero_and_one<F>()
-  distribute(a, b, b)
   opposites(a.times(b), b)
   regroup_sum(a.times(b), a.times(b), a.times(b).negated())
 }
@@ -139,7 +137,6 @@ proof fn total_without<F: Field>(parts: [Scalar<F>], at: Int) {
   claim total(parts) == total(parts.without(at)).plus(parts[at])
 
   total_of_both(parts[..=at], parts[at + 1..])
-  total_of_both(parts[..at], parts[at + 1..])
   regroup_sum(total(parts[..at]), parts[at], total(parts[at + 1..]))
 }
 

@@ -48,6 +48,7 @@ pub proof fn equal_sets_are_identical<F: Field>(a: Flat<F>, b: Flat<F>) {
   prove every point: Point<F> {
     a.relations.vanishes_at(point) == b.relations.vanishes_at(point)
   } by {
+    // Each set is inside the other.
     if a.relations.vanishes_at(point) { inner_set_has_no_other_solutions(a, b, point) }
     if b.relations.vanishes_at(point) { inner_set_has_no_other_solutions(b, a, point) }
   }

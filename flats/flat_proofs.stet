@@ -54,7 +54,7 @@ proof fn Flat.obeys_at_solution(self, row: Vector<F>, point: Point<F>) {
   claim row.dot(point) == zero<F>()
 
   if @is_empty() {
-    @relations.whole_has_one_solution(point)
+    @relations.whole_has_one_solution(point)  // Only 0 solves the empty set's relations.
     dot_of_zeros(row.entries, point)
     return
   }
@@ -97,7 +97,6 @@ proof fn inner_set_has_no_other_solutions<F: Field>(
 
   last = inner.scope.constant_column()
   if inner.is_empty() {
-    inner.relations.whole_has_one_solution(point)
     outer.relations.zero_is_a_solution(point)
     return
   }
@@ -105,10 +104,8 @@ proof fn inner_set_has_no_other_solutions<F: Field>(
   factor = point.at(last).negated().plus(one<F>())
   origin = inner.origin()
   moved = normalized(point, origin, last)
-  inner.relations.solutions_move_along(point, factor, origin)
   inner.names_its_point(origin)
   inner.names_its_point(moved)
-  outer.relations.reads_only_its_columns(origin, inner.scope.point(inner.scope.valuation(origin)))
   outer.relations.reads_only_its_columns(moved, inner.scope.point(inner.scope.valuation(moved)))
   outer.relations.solutions_move_along(point, factor, origin)
 }

@@ -40,7 +40,6 @@ fn Flat.relations_over(self, scope: Variables) -> List<Vector<F>> {
   basis = @relations.basis()
   var rows = List<Vector<F>>()
   for at, row in basis {
-    invariant all_fit(rows, scope.width())
     invariant if @scope.is_within(scope) {
       every point: Valuation<F> {
         all_vanish(rows, scope.point(point)) == all_vanish(basis[..at], @scope.point(point))

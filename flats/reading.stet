@@ -51,13 +51,7 @@ pub fn Flat.contains(self, other: Flat<F>) -> Bool {
 
   inner = other.extend(@variables())
   rows = @relations_over(inner.scope)
-  for at, row in rows {
-    invariant if F.is_faithful() {
-      every point: Valuation<F> {
-        if other.holds_at(point) { all_vanish(rows[..at], inner.scope.point(point)) }
-      }
-    }
-
+  for row in rows {
     proof inner.relations_are_complete(row)
     if not inner.relations.has(row) { return false }
   }

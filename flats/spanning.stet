@@ -76,7 +76,6 @@ fn Flat.generators_over(self, scope: Variables) -> List<Vector<F>> {
   if @is_empty() { return [] }
   var generators = @generators().map(generator => @scope.translate(generator, scope))
   for column, name in scope.names {
-    invariant all_fit(generators, scope.width())
     invariant every form: Point<F> {
       all_vanish(generators, form)
         == (@relations.implies(@scope.point_from(scope, form))

@@ -17,7 +17,6 @@ proof fn Flat.meets_at_point(self, form: Point<F>, point: Point<F>) {
   claim pairing(form, point, @scope.width()) == zero<F>()
 
   @names_its_point(point)
-  pairings_agree(form, point, form, @scope.point(@scope.valuation(point)), @scope.width())
 }
 
 proof fn Flat.meets_its_relations(self, form: Point<F>) {
@@ -54,7 +53,6 @@ proof fn Flat.free_variable_is_unused(self, scope: Variables, form: Point<F>, co
   point = @scope.valuation(@origin())
   changed = point.with_value(scope.names[column], one<F>())
   @relations.reads_only_its_columns(@scope.point(point), @scope.point(changed))
-  prove @holds_at(changed)
   pairings_differ(form, scope.point(point), form, scope.point(changed), column, scope.width())
 }
 

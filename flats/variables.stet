@@ -133,8 +133,6 @@ pub fn Variables.decode<F: Field>(self, vector: Vector<F>) -> Expression<F> {
 
   var terms = List<Term<F>>(), constant = F.from_int(0)
   for at, entry in vector.entries {
-    invariant every term in terms { @names.has(term.variable) }
-
     // The constant can only be the last entry.
     invariant constant.model() == zero<F>()
       or (at > 0 and vector.entries[at - 1].column == @names.size)

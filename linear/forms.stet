@@ -55,9 +55,7 @@ pub proof fn pairings_differ<F: Field>(
 
   claim pairing(c, d, width) == pairing(a, b, width).plus(product_at(c, d, at))
 
-  if at == width - 1 {
-    pairings_agree(a, b, c, d, at)
-  } else {
+  if at < width - 1 {
     pairings_differ(a, b, c, d, at, width - 1)
     regroup_sum(pairing(a, b, width - 1), product_at(c, d, at), product_at(c, d, width - 1))
   }
@@ -76,7 +74,6 @@ pub proof fn pairing_is_linear<F: Field>(
   if width > 0 {
     last = width - 1
     pairing_is_linear(form, a, factor, b, last)
-    moved_coordinate(a, factor, b, last)
     scale_multiples(form.at(last), a.at(last), b.at(last), factor)
     regroup_multiples(
       pairing(form, a, last),
@@ -136,7 +133,6 @@ pub proof fn flipping_either_side<F: Field>(a: Point<F>, b: Point<F>, width: Siz
   claim pairing(a, flipped(b, width), width) == pairing(flipped(a, width), b, width)
 
   columns = range_list(0, width).map(column => width - 1 - column)
-  prove every column in 0..width { columns[width - 1 - column] == column }
   pairing_of_some_columns(a, flipped(b, width), width, flipped(a, width), b, columns)
 }
 

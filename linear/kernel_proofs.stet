@@ -119,7 +119,6 @@ proof fn mirror_images_agree<F: Field>(vectors: [Vector<F>], mirror: Subspace<F>
       if all_vanish(vectors, form) { pairing(form, point, width) == zero<F>() }
     } by {
       flipping_twice(vectors, form, width)
-      prove mirror.vanishes_at(flipped(form, width))
       flipping_either_side(flipped(point, width), form, width)
       pairings_agree(flipped(flipped(point, width), width), form, form, point, width)
     }
@@ -129,7 +128,6 @@ proof fn mirror_images_agree<F: Field>(vectors: [Vector<F>], mirror: Subspace<F>
     prove every each: Point<F> {
       if mirror.vanishes_at(each) { pairing(flipped(point, width), each, width) == zero<F>() }
     } by {
-      flipping_either_side(point, each, width)
       pairings_agree(point, flipped(each, width), flipped(each, width), point, width)
     }
   }

@@ -51,7 +51,6 @@ pub proof fn dot_is_linear<F: Field>(
   if entries.last() is some(last) {
     rest = entries[..entries.size - 1]
     dot_is_linear(rest, a, factor, b)
-    moved_coordinate(a, factor, b, last.column)
     scale_multiples(last.value.model(), a.at(last.column), b.at(last.column), factor)
     regroup_multiples(dot_sum(rest, a), dot_sum(rest, b), last.dot(a), last.dot(b), factor)
   }
@@ -91,10 +90,7 @@ proof fn entry_is_shared<F: Field>(a: Vector<F>, b: Vector<F>, at: Int) {
 
   column = a.entries[at].column
   dot_of_unit(a, at)
-  prove not a.entries[at].value.is_zero()
-  if b.entries.find_where(entry => entry.column == column) is some(other) {
-    dot_of_unit(b, other)
-  } else {
+  if b.entries.find_where(entry => entry.column == column) is none {
     dot_of_zeros(b.entries, unit_point<F>(column))
   }
 }
@@ -108,7 +104,6 @@ proof fn prefixes_match<F: Field>(a: Vector<F>, b: Vector<F>, count: Int) {
   if count > 0 {
     prefixes_match(a, b, count - 1)
     entry_is_shared(a, b, count - 1)
-    prove count <= b.entries.size
     entry_is_shared(b, a, count - 1)
   }
 }

@@ -27,10 +27,7 @@ pub proof fn Subspace.solution_solves(self, free: Point<F>) {
   prove every pivot in 0..@tails.size {
     if @tails[pivot] is some(tail) { row_vanishes(pivot, tail, @solution(free)) }
   } by {
-    if @tails[pivot] is some(tail) {
-      dot_reads_only_its_columns(tail.entries, @solution(free), free)
-      opposites(tail.dot(free), tail.dot(free))
-    }
+    if @tails[pivot] is some(tail) { opposites(tail.dot(free), tail.dot(free)) }
   }
 }
 
@@ -45,7 +42,6 @@ pub proof fn Subspace.solutions_move_along(self, a: Point<F>, factor: Scalar<F>,
     }
   } by {
     if @tails[pivot] is some(tail) {
-      moved_coordinate(a, factor, b, pivot)
       dot_is_linear(tail.entries, a, factor, b)
       regroup_multiples(a.at(pivot), b.at(pivot), tail.dot(a), tail.dot(b), factor)
     }
@@ -69,8 +65,6 @@ pub proof fn Subspace.reads_only_its_columns(self, a: Point<F>, b: Point<F>) {
 
   prove every pivot in 0..@tails.size {
     if @tails[pivot] is some(tail) { tail.dot(a) == tail.dot(b) }
-  } by {
-    if @tails[pivot] is some(tail) { dot_reads_only_its_columns(tail.entries, a, b) }
   }
 }
 
@@ -88,8 +82,6 @@ proof fn Subspace.remainder_shows(self, remainder: Vector<F>) {
   @solution_solves(free)
   dot_reads_only_its_columns(remainder.entries, @solution(free), free)
   dot_of_unit(remainder, 0)
-  prove not remainder.entries[0].value.is_zero()
-  prove remainder.dot(@solution(free)) != zero<F>()
 }
 
 // If a column is free in `b`, then `b` has a solution that ends there, which a row can't allow.
@@ -104,9 +96,6 @@ proof fn pivot_is_shared<F: Field>(a: Subspace<F>, b: Subspace<F>, pivot: Int) {
     prove every column in pivot + 1..b.tails.size { b.solution(free).at(column) == zero<F>() } by {
       if b.tails[column] is some(later) { dot_of_zeros(later.entries, free) }
     }
-
-    dot_of_zeros(tail.entries, b.solution(free))
-    prove row_vanishes(pivot, tail, b.solution(free))
   }
 }
 

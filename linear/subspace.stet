@@ -86,13 +86,14 @@ pub fn Subspace.spanned_by(width: Size, take vectors: List<Vector<F>>) -> Subspa
   for pivot in reverse 0..tails.size {
     // A tail only touches later pivots, whose own tails are already reduced.
     invariant tails.size == width and is_triangular(tails) and is_reduced_from(tails, pivot)
+
+    // Substituting later rows into a tail keeps the solutions.
     invariant every point: Point<F> {
       vanish_from(tails, 0, point) == all_vanish(old vectors, point)
     }
 
     tail = tails[pivot] else continue
     reduced = without_pivots(tail, tails)
-    proof replacing_a_tail(tails, pivot, reduced)
     tails[pivot] = reduced
   }
 
@@ -189,7 +190,6 @@ pub fn Subspace.kernel(self) -> List<Vector<F>> {
 
   var vectors = List<Vector<F>>()
   for column, terms in transpose(@tails.map(tail => tail else Vector<F>.sum([])), @width()) {
-    invariant all_fit(vectors, @width())
     invariant every form: Point<F> {
       all_vanish(vectors, form) == @is_zero_at_generators(form, column)
     }
@@ -258,6 +258,7 @@ fn without_pivots<F: Field>(vector: Vector<F>, tails: [Vector<F>?]) -> Vector<F>
       is_off_pivots(parts, tails) and every part in parts { part.column >= start }
     }
 
+    // Wherever the rows hold, the parts are worth what the entries so far are.
     invariant agree_on_solutions(tails, start, parts, vector.entries[..at])
 
     if (tails.get(entry.column) else no_such_column()) is some(tail) {
@@ -348,7 +349,6 @@ fn clear_column<F: Field>(edit waiting: List<List<Waiting<F>>>, column: Size) ->
   }
 
   best = try waiting[column].find_min_by(row => cost_as_pivot(row.rest))
-  proof taking_a_group(waiting, column, best)
   var group = replace(edit waiting[column], [])
   chosen = group.swap_remove(best)
   inverse = chosen.first.inverse() else panic("only 0 has no inverse")
@@ -357,7 +357,6 @@ fn clear_column<F: Field>(edit waiting: List<List<Waiting<F>>>, column: Size) ->
 
   spec later = waiting
   for at, row in group {
-    invariant waiting.size == later.size and is_filed(waiting)
     invariant every earlier in 0..=column { identical(waiting[earlier], later[earlier]) }
     invariant every point: Point<F> {
       if row_vanishes(column, tail, point) {

@@ -11,16 +11,6 @@ proof fn filing_a_row<F: Field>(waiting: [List<Waiting<F>>], first: Entry<F>, re
   }
 }
 
-proof fn taking_a_group<F: Field>(waiting: [List<Waiting<F>>], column: Int, best: Int) {
-  require 0 <= column < waiting.size, 0 <= best < waiting[column].size
-  claim every point: Point<F> {
-    waiting_vanish(waiting, point)
-      == (waiting_vanish(waiting.with_item_at(column, []), point)
-        and waiting[column][best].vanishes(column, point)
-        and group_vanishes(column, waiting[column].swap_removed(best), point))
-  }
-}
-
 proof fn adding_a_tail<F: Field>(tails: [Vector<F>?], tail: Vector<F>?) {
   claim every point: Point<F> {
     vanish_from(tails + [tail], 0, point)
@@ -45,7 +35,6 @@ proof fn scaling_keeps_solutions<F: Field>(
     value = row.first.model().times(point.at(column)).plus(row.rest.dot(point))
     distribute(inverse.model(), row.first.model().times(point.at(column)), row.rest.dot(point))
     regroup_product(inverse.model(), row.first.model(), point.at(column))
-    prove point.at(column).plus(tail.dot(point)) == inverse.model().times(value)
     regroup_product(row.first.model(), inverse.model(), value)
   }
 }
@@ -118,18 +107,6 @@ proof fn substituting_a_tail<F: Field>(
     if tails[pivot] is some(tail) {
       pivot_is_minus_tail(pivot, tail, entries[at].value.model(), point)
     }
-  }
-}
-
-// A tail can give way to another that's equal to it wherever the later rows vanish.
-proof fn replacing_a_tail<F: Field>(tails: [Vector<F>?], pivot: Int, reduced: Vector<F>) {
-  require 0 <= pivot < tails.size
-  require tails[pivot] is some(tail)
-    and agree_on_solutions(tails, pivot + 1, reduced.entries, tail.entries)
-  claim every point: Point<F> {
-    vanish_from(tails.with_item_at(pivot, reduced), 0, point) == vanish_from(tails, 0, point)
-  } by {
-    cases vanish_from(tails, pivot + 1, point)
   }
 }
 

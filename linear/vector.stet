@@ -110,10 +110,8 @@ pub fn Vector.sum(take entries: List<Entry<F>>) -> Vector<F> {
     // The totals stay in order, since none is past the last entry that was read.
     invariant is_in_order(totals)
     invariant every total in totals { at > 0 and total.column <= sorted[at - 1].column }
-    invariant agree(totals, sorted[..at])
 
     spec before = totals
-    proof sum_step(totals, sorted, at)
     if edit totals.last() is some(total) and total.column == entry.column {
       total.value = total.value.add(entry.value)
       proof merging_step(before, sorted, at, total)
@@ -167,11 +165,12 @@ pub fn Vector.plus_multiple(self, factor: F, other: Vector<F>) -> Vector<F> {
   for at, entry in other.entries {
     invariant next <= @entries.size and is_in_order(merged)
     invariant all_precede(merged, @entries, next) and all_precede(merged, other.entries, at)
+
+    // What's merged is the answer for the entries that have been read.
     invariant is_plus_multiple(merged, @entries[..next], factor, other.entries[..at])
 
     while next < @entries.size and @entries[next].column < entry.column {
       invariant all_precede(merged, @entries, next) and all_precede(merged, other.entries, at)
-      invariant is_plus_multiple(merged, @entries[..next], factor, other.entries[..at])
 
       proof copying_step(merged, @entries, next, next + 1, factor, other.entries[..at])
       merged.push(@entries[next])
@@ -214,12 +213,6 @@ pub fn Vector.add_multiple_to(self, edit parts: List<Entry<F>>, factor: F) {
   claim is_plus_multiple(parts, old parts, factor, @entries)
 
   for at, entry in @entries {
-    invariant every part in parts {
-      has_column(old parts, part.column) or has_column(@entries, part.column)
-    }
-
-    invariant is_plus_multiple(parts, old parts, factor, @entries[..at])
-
     value = factor.mul(entry.value)
     proof multiple_step(
       parts,
@@ -243,7 +236,6 @@ pub fn Vector.moved(self, columns: [Size?]) -> Vector<F> {
 
   var parts = List<Entry<F>>()
   for at, entry in @entries {
-    invariant every part in parts { columns.has(part.column) }
     invariant is_moved(parts, @entries[..at], columns)
 
     if columns[at] is some(column) { parts.push(Entry { ..entry, column }) }

@@ -12,8 +12,6 @@ proof fn dot_ignores_order<F: Field>(a: [Entry<F>], b: [Entry<F>], point: Point<
   claim dot_sum(a, point) == dot_sum(b, point)
 
   dot_is_a_total(a, point)
-  dot_is_a_total(b, point)
-  permutation_map(a, b, entry => entry.dot(point))
   total_ignores_order(a.map(entry => entry.dot(point)), b.map(entry => entry.dot(point)))
 }
 
@@ -33,12 +31,6 @@ proof fn reordered_entries_agree<F: Field>(a: [Entry<F>], b: [Entry<F>]) {
   prove every point: Point<F> { dot_sum(a, point) == dot_sum(b, point) } by {
     dot_ignores_order(a, b, point)
   }
-}
-
-proof fn sum_step<F: Field>(totals: [Entry<F>], entries: [Entry<F>], at: Int) {
-  require 0 <= at < entries.size, agree(totals, entries[..at])
-  claim agree(totals + [entries[at]], entries[..at + 1])
-  claim if entries[at].value.model() == zero<F>() { agree(totals, entries[..at + 1]) }
 }
 
 // The last total takes in an entry of the same column.
