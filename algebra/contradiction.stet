@@ -1,10 +1,15 @@
 // Evidence that some equations have no solution.
 import ../fields/field { Field }
 import ../fields/rational { Rational }
-import ./expression { Equation, Expression }
+import ../fields/scalar { Scalar, one, total }
+import ./expression { Equation, Expression, Valuation }
 
 // An equation, its position among those that were being solved, and what to multiply it by.
 pub data Multiple<F: Field = Rational> { position: Size, factor: F, equation: Equation<F> }
+
+spec fn Multiple.at(self, point: Valuation<F>) -> Scalar<F> {
+  @factor.model().times(@equation.difference.at(point))
+}
 
 // Multiples of equations that add up to `0 = 1`. The sum is checked whenever one is made, by
 // arithmetic that owes nothing to the elimination which found them.
@@ -17,7 +22,18 @@ pub fn Contradiction.of(take multiples: List<Multiple<F>>) -> Contradiction<F>? 
 }
 
 fn is_contradiction<F: Field>(multiples: [Multiple<F>]) -> Bool {
+  // At any point, the left sides add up to 1 less than the right sides.
+  claim if result {
+    every point: Valuation<F> {
+      total(multiples.map(multiple => multiple.at(point))) == one<F>().negated()
+    }
+  }
+
   parts = multiples.map(multiple => multiple.equation.difference.scaled(multiple.factor))
+  prove every point: Valuation<F> {
+    parts.map(part => part.at(point)) == multiples.map(multiple => multiple.at(point))
+  }
+
   Equation { difference: Expression.sum(parts) } == Equation.impossible()
 }
 
