@@ -44,4 +44,5 @@ fn use_sets<F: Field>(text: Str) {
   set = Flat.solve([], Equation<F>.parse_list(text)).flat.constrain([equation]).flat
   _ = set.span(Flat.empty([])).contains(set.intersect(Flat.everything([])).flat)
   _ = set.implies(Equation(Expression<F>.parse(text), equation.difference))
+  _ = set.value_of(equation.difference)
 }

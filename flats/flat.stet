@@ -58,6 +58,7 @@ pub proof fn equal_sets_are_identical<F: Field>(a: Flat<F>, b: Flat<F>) {
 
 // Returns the whole space, in which each variable is free.
 pub fn Flat.everything(variables: [Text]) -> Flat<F> {
+  claim every name: Text { result.variables().has(name) == variables.has(name) }
   claim if F.is_faithful() {
     every point: Valuation<F> { result.holds_at(point) }
   }
@@ -67,6 +68,7 @@ pub fn Flat.everything(variables: [Text]) -> Flat<F> {
 
 // Returns the set that has no points.
 pub fn Flat.empty(variables: [Text]) -> Flat<F> {
+  claim every name: Text { result.variables().has(name) == variables.has(name) }
   claim result.is_empty()
 
   Flat.nowhere(Variables(variables))

@@ -16,6 +16,12 @@ pub fn Flat.fixed(self) -> Coordinates<F> {
 
 // Returns the expression's value if it takes exactly one on the set, and otherwise none.
 pub fn Flat.value_of(self, expression: Expression<F>) -> F? fails VariableError {
+  claim if succeeds and result is some(value) {
+    every point: Valuation<F> {
+      if @holds_at(point) { expression.at(point) == value.model() }
+    }
+  }
+
   simplified = @simplify(expression)
   if simplified.terms.is_empty() and not @is_empty() { simplified.constant } else { none }
 }
@@ -23,6 +29,13 @@ pub fn Flat.value_of(self, expression: Expression<F>) -> F? fails VariableError 
 // Rewrites an expression in the variables that start no equation. Two expressions give the same
 // result exactly when they're equal at each point of the set, so on the empty set they all give 0.
 pub fn Flat.simplify(self, expression: Expression<F>) -> Expression<F> fails VariableError {
+  claim succeeds == every term in expression.terms { @variables().has(term.variable) }
+  claim if succeeds {
+    every point: Valuation<F> {
+      if @holds_at(point) { result.at(point) == expression.at(point) }
+    }
+  }
+
   @scope.decode(@relations.remainder(@scope.encode(expression)))
 }
 
