@@ -233,3 +233,38 @@ test "every pair of flats in three variables modulo 3 meets and spans as its poi
     }
   }
 }
+
+// The variables that start no equation.
+fn free_names<p>(flat: Flat<Modular<p>>) -> List<Text> {
+  leading = flat.equations().filter_map(equation => equation.difference.terms.first()?.variable)
+  xyz.filter(name => not leading.has(name))
+}
+
+test "every flat modulo 3 has a direction for each free variable, and a point where those are 0" {
+  for points in every_flat(3).filter(each => not each.is_empty()) {
+    flat = to_flat<3>(points)
+    free = free_names(flat)
+    point = try flat.point()
+    expect free.all(name => point[name].is_zero())
+    expect 3.pow(flat.directions().size) == points.size
+    for i, direction in flat.directions() {
+      expect direction.all((_, value) => not value.is_zero())
+      for j, name in free { expect (direction.get(name)?.residue else 0) == Int(i == j) }
+    }
+  }
+}
+
+test "on every flat modulo 3, expressions simplify alike exactly when they agree at each point" {
+  set_time_limit(120s)
+  rows: List<Row> = List.filled_by(81, n => [n % 3, n / 3 % 3, n / 9 % 3, n / 27])
+  for points in every_flat(3) {
+    flat = to_flat<3>(points)
+    var form_by_values = Map<List<Int>, Row>()
+    for row in rows {
+      form = to_row(flat.simplify(to_expression<3>(row)))
+      values = points.map(point => evaluate(3, row, point))
+      expect points.map(point => evaluate(3, form, point)) == values
+      expect form_by_values.get_or_insert(values, form) == form
+    }
+  }
+}

@@ -21,6 +21,7 @@ test "on the empty set everything holds, and nothing has a value" {
   expect nothing.implies(Equation.parse("x = 7")) and nothing.implies(Equation.impossible())
   expect nothing.fixed().is_empty()
   expect nothing.value_of(Expression.parse("1")) is none
+  expect "{nothing.simplify(Expression.parse("x + 1"))}" == "0"
 }
 
 test "points and flats are tested for being inside" {
