@@ -58,6 +58,7 @@ test reprinted {
 
 test "numbers are read in the expression's own field" {
   expect "{Expression<Modular<5>>.parse("x/2 - y + 7.0")}" == "3*x + 4*y + 2"
+  expect Expression<Modular<2>>.parse("0.5") fails ParseError { offset: 0, .. }
   expect Expression<Modular<5>>.parse("x/10") fails ParseError {
     message: "this divides by zero",
     ..,

@@ -29,3 +29,7 @@ test "the space with no variables has one point" {
 }
 
 test "a misspelled variable is refused" { expect flat(xy, "x = why") fails :unknown("why") }
+
+test "variables are ordered by the bytes of their names" {
+  expect "{flat(["x2", "x10", "Y"], "x2 = 2*x10")}" == `{Y, x10, x2 | x10 - 1/2*x2 = 0}`
+}

@@ -36,6 +36,7 @@ test "names that don't fit a map are refused" {
   expect LinearMap(xy, [define("u", "z")]) fails :unknown("z")
   expect LinearMap(xy, [define("u", "x"), define("u", "y")]) fails :repeated("u")
   expect LinearMap.assignment(xy, [define("u", "x")]) fails :unknown("u")
+  expect LinearMap.assignment(xy, [define("x", "1"), define("x", "y")]) fails :repeated("x")
 }
 
 test "each refusal names its variable" {

@@ -37,3 +37,13 @@ test "a variable that the inner set lacks is free in it" {
   expect not flat(xy, "y = 0").contains(flat(["x"], "x = 0"))
   expect flat(xy, "x = 0").contains(flat(["x"], "x = 0"))
 }
+
+test "a wrong name is refused in any question, even by the empty set" {
+  set = flat(xy, each("", "x = y", "0 = 1"))
+  expect set.has(at(1, 1, 0)) fails :unknown("z")
+  expect set.has(coordinates([("x", 1)])) fails :missing("y")
+  expect set.has(coordinates([])) fails :missing("x")
+  expect set.implies(Equation.parse("x = z")) fails :unknown("z")
+  expect set.simplify(Expression.parse("x + z")) fails :unknown("z")
+  expect set.value_of(Expression.parse("x + z")) fails :unknown("z")
+}

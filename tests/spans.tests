@@ -38,3 +38,10 @@ test "a flat gives back a point and directions" {
   expect line.directions() == [coordinates<Rational>([("x", 2), ("z", 1)])]
   expect flat(xyz, "0 = 1").point() is none and flat(xyz, "0 = 1").directions().is_empty()
 }
+
+test "the last of many points or directions counts" {
+  on_axis = List.filled_by(1_000, n => at(n, 0, 0))
+  plane = flat(xyz, "z = 0")
+  expect Flat.from_points(xyz, on_axis + [at(0, 1, 0)]) == plane
+  expect Flat.from_points(xyz, [at(0, 0, 0)], on_axis + [at(0, 1, 0)]) == plane
+}
