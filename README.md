@@ -59,15 +59,31 @@ A `Solution` has the `flat` and, exactly when that's empty, a `contradiction`. I
 **Speed.** Rows are sparse. In test/large_systems.stet, an operation on 10,000 variables with short equations takes from 10 ms to half a second. A dense system of 100 rational equations takes half a second, as its fractions grow, and one of 500 modulo a prime takes 0.2 s. Explaining a dense conflict takes about twice as long. Each operation makes a new set, so add equations in batches where you can.
 
 ## What's proved, checked and tested
-**Proved,** for calls that return:
-- Adding, negating, multiplying or inverting fractions gives the exact value. So does adding, negating or multiplying modulo 3 or 2^31 - 1.
-- A set's stored rows are in reduced row echelon form, with no zeros stored, over names that are sorted and distinct. That's their shape. That they describe the right set is only tested.
-- A `Solution` has a contradiction exactly when its flat says that it's empty, and one from `solve` quotes the equations that were given, at their positions.
+**Proved about sets,** for calls that return, over the rationals and modulo 2 and 2^31 - 1:
+- Elimination loses no solution and makes none up, and its rows are in reduced row echelon form.
+- `solve`, `constrain`, `intersect`, `extend`, `everything` and `empty` give exactly the right points, over the right variables. `solve` and `constrain` refuse just the equations that have an unknown name.
+- Equal sets over the same variables are stored identically, however they were made. This one is proved for the rationals and for any field with a faithful model (see below).
+- A span contains both sets, and is inside every flat over its variables that does.
+- A `Solution` has a contradiction exactly when its flat has no points, and one from `solve` quotes the equations that were given, at their positions.
+- `equations()` has exactly the set's points as its solutions, and `is_empty`, `implies` and `contains` give the right answer.
+- `simplify` keeps an expression's value at each point of the set. If `value_of` gives a value, the expression has it at each point.
+- Building, adding, subtracting and scaling expressions gives the right values, and `Equation(left, right)` holds just where its sides are equal.
+- The parser ends on any text.
 
-**Checked on every call:** a contradiction adds up to `0 = 1`, by arithmetic apart from the elimination. So `solve`, `constrain` and `intersect` would panic rather than call a set empty that isn't.
+**Proved about numbers,** for calls that return:
+- Adding, negating, multiplying or inverting fractions gives the exact value. A fraction is in lowest terms, and has one stored form.
+- Sums, negatives, products and inverses of remainders are exact for every modulus, and an inverse is found whenever the modulus is prime. That `Modular` calls them rightly is proved for the least and greatest primes that it takes, and those on either side of 2^31.
+
+**Where the proofs stop.** They rely on the claims of Stet's own packages. They see a field through a *model* of its arithmetic, in fields/field.stet, which is *faithful* if it tells all of the numbers apart. `Rational` and `Modular` have such models, and proved.stet lists the moduli that are proved. Unless you give a field of your own a model, nothing checks that it obeys the laws of a field, and the claims about points say nothing about it.
+
+**Checked on every call,** with a panic if one is false:
+- A contradiction adds up to `0 = 1`, by arithmetic apart from the elimination. The check is proved to accept nothing else, but that the search finds a contradiction which passes is only tested.
+- A few assumptions inside the package, such as that a row has only its set's columns. Adding the package reports these calls of `panic`, and test/adding.sh checks that it reports no unproved guard and no loop that may not end.
 
 **Only tested:**
-- That each operation gives the right set, that equal sets are stored identically, that a span is the smallest flat, that what you read off is true and complete, and that a contradiction has no needless equation. These are compared with plain lists of points: for intersection, span and containment on every pair of the 185 flats in three variables modulo 3, and for the other operations on generated steps modulo 2 and 5. Over the rationals, there are examples and generated tests of laws such as the dimension formula.
-- That fractions are in lowest terms, inverses modulo `p`, arithmetic modulo other primes, the test for primes, parsing and printing.
+- That `from_points`, `project`, `forget`, `image` and `preimage` give the right set, and refuse the right names. They use the proved elimination, but what they give it isn't proved.
+- `dimension`, `fixed`, `point`, `directions` and `has`, that `value_of` finds a value whenever there's just one, and that `simplify` gives one form.
+- That a contradiction has no needless equation and ends earliest, and its positions for `constrain` and `intersect`.
+- The test for primes, `sub`, `div` and `to_float` on numbers, what the parser reads, and printing.
 
-Nothing checks that a field of your own obeys the laws of a field.
+The tests compare sets with plain lists of points. They try every pair of the 185 flats in three variables modulo 3, every pair modulo 2 over any of those variables, and generated steps and maps modulo 2 and 5. Over the rationals, there are examples and generated tests of laws such as the dimension formula. After changing a proof, run slow/importing.sh too, which releases a program that has its own field and modulus.

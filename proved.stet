@@ -1,8 +1,7 @@
 // A generic function is only proved for the types that it's called with, so this file calls the
 // package with the fields that come with it.
 import ./flats/flat { equal_sets_are_identical }
-import ./algebra/expression { Valuation }
-import ./subspaces { Equation, Expression, Field, Flat, Modular, Rational }
+import ./subspaces { Equation, Expression, Field, Flat, Modular, Rational, Valuation }
 
 // The claims about sets are for faithful fields, and these are.
 pub proof fn fields_are_faithful() {

@@ -8,13 +8,9 @@ import ./algebra/expression
 import ./fields/field
 import ./fields/modular
 import ./fields/rational
+import ./fields/scalar
 import ./flats/flat
 import ./flats/variables
-import ./fields/scalar
-
-pub type Valuation<F: Field> = expression.Valuation<F>
-
-pub type Scalar<F: Field> = scalar.Scalar<F>
 
 pub trait Field = field.Field
 pub type Rational = rational.Rational
@@ -31,6 +27,10 @@ pub type Solution<F: Field = Rational> = flat.Solution<F>
 pub type Contradiction<F: Field = Rational> = contradiction.Contradiction<F>
 pub type Multiple<F: Field = Rational> = contradiction.Multiple<F>
 pub type VariableError = variables.VariableError
+
+// Only claims use these. They're a number and a point, with no limit on size.
+pub type Scalar<F: Field> = scalar.Scalar<F>
+pub type Valuation<F: Field> = expression.Valuation<F>
 
 // Makes a point or a direction from whole numbers, as in `coordinates<Rational>([("x", 1)])`.
 pub fn coordinates<F: Field>(pairs: [(Text, Int)]) -> Coordinates<F> {
