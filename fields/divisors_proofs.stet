@@ -98,6 +98,7 @@ proof fn remainder_is_shorter(a: Int, b: Int) {
   require a >= b > 0
   claim bit_size(a % b) < bit_size(a)
 
+  // A remainder is at most half of what was divided.
   prove a / b >= 1 and a % b <= a / 2
 
   bit_sizes_grow(a % b, a / 2)

@@ -163,6 +163,7 @@ pub fn Vector.plus_multiple(self, factor: F, other: Vector<F>) -> Vector<F> {
   var merged = List<Entry<F>>(), next: Size = 0
   merged.reserve(max(@entries.size, other.entries.size))
   for at, entry in other.entries {
+    // The merged entries stay in order, since they precede what either vector has left.
     invariant next <= @entries.size and is_in_order(merged)
     invariant all_precede(merged, @entries, next) and all_precede(merged, other.entries, at)
 
@@ -236,6 +237,7 @@ pub fn Vector.moved(self, columns: [Size?]) -> Vector<F> {
 
   var parts = List<Entry<F>>()
   for at, entry in @entries {
+    // The parts are the entries so far, in their new columns.
     invariant is_moved(parts, @entries[..at], columns)
 
     if columns[at] is some(column) { parts.push(Entry { ..entry, column }) }
