@@ -43,6 +43,14 @@ test "a caller's own field works" {
   expect line.constrain(Equation.parse_list("y = 2")).flat.fixed()["x"] == root_two
 }
 
+test "a contradiction's factor is in parentheses if it prints as a sum" {
+  x = Expression<Surd>.variable("x")
+  stretched = x.scaled(Surd { whole: Rational(1), roots: Rational(1) })
+  equations = [Equation(stretched, Expression<Surd>.parse("1")), Equation<Surd>.parse("x = 0")]
+  expect "{try Flat.solve(xy, equations).contradiction}"
+    == "1 * ((1 + 1√2)*x = 1) + (-1 + -1√2) * (x = 0) gives 0 = 1"
+}
+
 test "equations that have a rational solution may have none modulo 2" {
   triangle = "x + y = 1, y + z = 1, x + z = 1"
   expect Flat<Rational>.solve(["x", "y", "z"], Equation.parse_list(triangle)).flat.dimension() == 0
