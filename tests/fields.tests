@@ -4,15 +4,15 @@ import tasks
 import ./helpers { xy }
 
 // A caller's own field, of the numbers `whole + roots * √2`.
-data Surd { whole: Rational, roots: Rational }
+pub data Surd { whole: Rational, roots: Rational }
 
-Surd is Shown {
+pub Surd is Shown {
   fn text(self) -> Text {
     if @roots.is_zero() { "{@whole}" } else { "{@whole} + {@roots}√2" }
   }
 }
 
-Surd is Field {
+pub Surd is Field {
   fn from_int(n: Int) -> Surd { Surd { whole: Rational(n), roots: Rational(0) } }
   fn is_zero(self) -> Bool { @whole.is_zero() and @roots.is_zero() }
 
