@@ -2,7 +2,7 @@
 import ../fields/field { Field }
 import ../fields/rational { Rational }
 import ../fields/scalar { Scalar, one, total }
-import ./expression { Equation, Expression, Valuation }
+import ./expression { Equation, Expression, Valuation, as_factor }
 
 // An equation, its position among those that were being solved, and what to multiply it by.
 pub data Multiple<F: Field = Rational> { position: Size, factor: F, equation: Equation<F> }
@@ -40,7 +40,11 @@ fn is_contradiction<F: Field>(multiples: [Multiple<F>]) -> Bool {
 // A contradiction prints as `-1 * (x = 1) + 1 * (x = 2) gives 0 = 1`.
 Contradiction<F> is Shown {
   fn text(self) -> Text {
-    parts = @multiples.map(multiple => "{multiple.factor} * ({multiple.equation})")
+    parts = @multiples.map(multiple => {
+      factor = as_factor("{multiple.factor}")
+      "{factor} * ({multiple.equation})"
+    })
+
     "{parts.join(" + ")} gives 0 = 1"
   }
 }

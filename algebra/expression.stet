@@ -176,11 +176,16 @@ fn add_term<F: Field>(edit out: Text, coefficient: F, variable: Str?) {
   }
 }
 
-// A number from a caller's own field, such as `-1+i`, keeps its sign and gets parentheses.
 fn split_sign(number: Str) -> (Bool, Text) {
-  size = number.trim_prefix("-")
-  is_plain = size.bytes.all(byte => byte.is_digit() or byte == '/')
-  if is_plain { (number.starts_with("-"), size) } else { (false, "({number})") }
+  factor = as_factor(number)
+  (factor.starts_with("-"), factor.trim_prefix("-"))
+}
+
+// Makes a printed number safe to put in a product. One from a caller's own field, such as `-1+i`,
+// gets parentheses around it and its sign.
+pub fn as_factor(number: Str) -> Text {
+  is_plain = number.trim_prefix("-").bytes.all(byte => byte.is_digit() or byte == '/')
+  if is_plain { number } else { "({number})" }
 }
 
 // A linear equation, kept as the difference of its two sides. It prints with its variables on the
