@@ -1,7 +1,7 @@
 // Compares sets and maps that have different variables with lists of points. A set over just some
 // of x, y and z stands for all the points whose other coordinates are anything.
 import subspaces { Expression, Field, Flat, LinearMap, Modular, VariableError }
-import ./helpers { xyz }
+import ./helpers { refusal_of, xyz }
 import ./model {
   DrawnRow, FewRows, Points, Row, apply, every_flat, expect_explained, hull, plain, point_by,
   rows_of, satisfying, space, swept, to_equations, to_expression,
@@ -19,11 +19,6 @@ fn others(scope: Scope) -> Scope { [not scope[0], not scope[1], not scope[2]] }
 // Returns the refusal of the first variable that's used and isn't known, if there is one.
 fn refusal(used: Scope, known: Scope) -> VariableError? {
   :unknown(try names(used).first_where(name => not names(known).has(name)))
-}
-
-fn refusal_of<T>(call: fn() -> T fails VariableError) -> VariableError? {
-  _ = call() catch error { return error }
-  none
 }
 
 // Leaves out the terms whose variables aren't in the scope.
