@@ -51,4 +51,7 @@ test "a fraction becomes the nearest float, unless it's too large" {
   expect Rational(-1, 3).to_float() == -1.0 / 3.0
   huge = Rational.of(Integer.from_int(10).pow(400), Integer.from_int(3)) else never
   expect huge.to_float() is none
+
+  // Neither part of this one fits in a float.
+  expect (try huge.add(Rational(1)).div(huge)).to_float() == 1.0
 }

@@ -58,6 +58,8 @@ test "equations that have a rational solution may have none modulo 2" {
 }
 
 test "a modulus that isn't prime gives no answer" {
-  sim.allow_panics(1)
+  sim.allow_panics(3)
   expect tasks.isolated(() => Modular<6>.from_int(1)) fails tasks.StopReport { .. }
+  expect tasks.isolated(() => Modular<1>.from_int(1)) fails tasks.StopReport { .. }
+  expect tasks.isolated(() => Modular<3_215_031_751>.from_int(1)) fails tasks.StopReport { .. }
 }

@@ -45,3 +45,7 @@ test "the last of many points or directions counts" {
   expect Flat.from_points(xyz, on_axis + [at(0, 1, 0)]) == plane
   expect Flat.from_points(xyz, [at(0, 0, 0)], on_axis + [at(0, 1, 0)]) == plane
 }
+
+test "a coordinate can be any Int" (n: Int) {
+  expect Flat.from_points(["x"], [coordinates<Rational>([("x", n)])]) == flat(["x"], "x = {n}")
+}
