@@ -5,8 +5,6 @@ import subspaces { Equation, Expression, Field, Rational, Term }
 import ./helpers { xyz }
 
 type Digit = Int where 0 <= it < 10
-
-// These go past the 18 digits that the parser reads at a time.
 type Digits = List<Digit> where it.size <= 40
 
 type Sign = unsigned | plus | minus
@@ -90,6 +88,18 @@ test "text is read as what it means" (first: Sum, second: Sum, is_spaced: Bool) 
   expect Equation<Rational>.parse(forward) == Equation(left.meaning, right.meaning)
   expect Equation<Rational>.parse_list("{forward},{gap}{right.text}={left.text}")
     == [Equation(left.meaning, right.meaning), Equation(right.meaning, left.meaning)]
+}
+
+// The parser reads 18 digits at a time, and drawn numbers are seldom that long.
+test "a number may have any count of digits on either side of its point" {
+  digits: Digits = List.filled_by(40, n => Digit(n * 7 % 10))
+  for before in 0..=40 {
+    for after in 0..=40 {
+      (whole, fraction) = (digits[..before], digits[..after])
+      (text, value) = Number { sign: :minus, first: 9, whole, fraction, is_divisor: false }.write()
+      expect Expression<Rational>.parse(text) == Expression.number(value)
+    }
+  }
 }
 
 test "zeros count wherever they stand in a decimal" {
