@@ -33,6 +33,10 @@ pub fn Flat.solve(variables: [Text], equations: [Equation<F>]) -> Solution<F> fa
 // Finds the points of this set that also satisfy the equations. A contradiction's positions are in
 // `self.equations() + equations`.
 pub fn Flat.constrain(self, equations: [Equation<F>]) -> Solution<F> fails VariableError {
+  claim if succeeds and result.contradiction is some(reason) {
+    quotes(reason.multiples, @equations() + equations)
+  }
+
   claim succeeds == mention_only(equations, @variables())
   claim if succeeds {
     every name: Text { result.flat.variables().has(name) == @variables().has(name) }
@@ -50,6 +54,10 @@ pub fn Flat.constrain(self, equations: [Equation<F>]) -> Solution<F> fails Varia
 // Finds the points that are in both sets, over the variables of both. A contradiction's positions
 // are in `self.equations() + other.equations()`.
 pub fn Flat.intersect(self, other: Flat<F>) -> Solution<F> {
+  claim if result.contradiction is some(reason) {
+    quotes(reason.multiples, @equations() + other.equations())
+  }
+
   claim every name: Text {
     result.flat.variables().has(name) == (@variables().has(name) or other.variables().has(name))
   }
