@@ -1,7 +1,7 @@
 // A generic function is only proved for the types that it's called with, so this file calls the
 // package with the fields that come with it.
 import ./flats/flat { equal_sets_are_identical }
-import ./subspaces { Equation, Expression, Field, Flat, Modular, Rational, Valuation }
+import ./subspaces { Equation, Expression, Field, Flat, LinearMap, Modular, Rational, Valuation }
 
 // The claims about sets are for faithful fields, and these are.
 pub proof fn fields_are_faithful() {
@@ -44,4 +44,6 @@ fn use_sets<F: Field>(text: Str) {
   _ = set.span(Flat.empty([])).contains(set.intersect(Flat.everything([])).flat)
   _ = set.implies(Equation(Expression<F>.parse(text), equation.difference))
   _ = set.value_of(equation.difference)
+  map = LinearMap<F>.assignment([], [])
+  _ = set.project([]).forget([]).image(map).preimage(map)
 }

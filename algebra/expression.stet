@@ -101,6 +101,8 @@ pub fn Expression.variable(name: Str) -> Expression<F> {
 }
 
 pub fn Expression.number(take value: F) -> Expression<F> {
+  claim every point: Valuation<F> { result.at(point) == value.model() }
+
   Expression { terms: [], constant: value }
 }
 

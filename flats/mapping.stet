@@ -31,6 +31,9 @@ pub fn LinearMap.assignment(variables: [Text], changes: [(Text, Expression<F>)])
 // Returns the outputs that the set's points give. Its variables have to be among the map's inputs,
 // and any other input is free.
 pub fn Flat.image(self, map: LinearMap<F>) -> Flat<F> fails VariableError {
+  claim succeeds == @scope.is_within(map.inputs)
+  claim if succeeds { result.scope == map.outputs }
+
   map.inputs.check_known(@variables())
   columns = transpose(map.rows, map.inputs.width())
   Flat.from_generators(
@@ -42,6 +45,9 @@ pub fn Flat.image(self, map: LinearMap<F>) -> Flat<F> fails VariableError {
 // Returns the inputs whose outputs are in the set. Its variables have to be among the map's
 // outputs, and any other output is free.
 pub fn Flat.preimage(self, map: LinearMap<F>) -> Flat<F> fails VariableError {
+  claim succeeds == @scope.is_within(map.outputs)
+  claim if succeeds { result.scope == map.inputs }
+
   map.outputs.check_known(@variables())
   rows = @relations.basis().map(row => @scope.translate(row, map.outputs).times(map.rows))
   Flat.from_relations(map.inputs, rows)

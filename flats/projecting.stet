@@ -3,6 +3,11 @@ part of flat
 
 // Returns the set's shadow on some of its variables: the values that they can take together.
 pub fn Flat.project(self, onto: [Text]) -> Flat<F> fails VariableError {
+  claim succeeds == every name in onto { @variables().has(name) }
+  claim if succeeds {
+    every name: Text { result.variables().has(name) == onto.has(name) }
+  }
+
   @scope.check_known(onto)
   scope = Variables(onto)
   Flat.from_generators(scope, @generators_over(scope))
@@ -24,6 +29,9 @@ pub fn Flat.extend(self, variables: [Text]) -> Flat<F> {
 
 // Sets some variables free, and keeps every relation among the others.
 pub fn Flat.forget(self, variables: [Text]) -> Flat<F> fails VariableError {
+  claim succeeds == every name in variables { @variables().has(name) }
+  claim if succeeds { result.variables() == @variables() }
+
   Flat.from_generators(
     @scope,
     @generators() + variables.map(name => Vector<F>.unit(@scope.column(name))),

@@ -16,8 +16,9 @@ pub fn Flat.fixed(self) -> Coordinates<F> {
 
 // Returns the expression's value if it takes exactly one on the set, and otherwise none.
 pub fn Flat.value_of(self, expression: Expression<F>) -> F? fails VariableError {
+  claim succeeds == every term in expression.terms { @variables().has(term.variable) }
   claim if succeeds and result is some(value) {
-    every point: Valuation<F> {
+    not @is_empty() and every point: Valuation<F> {
       if @holds_at(point) { expression.at(point) == value.model() }
     }
   }
