@@ -54,9 +54,9 @@ A `Solution` has the `flat` and, exactly when that's empty, a `contradiction`. I
 
 **Equations** can be parsed from text such as `2*x - y/3 = z + 0.25`, which has no parentheses and needs its `*`. You can also build them, with `Equation(left, right)` and `Expression(terms, constant)`, and then a name can be any text.
 
-**Fields.** Numbers are `Rational` unless you name another field, as in `Equation<Modular<2>>.parse(…)`. `Modular<p>` takes a prime below 2^48, and panics if it isn't prime. Your own type can be a `Field` too, as in tests/fields.tests. Import `Field` to call `add`, `sub`, `mul` and `div` on numbers.
+**Fields.** Numbers are `Rational` unless you name another field, as in `Equation<Modular<2>>.parse(…)`. `Modular<p>` takes a prime below 2^48, and panics if it isn't prime. Your own type can be a `Field` too, as in tests/fields.tests. Generic code that uses flats as keys needs `F: Field + Key`. Import `Field` to call `add`, `sub`, `mul` and `div` on numbers.
 
-**Speed.** Rows are sparse. In test/large_systems.stet, an operation on 10,000 variables with short equations takes from 10 ms to half a second. A dense system of 100 rational equations takes half a second, as its fractions grow, and one of 500 modulo a prime takes 0.2 s. Explaining a dense conflict takes about twice as long. Each operation makes a new set, so add equations in batches where you can.
+**Speed.** Rows are sparse. In test/large_systems.stet, an operation on 10,000 variables with short equations takes from 10 ms to half a second. A dense system of 100 rational equations takes half a second, as its fractions grow, and one of 500 modulo a prime takes 0.2 s. Explaining a dense conflict takes about twice as long. The slower sparse operations take four times as long when the size doubles, and short equations can take far longer than these. Variables are eliminated in the order of their names, so it's fastest if each one sorts before those that define it. With 10,000 variables that are each the sum of two earlier ones, solving takes 5 s if the names go up, and 6 ms if they go down. Each operation makes a new set, so add equations in batches where you can.
 
 ## What's proved, checked and tested
 **Proved about sets,** for calls that return, over the rationals and modulo 2 and 2^31 - 1:
@@ -64,9 +64,10 @@ A `Solution` has the `flat` and, exactly when that's empty, a `contradiction`. I
 - `solve`, `constrain`, `intersect`, `extend`, `everything` and `empty` give exactly the right points, over the right variables. `solve` and `constrain` refuse just the equations that have an unknown name.
 - Equal sets over the same variables are stored identically, however they were made. This one is proved for the rationals and for any field with a faithful model (see below).
 - A span contains both sets, and is inside every flat over its variables that does.
-- A `Solution` has a contradiction exactly when its flat has no points, and one from `solve` quotes the equations that were given, at their positions.
+- A `Solution` has a contradiction exactly when its flat has no points, and it quotes the equations that were being solved, at their positions.
+- `project` and `forget` refuse just the names that the set lacks, and give a set over the right variables. So do `image` and `preimage`, for the inputs and outputs that a map has stored.
 - `equations()` has exactly the set's points as its solutions, and `is_empty`, `implies` and `contains` give the right answer.
-- `simplify` keeps an expression's value at each point of the set. If `value_of` gives a value, the expression has it at each point.
+- `simplify` keeps an expression's value at each point of the set. If `value_of` gives a value, the set has a point, and the expression has that value at each one.
 - Building, adding, subtracting and scaling expressions gives the right values, and `Equation(left, right)` holds just where its sides are equal.
 - The parser ends on any text.
 
@@ -81,9 +82,10 @@ A `Solution` has the `flat` and, exactly when that's empty, a `contradiction`. I
 - A few assumptions inside the package, such as that a row has only its set's columns. Adding the package reports these calls of `panic`, and test/adding.sh checks that it reports no unproved guard and no loop that may not end.
 
 **Only tested:**
-- That `from_points`, `project`, `forget`, `image` and `preimage` give the right set, and refuse the right names. They use the proved elimination, but what they give it isn't proved.
-- `dimension`, `fixed`, `point`, `directions` and `has`, that `value_of` finds a value whenever there's just one, and that `simplify` gives one form.
-- That a contradiction has no needless equation and ends earliest, and its positions for `constrain` and `intersect`.
+- That `from_points`, `project`, `forget`, `image` and `preimage` give the right points. They use the proved elimination, but what they give it isn't proved.
+- That a `LinearMap` stores what it's given, and the names that it, `from_points` and `has` refuse.
+- `dimension`, `fixed`, `point`, `directions` and `has`, that `value_of` finds a value whenever there's just one, that `simplify` gives one form, and that `equations()` gives the stored rows in their canonical form.
+- That a contradiction has no needless equation and ends earliest.
 - The test for primes, `sub`, `div` and `to_float` on numbers, what the parser reads, and printing.
 
-The tests compare sets with plain lists of points. They try every pair of the 185 flats in three variables modulo 3, every pair modulo 2 over any of those variables, and generated steps and maps modulo 2 and 5. Over the rationals, there are examples and generated tests of laws such as the dimension formula. After changing a proof, run slow/importing.sh too, which releases a program that has its own field and modulus.
+The tests compare sets with plain lists of points. They try every pair of the 185 flats in three variables modulo 3, every pair modulo 2 over any of those variables, generated steps and maps modulo 2 and 5, and generated sets and maps of five variables modulo 3. Over the rationals, there are examples and generated tests of laws such as the dimension formula. Parsed text and printed text are compared with what they mean. After changing a proof, run slow/importing.sh too, which releases a program that has its own field and modulus.
