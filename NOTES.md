@@ -5,7 +5,6 @@
 - **What if two sets have different variables?** SPEC.md doesn't say. A set is read as leaving free every variable that it doesn't have, so an intersection or a span is over the variables of both.
 - **May a "linear map" add a constant?** It may, since an analyzer needs `i = i + 1` and a drawing tool needs translations.
 - **How large may a sparse system be?** SPEC.md gives no size. Some with short equations and a short answer take seconds at 10,000 variables (see Speed in README.md). The alternative is to eliminate in an order that keeps rows short, and convert to the canonical form afterward.
-- **Should odd names be quoted when they're printed?** They print as they are, so a variable named `1` or `a + b`, or with an empty name, makes an equation look like another. Quoting would also change names that are clear already, such as `%3` or `a[0]`.
 - **Should `coordinates` refuse a name that's given twice?** The later value wins, as in any Map, although a `LinearMap` refuses a repeat. Refusing would make it a call that can fail.
 - **Should a decimal be reduced before it's read modulo `p`?** It isn't, so modulo 5 `1/2` is read and `0.5` is refused, as 5/10.
 
@@ -16,6 +15,8 @@
 4. The span of two sets is the smallest flat that contains both.
 5. An empty intersection comes with a combination of the equations that adds up to `0 = 1`, and no other intersection does.
 6. What I read off a set is true and complete: its dimension, its fixed variables and the relations that hold on it.
+7. Over the rationals or modulo a prime, a printed expression or equation parses back to an equal one, whatever its variables are named.
+8. Over any one of those fields, two sets print alike only if they're equal.
 
 ## Other rules
 - Variables are ordered by the bytes of their names, so `x10` comes before `x2`. Each canonical equation is solved for the earliest variable that it has.
@@ -26,6 +27,6 @@
 - If equations conflict in several ways, the contradiction is one that ends earliest in the list.
 - A set's variables have to be among a map's inputs for an image, or its outputs for a preimage, so that none is dropped silently. An empty preimage comes with no contradiction.
 - A map can't define an output twice. An assignment's expressions all read the old values.
-- A parsed name starts with a letter or `_`, and may go on with digits, `.` and `'`. Other names print as they are, so their text may not read back.
+- The error for a quote that's never closed points at that quote, and the error for a wrong backslash points at the backslash.
 - A term that comes to 0 is dropped as it's made. So `0*typo` and `typo - typo` aren't refused as unknown names, and `0*x*y` is read as 0, although `x*y*0` is refused.
 - Modulo `p`, text that divides by a multiple of `p` is refused, and that includes a decimal such as `0.5` modulo 2 or 5.

@@ -52,7 +52,9 @@ A `Solution` has the `flat` and, exactly when that's empty, a `contradiction`. I
 
 **Variables.** A set leaves free any variable that it doesn't have, so `intersect`, `span` and `contains` work over the variables of both. `==` is true only of sets that have the same variables. Elsewhere, a name that isn't one of the set's or the map's fails with a `VariableError`. A point or a direction is a Map from names to numbers.
 
-**Equations** can be parsed from text such as `2*x - y/3 = z + 0.25`, which has no parentheses and needs its `*`. You can also build them, with `Equation(left, right)` and `Expression(terms, constant)`, and then a name can be any text.
+**Equations** can be parsed from text such as `2*x - y/3 = z + 0.25`, which has no parentheses and needs its `*`. You can also build them, with `Equation(left, right)` and `Expression(terms, constant)`.
+
+**Names** can be any text. A *plain* one starts with a letter or `_`, and goes on with those, the digits 0 to 9, `.` and `'`, as `x`, `p.x`, `y'` and `θ` do. It prints as it is. Every other name prints between double quotes, such as `"0"`, `"margin-left"` and `""`, in expressions, equations, sets, contradictions and errors. Inside the quotes, `"` is written `\"` and `\` is written `\\`, and every other character stands for itself, even a line break. The parser takes a quoted name wherever it takes a plain one, and `"x"` is the same variable as `x`. It refuses a quote that's never closed, and a backslash before any other character. The quotes are only in the text: the names that calls take and return, the keys of a point and the name that an error holds have none.
 
 **Fields.** Numbers are `Rational` unless you name another field, as in `Equation<Modular<2>>.parse(…)`. `Modular<p>` takes a prime below 2^48, and panics if it isn't prime. Your own type can be a `Field` too, as in tests/fields.tests. Generic code that uses flats as keys needs `F: Field + Key`. Import `Field` to call `add`, `sub`, `mul` and `div` on numbers.
 

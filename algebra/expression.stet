@@ -2,13 +2,13 @@
 part parsing, expression_proofs
 
 import scan { ParseError, Scanner }
-import unicode
 import ../fields/field { Field }
 import ../fields/rational { Rational }
 import ../fields/scalar {
   Scalar, difference_is_zero, distribute, is_scalar, regroup_product, regroup_sum, total,
   total_ignores_order, total_of_both, zero,
 }
+import ./names { name_text, read_name, starts_name }
 
 pub data Term<F: Field = Rational> { coefficient: F, variable: Text }
 
@@ -174,7 +174,7 @@ fn add_term<F: Field>(edit out: Text, coefficient: F, variable: Str?) {
 
   match variable {
     none => out.add(size)
-    some(name) => out.add(if size == "1" { "{name}" } else { "{size}*{name}" })
+    some(name) => out.add(if size == "1" { name_text(name) } else { "{size}*{name_text(name)}" })
   }
 }
 

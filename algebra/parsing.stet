@@ -4,7 +4,8 @@ part of expression
 const digits = ascii_set("0123456789")
 
 // Reads a sum such as `2*x - y/3 + 0.25`. A term is a product of numbers and at most one variable.
-// A variable's name starts with a letter or `_`, and may go on with digits, `.` and `'` too.
+// A plain name starts with a letter or `_`, and may go on with digits, `.` and `'` too. Any other
+// goes between double quotes, with a backslash before each `"` and `\` in it.
 pub fn Expression.parse(text: Str) -> Expression<F> fails ParseError {
   claim terminates
 
@@ -95,7 +96,7 @@ fn read_factor<F: Field>(edit scanner: Scanner) -> Expression<F> {
   match scanner.peek() {
     some(first) if first.is_digit() => Expression.number(sign.mul(read_number<F>(edit scanner)))
     some(first) if starts_name(first) =>
-      Expression<F>.variable(scanner.eat_chars_while(continues_name)).scaled(sign)
+      Expression<F>.variable(read_name(edit scanner)).scaled(sign)
     else => fail scanner.error("expected a number or a variable")
   }
 }
@@ -137,7 +138,3 @@ fn number_from<F: Field>(decimal: Str) -> F {
 fn reciprocal<F: Field>(divisor: F, scanner: Scanner, at: Size) -> F {
   divisor.inverse() else fail scanner.error_at(at, "this divides by zero")
 }
-
-fn starts_name(letter: Char) -> Bool { letter == '_' or unicode.is_letter(letter) }
-
-fn continues_name(letter: Char) -> Bool { starts_name(letter) or letter is '0'..='9' | '.' | '\'' }

@@ -3,6 +3,7 @@ part solving, spanning, projecting, reading, mapping, flat_proofs, spanning_proo
 
 import ../algebra/contradiction { Contradiction, Multiple }
 import ../algebra/expression { Equation, Expression, Valuation, all_hold }
+import ../algebra/names { name_text }
 import ../fields/field { Field }
 import ../fields/rational { Rational }
 import ../fields/scalar { minus_one_is_not_zero, one, opposites, regroup_sum, zero }
@@ -139,7 +140,7 @@ pub fn Flat.equations(self) -> List<Equation<F>> {
 // A flat prints as `{x, y, z | x + y = 1, z = 2}`.
 Flat<F> is Shown {
   fn text(self) -> Text {
-    names = @scope.names.join(", ")
+    names = @scope.names.map(name => name_text(name)).join(", ")
     conditions = @equations().map(equation => "{equation}").join(", ")
     if conditions.is_empty() { "\{{names}}" } else { "\{{names} | {conditions}}" }
   }

@@ -1,5 +1,6 @@
 // Translates between named variables and the columns of vectors.
 import ../algebra/expression { Expression, Term, Valuation, sum_at }
+import ../algebra/names { name_text }
 import ../fields/field { Field }
 import ../fields/rational { Rational }
 import ../fields/scalar { one, zero }
@@ -17,9 +18,9 @@ pub type VariableError = unknown(Text) | missing(Text) | repeated(Text)
 VariableError is Shown {
   fn text(self) -> Text {
     match self {
-      :unknown(name) => "{name} isn't one of the variables"
-      :missing(name) => "the point has no value for {name}"
-      :repeated(name) => "the map defines {name} twice"
+      :unknown(name) => "{name_text(name)} isn't one of the variables"
+      :missing(name) => "the point has no value for {name_text(name)}"
+      :repeated(name) => "the map defines {name_text(name)} twice"
     }
   }
 }
