@@ -71,7 +71,10 @@ A `Solution` has the `flat` and, exactly when that's empty, a `contradiction`. I
 - `equations()` has exactly the set's points as its solutions, and `is_empty`, `implies` and `contains` give the right answer.
 - `simplify` keeps an expression's value at each point of the set. If `value_of` gives a value, the set has a point, and the expression has that value at each one.
 - Building, adding, subtracting and scaling expressions gives the right values, and `Equation(left, right)` holds just where its sides are equal.
+
+**Proved about text:**
 - The parser ends on any text.
+- Any one name, printed by itself, is read back as that name by the parser's reader of names, with nothing left over. So no two names print alike. That whole expressions and equations read back is only tested.
 
 **Proved about numbers,** for calls that return:
 - Adding, negating, multiplying or inverting fractions gives the exact value. A fraction is in lowest terms, and has one stored form.
@@ -88,6 +91,7 @@ A `Solution` has the `flat` and, exactly when that's empty, a `contradiction`. I
 - That a `LinearMap` stores what it's given, and the names that it, `from_points` and `has` refuse.
 - `dimension`, `fixed`, `point`, `directions` and `has`, that `value_of` finds a value whenever there's just one, that `simplify` gives one form, and that `equations()` gives the stored rows in their canonical form.
 - That a contradiction has no needless equation and ends earliest.
-- The test for primes, `sub`, `div` and `to_float` on numbers, what the parser reads, and printing.
+- That printed expressions and equations parse back to equal ones, that sets print alike only if they're equal, and which names are plain.
+- The test for primes, `sub`, `div` and `to_float` on numbers, and the rest of parsing and printing.
 
-The tests compare sets with plain lists of points. They try every pair of the 185 flats in three variables modulo 3, every pair modulo 2 over any of those variables, generated steps and maps modulo 2 and 5, and generated sets and maps of five variables modulo 3. Over the rationals, there are examples and generated tests of laws such as the dimension formula. Parsed text and printed text are compared with what they mean. After changing a proof, run slow/importing.sh too, which releases a program that has its own field and modulus.
+The tests compare sets with plain lists of points. They try every pair of the 185 flats in three variables modulo 3, every pair modulo 2 over any of those variables, generated steps and maps modulo 2 and 5, and generated sets and maps of five variables modulo 3. Over the rationals, there are examples and generated tests of laws such as the dimension formula. Parsed text and printed text are compared with what they mean. Expressions, equations and sets with generated names are rebuilt from their text, over the rationals and modulo 2 and 7. After changing a proof, run slow/importing.sh too, which releases a program that has its own field and modulus.

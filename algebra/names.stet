@@ -2,15 +2,21 @@
 //
 // A *plain* name starts with a letter or `_`, and may go on with digits, `.` and `'` too. Any name
 // can be written between double quotes, with a backslash before each `"` and `\` in it.
+part names_proofs
+
 import scan { ParseError, Scanner }
 import unicode
 
 // Returns a plain name as it is, and any other in quotes. Whatever prints a name has to call this.
 pub fn name_text(name: Str) -> Text {
+  claim if is_plain(name) { result == name } else { result.bytes == quoted(name) }
+
   if is_plain(name) { return name }
 
   var out = "\""
   for letter in name.chars {
+    invariant out.bytes + escaped(_rest) == ['"'] + escaped(name)
+
     if needs_backslash(letter) { out.push('\\') }
     out.push_char(letter)
   }
@@ -27,10 +33,39 @@ pub fn read_name(edit scanner: Scanner) -> Text fails ParseError {
   claim scanner.remaining() <= old scanner.remaining()
 
   start = scanner.offset()
-  if not scanner.eat("\"") { return scanner.eat_chars_while(continues_plain) }
+  if scanner.eat("\"") { read_quoted(edit scanner, start) } else { read_plain(edit scanner) }
+}
+
+fn read_plain(edit scanner: Scanner) -> Text {
+  claim scanner.remaining() <= old scanner.remaining()
+  claim result.bytes + scanner.rest.bytes == old scanner.rest.bytes
+  claim if scanner.peek() is some(next) { not continues_plain(next) }
+
+  text = scanner.rest
+  while scanner.peek() is some(next) and continues_plain(next) {
+    decreases scanner.remaining()
+
+    _ = scanner.next()
+  }
+
+  text.trim_suffix(scanner.rest)
+}
+
+// Reads what follows the opening quote, which was at `start`.
+fn read_quoted(edit scanner: Scanner, start: Size) -> Text {
+  spec text = old scanner.rest.bytes
+
+  claim scanner.remaining() <= old scanner.remaining()
+  claim if succeeds { unescaped(text) == result.bytes } else { unescaped(text) is none }
+  claim if succeeds { text == escaped(result) + ['"'] + scanner.rest.bytes }
 
   var name = ""
   while not scanner.eat("\"") {
+    invariant text == escaped(name) + scanner.rest.bytes
+    decreases scanner.remaining()
+
+    proof escaping_is_undone(name, scanner.rest)
+    prove text == escaped(name) + scanner.rest.bytes
     at = scanner.offset()
     is_escaped = scanner.eat("\\")
     letter = scanner.next() else fail scanner.error_at(start, "this quote is never closed")
@@ -41,10 +76,14 @@ pub fn read_name(edit scanner: Scanner) -> Text fails ParseError {
     name.push_char(letter)
   }
 
+  proof escaping_is_undone(name, ['"'] + scanner.rest.bytes)
+  prove text == escaped(name) + (['"'] + scanner.rest.bytes)
   name
 }
 
 fn is_plain(name: Str) -> Bool {
+  claim if result { name.size > 0 and name[0] != '"' }
+
   name.chars.first() is some(first) and starts_plain(first) and name.chars.all(continues_plain)
 }
 
