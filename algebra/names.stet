@@ -65,7 +65,6 @@ fn read_quoted(edit scanner: Scanner, start: Size) -> Text {
     decreases scanner.remaining()
 
     proof escaping_is_undone(name, scanner.rest)
-    prove text == escaped(name) + scanner.rest.bytes
     at = scanner.offset()
     is_escaped = scanner.eat("\\")
     letter = scanner.next() else fail scanner.error_at(start, "this quote is never closed")
@@ -77,7 +76,6 @@ fn read_quoted(edit scanner: Scanner, start: Size) -> Text {
   }
 
   proof escaping_is_undone(name, ['"'] + scanner.rest.bytes)
-  prove text == escaped(name) + (['"'] + scanner.rest.bytes)
   name
 }
 

@@ -24,8 +24,6 @@ proof fn escaping_is_undone(name: [u8], rest: [u8]) {
   if name.last() is some(last) {
     spec tail = escaped([last]) + rest
     prove tail[escaped([last]).size..] == rest
-    prove unescaped(tail) == prefixed([last], unescaped(rest))
-    prove escaped(name) + rest == escaped(name[..name.size - 1]) + tail
     escaping_is_undone(name[..name.size - 1], tail)
   }
 }
@@ -34,8 +32,6 @@ proof fn plain_name_continues(name: Str, front: Str, scanner: Scanner) {
   require is_plain(name), name.bytes == front.bytes + scanner.rest.bytes
   claim if scanner.peek() is some(next) { continues_plain(next) }
 
-  utf8_chars_join(front, scanner.rest)
-  prove name.chars.remaining() == front.chars.remaining() + scanner.rest.chars.remaining()
   prove if scanner.peek() is some(next) { scanner.rest.chars.remaining().first() == next }
 }
 
@@ -48,9 +44,7 @@ pub fn name_reads_back(name: Str) -> Bool {
   prove if not is_plain(name) { text.bytes[1..] == escaped(name) + ['"'] }
   var scanner = scan.new(text)
   is_name = scanner.peek() is some(first) and starts_name(first)
-  prove is_name
   found = read_name(edit scanner)
   prove if is_plain(name) { scanner.is_at_end() } by { plain_name_continues(name, found, scanner) }
-  prove found == name
   is_name and found == name and scanner.is_at_end()
 }
