@@ -1,13 +1,5 @@
 # Notes
 
-## Open questions
-- **Which field?** SPEC.md says "an exact field". The package works over any type that is a `Field`, and comes with the rationals and the integers modulo a prime.
-- **What if two sets have different variables?** SPEC.md doesn't say. A set is read as leaving free every variable that it doesn't have, so an intersection or a span is over the variables of both.
-- **May a "linear map" add a constant?** It may, since an analyzer needs `i = i + 1` and a drawing tool needs translations.
-- **How large may a sparse system be?** SPEC.md gives no size. Some with short equations and a short answer take seconds at 10,000 variables (see Speed in README.md). The alternative is to eliminate in an order that keeps rows short, and convert to the canonical form afterward.
-- **Should `coordinates` refuse a name that's given twice?** The later value wins, as in any Map, although a `LinearMap` refuses a repeat. Refusing would make it a call that can fail.
-- **Should a decimal be reduced before it's read modulo `p`?** It isn't, so modulo 5 `1/2` is read and `0.5` is refused, as 5/10.
-
 ## Rules that must always hold
 1. Arithmetic is exact. Nothing is rounded, and nothing overflows.
 2. Equal sets over the same variables have identical stored forms, however they were described.
@@ -19,6 +11,11 @@
 8. Over any one of those fields, two sets print alike only if they're equal.
 
 ## Other rules
+- The package works over any type that is a `Field`.
+- A set leaves free every variable that it doesn't have, so an intersection or a span is over the variables of both.
+- A map may add a constant.
+- Large sparse systems may be as slow as README.md says under Speed. The owner accepts that.
+- `coordinates` keeps the later value of a repeated name.
 - Variables are ordered by the bytes of their names, so `x10` comes before `x2`. Each canonical equation is solved for the earliest variable that it has.
 - A list of variables may be in any order, and may repeat a name.
 - A point has to give every variable. A direction is 0 in those that it leaves out, and `directions()` leaves out its zeros.
@@ -29,4 +26,4 @@
 - A map can't define an output twice. An assignment's expressions all read the old values.
 - The error for a quote that's never closed points at that quote, and the error for a wrong backslash points at the backslash.
 - A term that comes to 0 is dropped as it's made. So `0*typo` and `typo - typo` aren't refused as unknown names, and `0*x*y` is read as 0, although `x*y*0` is refused.
-- Modulo `p`, text that divides by a multiple of `p` is refused, and that includes a decimal such as `0.5` modulo 2 or 5.
+- Modulo `p`, text that divides by a multiple of `p` is refused. A decimal loses its trailing zeros, and is otherwise not reduced before it's read. So modulo 5, `1.0` and `1/2` are read, and `0.5` is refused.

@@ -50,7 +50,7 @@ demo/main.stet goes on from there. It finds a loop's invariants, and says which 
 
 A `Solution` has the `flat` and, exactly when that's empty, a `contradiction`. Its `multiples` give each equation that takes part, its position and its factor. They add up to `0 = 1`, and none could be left out. For two sets, the positions are in `a.equations() + b.equations()`.
 
-**Variables.** A set leaves free any variable that it doesn't have, so `intersect`, `span` and `contains` work over the variables of both. `==` is true only of sets that have the same variables. Elsewhere, a name that isn't one of the set's or the map's fails with a `VariableError`. A point or a direction is a Map from names to numbers.
+**Variables.** A set leaves free any variable that it doesn't have, so `intersect`, `span` and `contains` work over the variables of both. `==` is true only of sets that have the same variables. Elsewhere, a name that isn't one of the set's or the map's fails with a `VariableError`. A point or a direction is a Map from names to numbers. `coordinates` makes one from pairs, and keeps the later value of a repeated name.
 
 **Equations** can be parsed from text such as `2*x - y/3 = z + 0.25`, which has no parentheses and needs its `*`. You can also build them, with `Equation(left, right)` and `Expression(terms, constant)`.
 

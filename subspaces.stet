@@ -33,6 +33,7 @@ pub type Scalar<F: Field> = scalar.Scalar<F>
 pub type Valuation<F: Field> = expression.Valuation<F>
 
 // Makes a point or a direction from whole numbers, as in `coordinates<Rational>([("x", 1)])`.
+// If a name is repeated, its later value is kept.
 pub fn coordinates<F: Field>(pairs: [(Text, Int)]) -> Coordinates<F> {
   Map.of(pairs, ((name, n)) => (name, F.from_int(n)))
 }

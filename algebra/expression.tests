@@ -65,6 +65,15 @@ test "numbers are read in the expression's own field" {
   }
 }
 
+test "modulo p, a decimal loses its trailing zeros, and isn't reduced any further" {
+  expect "{Expression<Modular<5>>.parse("1.0")}" == "1"
+  expect "{Expression<Modular<5>>.parse("1/2")}" == "3"
+  expect Expression<Modular<5>>.parse("0.5") fails ParseError {
+    message: "this divides by zero",
+    ..,
+  }
+}
+
 type Name = a | b | c
 
 test "what's printed reads back the same" (parts: List<(Int, u8, Name)>, constant: Int) {

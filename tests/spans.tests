@@ -49,3 +49,7 @@ test "the last of many points or directions counts" {
 test "a coordinate can be any Int" (n: Int) {
   expect Flat.from_points(["x"], [coordinates<Rational>([("x", n)])]) == flat(["x"], "x = {n}")
 }
+
+test "coordinates keeps the later value of a repeated name" {
+  expect coordinates<Rational>([("x", 1), ("y", 2), ("x", 3), ("z", 4)]) == at(3, 2, 4)
+}
