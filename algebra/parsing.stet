@@ -96,7 +96,7 @@ fn read_factor<F: Field>(edit scanner: Scanner) -> Expression<F> {
   match scanner.peek() {
     some(first) if first.is_digit() => Expression.number(sign.mul(read_number<F>(edit scanner)))
     some(first) if starts_name(first) =>
-      Expression<F>.variable(read_name(edit scanner)).scaled(sign)
+      Expression([Term { coefficient: sign, variable: read_name(edit scanner) }], F.from_int(0))
     else => fail scanner.error("expected a number or a variable")
   }
 }
