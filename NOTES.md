@@ -9,6 +9,9 @@
 6. What I read off a set is true and complete: its dimension, its fixed variables and the relations that hold on it.
 7. Over the rationals or modulo a prime, a printed expression or equation parses back to an equal one, whatever its variables are named.
 8. Over any one of those fields, two sets print alike only if they're equal.
+9. A system's set is exactly the solutions of the constraints that it lists, and is never empty, whatever was added or removed before.
+10. Every reason adds up to what it says, from the constraints as I gave them, and none of them could be left out.
+11. The nearest part has every point of the set that misses the wishes least, and no other.
 
 ## Other rules
 - The package works over any type that is a `Field`.
@@ -27,3 +30,9 @@
 - The error for a quote that's never closed points at that quote, and the error for a wrong backslash points at the backslash.
 - A term that comes to 0 is dropped as it's made. So `0*typo` and `typo - typo` aren't refused as unknown names, and `0*x*y` is read as 0, although `x*y*0` is refused.
 - Modulo `p`, text that divides by a multiple of `p` is refused. A decimal loses its trailing zeros, and is otherwise not reduced before it's read. So modulo 5, `1.0` and `1/2` are read, and `0.5` is refused.
+- A redundant constraint is kept, so it can become needed when an older one is removed. Removing a label gives the system that adding the others in order would give.
+- A refused constraint's label stays free.
+- A label is checked before the equation's variables. Labels and variables are apart, so one text can be both.
+- Removing a constraint removes no variable, and giving a system a variable that it has changes nothing.
+- A constraint is listed as the `Equation` that it was given as, so `a = b + 1` prints as `a - b = 1`, and is never scaled.
+- A row of 200 boxes, with free widths and fixed gaps, takes under a second to build one constraint at a time, or to drag.
