@@ -5,11 +5,13 @@ pub module
 
 import ./algebra/contradiction
 import ./algebra/expression
+import ./algebra/reason
 import ./fields/field
 import ./fields/modular
 import ./fields/rational
 import ./fields/scalar
 import ./flats/flat
+import ./flats/system
 import ./flats/variables
 
 pub trait Field = field.Field
@@ -27,6 +29,13 @@ pub type Solution<F: Field = Rational> = flat.Solution<F>
 pub type Contradiction<F: Field = Rational> = contradiction.Contradiction<F>
 pub type Multiple<F: Field = Rational> = contradiction.Multiple<F>
 pub type VariableError = variables.VariableError
+
+pub type System<F: Field = Rational> = system.System<F>
+pub type Constraint<F: Field = Rational> = reason.Constraint<F>
+pub type Outcome<F: Field = Rational> = system.Outcome<F>
+pub type Reason<F: Field = Rational> = reason.Reason<F>
+pub type LabeledMultiple<F: Field = Rational> = reason.LabeledMultiple<F>
+pub type LabelError = system.LabelError
 
 // Only claims use these. They're a number and a point, with no limit on size.
 pub type Scalar<F: Field> = scalar.Scalar<F>

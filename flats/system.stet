@@ -1,0 +1,93 @@
+// Constraints that are kept under labels, and why an equation follows from them.
+import ../algebra/expression { Equation }
+import ../algebra/names { name_text }
+import ../algebra/reason { Constraint, LabeledMultiple, Reason }
+import ../fields/field { Field }
+import ../fields/rational { Rational }
+import ../linear/subspace { find_combination }
+import ../linear/vector { no_such_column }
+import ./flat { Flat }
+import ./variables { VariableError, Variables }
+
+// Some variables, and a list of constraints that has a solution. The set depends only on those, so
+// `==` compares the variables and the lists.
+pub type System<F: Field = Rational> { listed: List<Constraint<F>>, solutions: Flat<F> }
+
+System is Equal
+
+// What adding a constraint did. A new one made the set smaller. A redundant one already held, and
+// is kept too. A refused one would have left no point.
+pub type Outcome<F: Field = Rational> = new | redundant(Reason<F>) | refused(Reason<F>)
+
+pub type LabelError = in_use(Text)
+
+LabelError is Shown {
+  fn text(self) -> Text {
+    match self {
+      :in_use(label) => "the label {name_text(label)} is already in use"
+    }
+  }
+}
+
+// Returns a system that has no constraints.
+pub fn System.new(variables: [Text]) -> System<F> {
+  System { listed: [], solutions: Flat.everything(variables) }
+}
+
+// Returns the names of the variables, in order.
+pub fn System.variables(self) -> [Text] { @solutions.variables() }
+
+// Returns the constraints as they were given, oldest first.
+pub fn System.constraints(self) -> [Constraint<F>] { @listed }
+
+// Returns the solutions of the constraints.
+pub fn System.flat(self) -> read Flat<F> { @solutions }
+
+// Adds variables, which are free. Any that the system already has are left as they are.
+pub fn System.add_variables(edit self, variables: [Text]) {
+  @solutions = @solutions.extend(variables)
+}
+
+// Adds a constraint, unless it would leave no point. A refusal or a failure changes nothing.
+pub fn System.add(edit self, label: Str, equation: Equation<F>) -> Outcome<F>
+    fails LabelError | VariableError {
+  if @listed.any(each => each.label == label) { fail LabelError.in_use(label) }
+  constraint = Constraint { label, equation }
+  if @why(equation) is some(reason) {
+    @listed.push(constraint)
+    return :redundant(reason)
+  }
+
+  narrower = @solutions.constrain([equation]).flat
+  if narrower.is_empty() {
+    return :refused(explain(@variables(), @listed + [constraint], Equation.impossible()))
+  }
+
+  @solutions = narrower
+  @listed.push(constraint)
+  :new
+}
+
+// Returns the reason that the equation holds at each point of the set, or none if it doesn't.
+pub fn System.why(self, equation: Equation<F>) -> Reason<F>? fails VariableError {
+  if @solutions.implies(equation) { explain(@variables(), @listed, equation) } else { none }
+}
+
+// The conclusion has to follow from the constraints. The reason uses none that follows from older
+// ones, so there's only one such reason, and nothing could be left out of it.
+fn explain<F: Field>(
+  variables: [Text],
+  constraints: [Constraint<F>],
+  conclusion: Equation<F>,
+) -> Reason<F> fails VariableError {
+  scope = Variables(variables)
+  rows = constraints.map(constraint => scope.encode(constraint.equation.difference))
+  factors = find_combination(scope.width(), rows, scope.encode(conclusion.difference))
+    else panic("what follows from some equations is a combination of them")
+  multiples = factors.entries.map(entry => {
+    constraint = constraints.get(entry.column) else no_such_column()
+    LabeledMultiple { label: constraint.label, factor: entry.value, equation: constraint.equation }
+  })
+
+  Reason.of(multiples, conclusion) else panic("the factors that were found give the conclusion")
+}
