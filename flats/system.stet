@@ -4,8 +4,8 @@ import ../algebra/names { name_text }
 import ../algebra/reason { Constraint, LabeledMultiple, Reason }
 import ../fields/field { Field }
 import ../fields/rational { Rational }
-import ../linear/subspace { find_combination }
-import ../linear/vector { no_such_column }
+import ../linear/subspace { find_combination, find_dependent }
+import ../linear/vector { Vector, no_such_column }
 import ./flat { Flat }
 import ./variables { VariableError, Variables }
 
@@ -19,12 +19,13 @@ System is Equal
 // is kept too. A refused one would have left no point.
 pub type Outcome<F: Field = Rational> = new | redundant(Reason<F>) | refused(Reason<F>)
 
-pub type LabelError = in_use(Text)
+pub type LabelError = in_use(Text) | not_in_use(Text)
 
 LabelError is Shown {
   fn text(self) -> Text {
     match self {
       :in_use(label) => "the label {name_text(label)} is already in use"
+      :not_in_use(label) => "no constraint has the label {name_text(label)}"
     }
   }
 }
@@ -68,6 +69,22 @@ pub fn System.add(edit self, label: Str, equation: Equation<F>) -> Outcome<F>
   :new
 }
 
+// Leaves the system that adding the other constraints in order would give.
+pub fn System.remove(edit self, label: Str) fails LabelError {
+  at = @listed.find_where(each => each.label == label) else fail LabelError.not_in_use(label)
+  _ = @listed.remove(at)
+  @solutions = Flat.solve(@variables(), @listed.map(each => each.equation)).flat catch _ {
+    no_such_variable()
+  }
+}
+
+// Returns the labels of the constraints that follow from older ones, oldest first.
+pub fn System.redundant(self) -> List<Text> {
+  scope = Variables(@variables())
+  positions = find_dependent(scope.width(), encode_all(scope, @listed))
+  positions.map(at => (@listed.get(at) else no_such_column()).label)
+}
+
 // Returns the reason that the equation holds at each point of the set, or none if it doesn't.
 pub fn System.why(self, equation: Equation<F>) -> Reason<F>? fails VariableError {
   if @solutions.implies(equation) { explain(@variables(), @listed, equation) } else { none }
@@ -81,7 +98,7 @@ fn explain<F: Field>(
   conclusion: Equation<F>,
 ) -> Reason<F> fails VariableError {
   scope = Variables(variables)
-  rows = constraints.map(constraint => scope.encode(constraint.equation.difference))
+  rows = encode_all(scope, constraints)
   factors = find_combination(scope.width(), rows, scope.encode(conclusion.difference))
     else panic("what follows from some equations is a combination of them")
   multiples = factors.entries.map(entry => {
@@ -90,4 +107,12 @@ fn explain<F: Field>(
   })
 
   Reason.of(multiples, conclusion) else panic("the factors that were found give the conclusion")
+}
+
+fn encode_all<F: Field>(scope: Variables, constraints: [Constraint<F>]) -> List<Vector<F>> {
+  constraints.map(each => scope.encode(each.equation.difference)) catch _ { no_such_variable() }
+}
+
+fn no_such_variable() -> never {
+  panic("a system's constraints only mention its own variables")
 }

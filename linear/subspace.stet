@@ -239,6 +239,16 @@ pub fn find_combination<F: Field>(width: Size, rows: [Vector<F>], target: Vector
   Vector.sum(List.filled_by(rows.size, column => Entry { column, value: factors[column] }))
 }
 
+// Returns the positions of the rows that are combinations of earlier ones.
+pub fn find_dependent<F: Field>(width: Size, rows: [Vector<F>]) -> List<Size> {
+  var positions = List<Size>()
+  for at, tail in eliminate_forward(rows.size, transpose(rows, width)) {
+    if tail is none { positions.push(at) }
+  }
+
+  positions
+}
+
 // Subtracts the rows whose pivots the vector touches. Their tails have to be reduced already.
 fn without_pivots<F: Field>(vector: Vector<F>, tails: [Vector<F>?]) -> Vector<F> {
   spec start = vector.entries.first()?.column else tails.size

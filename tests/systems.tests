@@ -44,15 +44,34 @@ test "a redundant constraint is kept as it was given, and no reason uses it" {
   system = chain_with_shortcut()
   expect system.constraints().map(constraint => "{constraint}")
     == ["ab: a - b = 1", "bc: b - c = 1", "pin: c = 0", "ac: 2*a - 2*c = 4"]
+  expect system.redundant() == ["ac"]
   expect why(system, "a = 2")
     == "1 * (ab: a - b = 1) + 1 * (bc: b - c = 1) + 1 * (pin: c = 0) gives a = 2"
   expect why(system, "a = 3") is none
+}
+
+test "removing a constraint leaves what the others say, and leaves a copy alone" {
+  kept = chain_with_shortcut()
+  var system = copy kept
+  system.remove("ab")
+  expect system.flat() == kept.flat() and system.redundant().is_empty()
+  expect why(system, "a = b + 1")
+    == "-1 * (bc: b - c = 1) + 1/2 * (ac: 2*a - 2*c = 4) gives a - b = 1"
+
+  system.remove("pin")
+  expect "{system.flat()}" == `{a, b, c | a - c = 2, b - c = 1}`
+  var fresh = System<Rational>(abc)
+  _ = add(edit fresh, "bc", "b = c + 1")
+  _ = add(edit fresh, "ac", "2*a = 2*c + 4")
+  expect system == fresh
+  expect kept.constraints().size == 4 and kept == chain_with_shortcut()
 }
 
 test "a label is checked first, and then the variables" {
   var system = chain_with_shortcut()
   expect add(edit system, "pin", "d = 1") fails :in_use("pin")
   expect add(edit system, "ac", "a = 2") fails :in_use("ac")
+  expect system.remove("nope") fails :not_in_use("nope")
   expect add(edit system, "e", "d = 1") fails :unknown("d")
   expect why(system, "d = 1") fails :unknown("d")
   expect system == chain_with_shortcut()
@@ -65,6 +84,7 @@ test "a label is checked first, and then the variables" {
 test "an error prints its label as names are printed" {
   expect "{LabelError.in_use("pin")}" == "the label pin is already in use"
   expect "{LabelError.in_use("move a")}" == `the label "move a" is already in use`
+  expect "{LabelError.not_in_use("")}" == `no constraint has the label ""`
 }
 
 test "an equation with no variables is refused or redundant by itself" {
