@@ -24,7 +24,10 @@ pub fn Flat.extend(self, variables: [Text]) -> Flat<F> {
   }
 
   scope = Variables(@variables() + variables)
-  Flat.from_relations(scope, @relations_over(scope))
+  if @is_empty() { return Flat.nowhere(scope) }
+  var columns = @variables().map(name => scope.find(name) else no_such_column())
+  columns.push(scope.constant_column())
+  Flat { relations: @relations.widened(columns, scope.width()), scope }
 }
 
 // Sets some variables free, and keeps every relation among the others.

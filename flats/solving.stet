@@ -51,6 +51,15 @@ pub fn Flat.constrain(self, equations: [Equation<F>]) -> Solution<F> fails Varia
   Flat.solve(@variables(), @equations() + equations)
 }
 
+// Keeps the points that satisfy the equation, and returns true. If there are none, it returns false
+// and changes nothing. Unlike `constrain`, this doesn't solve the set's own equations again.
+internal fn Flat.narrow(edit self, equation: Equation<F>) -> Bool fails VariableError {
+  row = @relations.remainder(@scope.encode(equation.difference))
+  if row.entries.first()?.column == @scope.constant_column() { return false }
+  @relations.add(row)
+  true
+}
+
 // Finds the points that are in both sets, over the variables of both. A contradiction's positions
 // are in `self.equations() + other.equations()`.
 pub fn Flat.intersect(self, other: Flat<F>) -> Solution<F> {

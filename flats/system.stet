@@ -59,12 +59,10 @@ pub fn System.add(edit self, label: Str, equation: Equation<F>) -> Outcome<F>
     return :redundant(reason)
   }
 
-  narrower = @solutions.constrain([equation]).flat
-  if narrower.is_empty() {
+  if not @solutions.narrow(equation) {
     return :refused(explain(@variables(), @listed + [constraint], Equation.impossible()))
   }
 
-  @solutions = narrower
   @listed.push(constraint)
   :new
 }

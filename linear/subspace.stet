@@ -100,6 +100,34 @@ pub fn Subspace.spanned_by(width: Size, take vectors: List<Vector<F>>) -> Subspa
   Subspace { tails }
 }
 
+// Grows the subspace just enough to have this vector. Only the rows that touch the new pivot
+// change.
+pub fn Subspace.add(edit self, vector: Vector<F>) {
+  var rest = @remainder(vector)
+  first = rest.pop_first() else return
+  inverse = first.value.inverse() else panic("only 0 has no inverse")
+  @tails[first.column] = rest.scaled(inverse)
+  for pivot in reverse 0..first.column {
+    tail = @tails[pivot] else continue
+    if tail.entries.any(entry => entry.column == first.column) {
+      reduced = without_pivots(tail, @tails)
+      @tails[pivot] = reduced
+    }
+  }
+}
+
+// Moves each column to the one that's listed for it. They have to stay in order, so that the basis
+// needs no elimination.
+pub fn Subspace.widened(self, columns: [Size], width: Size) -> Subspace<F> {
+  var tails = List<Vector<F>?>.filled(width, none)
+  for pivot, each in @tails {
+    tail = each else continue
+    tails[columns[pivot]] = tail.moved(tail.entries.map(entry => some(columns[entry.column])))
+  }
+
+  Subspace { tails }
+}
+
 // Returns the subspace of all vectors.
 pub fn Subspace.whole(width: Size) -> Subspace<F> {
   claim result.width() == width and result.is_whole()

@@ -39,3 +39,16 @@ test "an annihilator has exactly the vectors that are orthogonal to all of the r
       == rows.all(row => [0, 1, 2, 3].sum(i => row[i] * vector[i]) % 3 == 0)
   }
 }
+
+test "adding vectors one at a time gives their span" (rows: Rows) {
+  var space = spanned([])
+  for at, row in rows {
+    space.add(sparse(row))
+    expect space == spanned(rows[..=at])
+  }
+}
+
+test "a widened subspace is the span of its vectors, with zeros in the new columns" (rows: Rows) {
+  wide_rows = rows.map(row => sparse([0, row[0], row[1], 0, 0, row[2], row[3]]))
+  expect spanned(rows).widened([1, 2, 5, 6], 8) == Subspace.spanned_by(8, wide_rows)
+}

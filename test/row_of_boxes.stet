@@ -1,0 +1,94 @@
+// Times a row of boxes with free widths and fixed gaps, and panics at a wrong answer. Elimination
+// follows the order of the names, so the row is tried with several ways of naming its variables.
+import random
+import subspaces { Constraint, Equation, System }
+
+const box_count = 200
+
+type Naming = box_first | part_first | padded | backward | scattered
+
+fn Naming.of(self, part: Str, box: Int) -> Text {
+  match self {
+    :box_first => "box{box}.{part}"
+    :part_first => "{part}{box}"
+    :padded => "{part}{box.zero_pad(4)}"
+    :backward => "box{(box_count - box).zero_pad(4)}.{part}"
+    :scattered => "{part}{box * 77 % box_count}"
+  }
+}
+
+fn parts(naming: Naming, box: Int) -> List<Text> {
+  ["center", "left", "right", "width"].map(part => naming.of(part, box))
+}
+
+fn constraints(naming: Naming, box: Int) -> List<Constraint> {
+  [center, left, right, width] = parts(naming, box) else panic("a box has four variables")
+  var rules: List<(Text, Text)> = [
+    ("width {box}", "{width} = {right} - {left}"),
+    ("center {box}", "{center} = {left}/2 + {right}/2"),
+  ]
+
+  if box > 0 {
+    rules.push(("gap {box}", "{left} = {naming.of("right", box - 1)} + 10"))
+  }
+
+  rules.map(((label, text)) => Constraint { label, equation: Equation.parse(text) })
+}
+
+fn timed<E>(title: Str, is_right: fn() -> Bool fails E) {
+  start = Clock.monotonic()
+  if not is_right() { panic("a benchmark gave a wrong answer") }
+  Console.print("{title.pad_end(44)}{(Clock.monotonic() - start).ms()} ms")
+}
+
+fn are_new(edit system: System, added: [Constraint]) -> Bool {
+  added.all(constraint => system.add(constraint.label, constraint.equation) is :new)
+}
+
+fn time_building(naming: Naming) -> System {
+  var system = System([])
+  timed("  build, adding variables one at a time", () => {
+    for box in 0..box_count {
+      for name in parts(naming, box) { system.add_variables([name]) }
+      if not are_new(edit system, constraints(naming, box)) { return false }
+    }
+
+    system.flat().dimension() == box_count + 1
+  })
+
+  var shuffled = copy system.constraints(), rng = random.new(1)
+  rng.shuffle(edit shuffled)
+  for (order, added) in [("in order", system.constraints()), ("shuffled", shuffled[..])] {
+    timed("  build {order}", () => {
+      var other = System(system.variables())
+      are_new(edit other, added) and other.flat() == system.flat()
+    })
+  }
+
+  system
+}
+
+fn time_editing(naming: Naming, take system: System) {
+  first = naming.of("left", 0)
+  last = naming.of("right", box_count - 1)
+  widths = List.filled_by(box_count, box => naming.of("width", box)).join(" + ")
+  length = Equation.parse("{last} - {first} = {widths} + {10 * (box_count - 1)}")
+  timed("  add a redundant constraint", () => {
+    system.add("length", length) is :redundant(reason)
+      and reason.multiples.size == 2 * box_count - 1
+  })
+
+  timed("  list the redundant labels", () => system.redundant() == ["length"])
+  timed("  remove a gap", () => {
+    system.remove("gap 1")
+    system.flat().dimension() == box_count + 1
+  })
+}
+
+fn main() {
+  for naming in Naming.all {
+    Console.print("{box_count} boxes, with names such as {naming.of("left", 1)}")
+    system = time_building(naming)
+    time_editing(naming, system)
+  }
+}
