@@ -46,3 +46,14 @@ pub type Valuation<F: Field> = expression.Valuation<F>
 pub fn coordinates<F: Field>(pairs: [(Text, Int)]) -> Coordinates<F> {
   Map.of(pairs, ((name, n)) => (name, F.from_int(n)))
 }
+
+// Returns the points of a rational set at which the sum of the squared misses is least. A wish's
+// *miss* is its left side minus its right. To rank wishes, ask again of the answer.
+pub fn nearest(set: Flat, wishes: [Equation]) -> Flat fails VariableError {
+  flat.nearest(set, wishes)
+}
+
+// Does the same for the wishes that each of these variables equals its value.
+pub fn nearest_to(set: Flat, values: Coordinates) -> Flat fails VariableError {
+  flat.nearest_to(set, values)
+}

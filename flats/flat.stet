@@ -1,5 +1,5 @@
 // Flats, and their stored form.
-part solving, spanning, projecting, reading, mapping, flat_proofs, spanning_proofs
+part solving, spanning, projecting, reading, mapping, nearest, flat_proofs, spanning_proofs
 
 import ../algebra/contradiction { Contradiction, Multiple }
 import ../algebra/expression { Equation, Expression, Valuation, all_hold }

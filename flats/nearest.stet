@@ -1,0 +1,67 @@
+// The part of a rational flat that's nearest to some wishes, by least squares. These aren't
+// methods, since a method would be for every field, and the others have no distance.
+part of flat
+
+// Returns the points of the set at which the sum of the squared misses is least. A wish's *miss* is
+// its left side minus its right. To rank wishes, ask again of the answer.
+pub fn nearest(set: Flat, wishes: [Equation]) -> Flat fails VariableError {
+  rows = wishes.map(wish => set.scope.encode(wish.difference))
+  if set.is_empty() { return set }
+  misses = least_misses(set.scope.width(), set.generators(), rows)
+  part_missing_by(set, wishes, misses) else panic("the misses that were found are the least")
+}
+
+// Does the same for the wishes that each of these variables equals its value.
+pub fn nearest_to(set: Flat, values: Coordinates) -> Flat fails VariableError {
+  nearest(
+    set,
+    values.map((name, value) => Equation(Expression.variable(name), Expression.number(value))),
+  )
+}
+
+// Returns the points at which the wishes have these misses, or none unless they're the least.
+//
+// They're the least if some point has them, and the wishes, weighted by them, add up to the same
+// at each point of the set. Any other point's squares then add up to these squares, plus the
+// squares of how far its misses are from these.
+fn part_missing_by(set: Flat, wishes: [Equation], misses: [Rational]) -> Flat? fails VariableError {
+  require misses.size == wishes.size
+
+  var settled = List<Equation>(), weighted = List<Expression>()
+  for at, wish in wishes {
+    excess = wish.difference.sub(Expression.number(misses[at]))
+    weighted.push(excess.scaled(misses[at]))
+    settled.push(Equation { difference: excess })
+  }
+
+  if not set.implies(Equation { difference: Expression.sum(weighted) }) { return none }
+  nearest = set.constrain(settled).flat
+  if nearest.is_empty() { none } else { nearest }
+}
+
+// Returns each wish's miss at the nearest points. The generators are some directions, and then a
+// point.
+fn least_misses(
+  width: Size,
+  generators: [Vector<Rational>],
+  wishes: [Vector<Rational>],
+) -> List<Rational> {
+  // A direction's effect is how it changes each miss, and the point's is its misses.
+  wishes_by_column = transpose(wishes, width)
+  effects = generators.map(generator => generator.times(wishes_by_column))
+
+  // The unknowns are how far to go in each direction. At the nearest points, the misses are at
+  // right angles to each direction's effect.
+  effects_by_wish = transpose(effects, wishes.size)
+  var conditions = effects.map(effect => effect.times(effects_by_wish))
+  _ = conditions.pop()
+  distances = Subspace.spanned_by(effects.size, conditions).kernel().pop()
+    else panic("a sum of squares has a least value")
+
+  var misses = List.filled(wishes.size, Rational.from_int(0))
+  for entry in distances.times(effects).entries {
+    (misses.get(entry.column) else no_such_column()) = entry.value
+  }
+
+  misses
+}
