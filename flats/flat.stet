@@ -13,6 +13,7 @@ import ../linear/forms {
 import ../linear/points {
   dot_is_linear, dot_of_zeros, dot_reads_only_its_columns, moved_along, moved_coordinate,
 }
+import ../linear/shortening { shortened }
 import ../linear/subspace {
   Subspace, all_vanish, equal_solutions_mean_identical, find_combination, is_spanned,
 }

@@ -7,7 +7,7 @@ part of flat
 pub fn nearest(set: Flat, wishes: [Equation]) -> Flat fails VariableError {
   rows = wishes.map(wish => set.scope.encode(wish.difference))
   if set.is_empty() { return set }
-  misses = least_misses(set.scope.width(), set.generators(), rows)
+  misses = least_misses(set, rows)
   part_missing_by(set, wishes, misses) else panic("the misses that were found are the least")
 }
 
@@ -34,21 +34,27 @@ fn part_missing_by(set: Flat, wishes: [Equation], misses: [Rational]) -> Flat? f
     settled.push(Equation { difference: excess })
   }
 
-  if not set.implies(Equation { difference: Expression.sum(weighted) }) { return none }
-  nearest = set.constrain(settled).flat
-  if nearest.is_empty() { none } else { nearest }
+  // `implies` and `constrain` would add a long fraction for each term of the canonical equations.
+  own = short_equations(set)
+  balance = Equation { difference: Expression.sum(weighted) }
+  if Flat.solve(set.variables(), own + [balance]).flat != set { return none }
+  part = Flat.solve(set.variables(), own + settled).flat
+  if part.is_empty() { none } else { part }
 }
 
-// Returns each wish's miss at the nearest points. The generators are some directions, and then a
-// point.
-fn least_misses(
-  width: Size,
-  generators: [Vector<Rational>],
-  wishes: [Vector<Rational>],
-) -> List<Rational> {
-  // A direction's effect is how it changes each miss, and the point's is its misses.
-  wishes_by_column = transpose(wishes, width)
-  effects = generators.map(generator => generator.times(wishes_by_column))
+fn short_equations(set: Flat) -> List<Equation> {
+  shortened(set.relations.basis()).map(row => Equation { difference: set.scope.decode(row) })
+}
+
+// Returns each wish's miss at the nearest points of a set that isn't empty.
+fn least_misses(set: Flat, wishes: [Vector<Rational>]) -> List<Rational> {
+  var directions = set.generators()
+  origin = directions.pop() else panic("a set that isn't empty has a point")
+
+  // A direction's effect is how it changes each miss, and the origin's is its misses. Short
+  // directions seldom change the same misses, which keeps the conditions below sparse.
+  wishes_by_column = transpose(wishes, set.scope.width())
+  effects = (shortened(directions) + [origin]).map(generator => generator.times(wishes_by_column))
 
   // The unknowns are how far to go in each direction. At the nearest points, the misses are at
   // right angles to each direction's effect.

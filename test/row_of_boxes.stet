@@ -1,7 +1,9 @@
-// Times a row of boxes with free widths and fixed gaps, and panics at a wrong answer. Elimination
-// follows the order of the names, so the row is tried with several ways of naming its variables.
+// Times a row of boxes with free widths and fixed gaps, and panics at a wrong or a slow answer.
+// Elimination follows the order of the names, so the row is tried with several ways of naming.
 import random
-import subspaces { Constraint, Equation, System }
+import subspaces {
+  Constraint, Coordinates, Equation, Expression, Field, Flat, Rational, System, nearest, nearest_to,
+}
 
 const box_count = 200
 
@@ -38,7 +40,9 @@ fn constraints(naming: Naming, box: Int) -> List<Constraint> {
 fn timed<E>(title: Str, is_right: fn() -> Bool fails E) {
   start = Clock.monotonic()
   if not is_right() { panic("a benchmark gave a wrong answer") }
-  Console.print("{title.pad_end(44)}{(Clock.monotonic() - start).ms()} ms")
+  elapsed = Clock.monotonic() - start
+  Console.print("{title.pad_end(44)}{elapsed.ms()} ms")
+  if elapsed >= 1s { panic("a row of boxes has to take under a second") }
 }
 
 fn are_new(edit system: System, added: [Constraint]) -> Bool {
@@ -47,9 +51,9 @@ fn are_new(edit system: System, added: [Constraint]) -> Bool {
 
 fn time_building(naming: Naming) -> System {
   var system = System([])
-  timed("  build, adding variables one at a time", () => {
+  timed("  build, adding each box's variables", () => {
     for box in 0..box_count {
-      for name in parts(naming, box) { system.add_variables([name]) }
+      system.add_variables(parts(naming, box))
       if not are_new(edit system, constraints(naming, box)) { return false }
     }
 
@@ -66,6 +70,36 @@ fn time_building(naming: Naming) -> System {
   }
 
   system
+}
+
+// Returns a point at which the boxes have uneven widths.
+fn first_point(naming: Naming) -> Coordinates {
+  var point = Coordinates<Rational>(), edge = 0
+  for box in 0..box_count {
+    width = 20 + box * box % 31
+    point[naming.of("left", box)] = Rational(edge)
+    point[naming.of("center", box)] = Rational(2 * edge + width, 2)
+    point[naming.of("right", box)] = Rational(edge + width)
+    point[naming.of("width", box)] = Rational(width)
+    edge += width + 10
+  }
+
+  point
+}
+
+// Each drag starts where the last one ended, so its fractions are longer.
+fn time_dragging(naming: Naming, row: Flat, title: Str) {
+  var point = first_point(naming)
+  for (part, box) in [("left", 0), ("center", box_count / 2), ("width", 7)] {
+    name = naming.of(part, box)
+    pointer = (point[name].to_float()?.to_int() else panic("the row is on the page")) + 6
+    timed("  drag a {part}{title}", () => {
+      following = nearest(row, [Equation.parse("{name} = {pointer}")])
+      moved = nearest_to(following, point)
+      point = moved.point() else return false
+      moved.dimension() == 0 and point[name] == Rational(pointer)
+    })
+  }
 }
 
 fn time_editing(naming: Naming, take system: System) {
@@ -89,6 +123,10 @@ fn main() {
   for naming in Naming.all {
     Console.print("{box_count} boxes, with names such as {naming.of("left", 1)}")
     system = time_building(naming)
+    time_dragging(naming, system.flat(), "")
+    ends =
+      Equation.parse_list("{naming.of("left", 1)} = 30, {naming.of("right", box_count - 1)} = 9000")
+    time_dragging(naming, system.flat().constrain(ends).flat, ", between two pins")
     time_editing(naming, system)
   }
 }
