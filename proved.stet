@@ -1,7 +1,9 @@
 // A generic function is only proved for the types that it's called with, so this file calls the
 // package with the fields that come with it.
 import ./flats/flat { equal_sets_are_identical }
-import ./subspaces { Equation, Expression, Field, Flat, LinearMap, Modular, Rational, Valuation }
+import ./subspaces {
+  Equation, Expression, Field, Flat, LinearMap, Modular, Rational, System, Valuation,
+}
 
 // The claims about sets are for faithful fields, and these are.
 pub proof fn fields_are_faithful() {
@@ -36,6 +38,9 @@ pub fn use_fields(text: Str) {
   use_sets<Rational>(text)
   use_sets<Modular<2>>(text)
   use_sets<Modular<2_147_483_647>>(text)
+  use_systems<Rational>(text)
+  use_systems<Modular<2>>(text)
+  use_systems<Modular<2_147_483_647>>(text)
 }
 
 fn use_sets<F: Field>(text: Str) {
@@ -46,4 +51,13 @@ fn use_sets<F: Field>(text: Str) {
   _ = set.value_of(equation.difference)
   map = LinearMap<F>.assignment([], [])
   _ = set.project([]).forget([]).image(map).preimage(map)
+}
+
+fn use_systems<F: Field>(text: Str) {
+  var system = System<F>([])
+  system.add_variables([text])
+  _ = system.add(text, Equation.parse(text))
+  _ = system.why(Equation.parse(text))
+  _ = system.redundant()
+  system.remove(text)
 }

@@ -1,7 +1,8 @@
 // Evidence that an equation follows from some labeled ones.
 import ../fields/field { Field }
 import ../fields/rational { Rational }
-import ./expression { Equation, Expression, as_factor }
+import ../fields/scalar { Scalar, total }
+import ./expression { Equation, Expression, Valuation, as_factor }
 import ./names { name_text }
 
 // An equation under a label, which is any text.
@@ -15,6 +16,10 @@ Constraint<F> is Shown {
 // A constraint's label and equation, and what to multiply that by.
 pub data LabeledMultiple<F: Field = Rational> { label: Text, factor: F, equation: Equation<F> }
 
+spec fn LabeledMultiple.at(self, point: Valuation<F>) -> Scalar<F> {
+  @factor.model().times(@equation.difference.at(point))
+}
+
 fn LabeledMultiple.constraint(self) -> Constraint<F> {
   Constraint { label: @label, equation: @equation }
 }
@@ -25,6 +30,7 @@ pub type Reason<F: Field = Rational> {
   pub readonly multiples: List<LabeledMultiple<F>>,
   pub readonly conclusion: Equation<F>,
 }
+  claim adds_up(@multiples, @conclusion)
 
 Reason is Equal
 
@@ -37,7 +43,17 @@ pub fn Reason.of(
 }
 
 fn adds_up<F: Field>(multiples: [LabeledMultiple<F>], conclusion: Equation<F>) -> Bool {
+  claim if result {
+    every point: Valuation<F> {
+      total(multiples.map(multiple => multiple.at(point))) == conclusion.difference.at(point)
+    }
+  }
+
   parts = multiples.map(multiple => multiple.equation.difference.scaled(multiple.factor))
+  prove every point: Valuation<F> {
+    parts.map(part => part.at(point)) == multiples.map(multiple => multiple.at(point))
+  }
+
   Expression.sum(parts) == conclusion.difference
 }
 

@@ -54,6 +54,16 @@ pub fn Flat.constrain(self, equations: [Equation<F>]) -> Solution<F> fails Varia
 // Keeps the points that satisfy the equation, and returns true. If there are none, it returns false
 // and changes nothing. Unlike `constrain`, this doesn't solve the set's own equations again.
 internal fn Flat.narrow(edit self, equation: Equation<F>) -> Bool fails VariableError {
+  claim succeeds == mention_only([equation], @variables())
+  claim @scope == old @scope
+  claim if fails or not result { identical(self, old self) }
+  claim if succeeds and result { @is_empty() == (old self).is_empty() }
+  claim if succeeds and F.is_faithful() {
+    every point: Valuation<F> {
+      ((old self).holds_at(point) and equation.holds_at(point)) == (result and @holds_at(point))
+    }
+  }
+
   row = @relations.remainder(@scope.encode(equation.difference))
   if row.entries.first()?.column == @scope.constant_column() { return false }
   @relations.add(row)
@@ -82,7 +92,7 @@ pub fn Flat.intersect(self, other: Flat<F>) -> Solution<F> {
   }
 }
 
-spec fn mention_only<F: Field>(equations: [Equation<F>], variables: [Text]) -> Bool {
+internal spec fn mention_only<F: Field>(equations: [Equation<F>], variables: [Text]) -> Bool {
   every equation in equations {
     every term in equation.difference.terms { variables.has(term.variable) }
   }

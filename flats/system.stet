@@ -1,17 +1,31 @@
 // Constraints that are kept under labels, and why an equation follows from them.
-import ../algebra/expression { Equation }
+import ../algebra/expression { Equation, Valuation }
 import ../algebra/names { name_text }
 import ../algebra/reason { Constraint, LabeledMultiple, Reason }
 import ../fields/field { Field }
 import ../fields/rational { Rational }
 import ../linear/subspace { find_combination, find_dependent }
 import ../linear/vector { Vector, no_such_column }
-import ./flat { Flat }
+import ./flat { Flat, mention_only }
 import ./variables { VariableError, Variables }
 
 // Some variables, and a list of constraints that has a solution. The set depends only on those, so
 // `==` compares the variables and the lists.
 pub type System<F: Field = Rational> { listed: List<Constraint<F>>, solutions: Flat<F> }
+  claim every j in 0..@listed.size {
+    every i in 0..j { @listed[i].label != @listed[j].label }
+  }
+
+  claim every each in @listed {
+    every term in each.equation.difference.terms { @solutions.variables().has(term.variable) }
+  }
+
+  // The set is exactly the solutions of the constraints, and is never empty.
+  claim if F.is_faithful() {
+    not @solutions.is_empty() and every point: Valuation<F> {
+      @solutions.holds_at(point) == every each in @listed { each.equation.holds_at(point) }
+    }
+  }
 
 System is Equal
 
@@ -32,7 +46,12 @@ LabelError is Shown {
 
 // Returns a system that has no constraints.
 pub fn System.new(variables: [Text]) -> System<F> {
-  System { listed: [], solutions: Flat.everything(variables) }
+  claim result.constraints().is_empty()
+  claim every name: Text { result.variables().has(name) == variables.has(name) }
+
+  solutions = Flat<F>.everything(variables)
+  prove if F.is_faithful() { solutions.holds_at(Valuation { names: [], values: [] }) }
+  System { listed: [], solutions }
 }
 
 // Returns the names of the variables, in order.
@@ -46,12 +65,39 @@ pub fn System.flat(self) -> read Flat<F> { @solutions }
 
 // Adds variables, which are free. Any that the system already has are left as they are.
 pub fn System.add_variables(edit self, variables: [Text]) {
+  claim identical(@listed, old @listed)
+  claim every name: Text {
+    @variables().has(name) == ((old self).variables().has(name) or variables.has(name))
+  }
+
   @solutions = @solutions.extend(variables)
 }
 
 // Adds a constraint, unless it would leave no point. A refusal or a failure changes nothing.
 pub fn System.add(edit self, label: Str, equation: Equation<F>) -> Outcome<F>
     fails LabelError | VariableError {
+  spec is_in_use = any each in old @listed { each.label == label }
+  spec with_it = old @listed + [Constraint { label, equation }]
+
+  claim fails LabelError == is_in_use
+  claim succeeds == (not is_in_use and mention_only([equation], (old self).variables()))
+  claim @variables() == (old self).variables()
+  claim if fails or result is :refused(_) {
+    identical(self, old self)
+  } else {
+    identical(@listed, with_it)
+  }
+
+  claim if succeeds and F.is_faithful() {
+    (result is :redundant(_)) == (old self).implies(equation)
+      and (result is :refused(_)) == (old self).rules_out(equation)
+  }
+
+  claim if succeeds and result is :redundant(reason) { is_reason(reason, old @listed, equation) }
+  claim if succeeds and result is :refused(reason) {
+    is_reason(reason, with_it, Equation.impossible())
+  }
+
   if @listed.any(each => each.label == label) { fail LabelError.in_use(label) }
   constraint = Constraint { label, equation }
   if @why(equation) is some(reason) {
@@ -69,9 +115,13 @@ pub fn System.add(edit self, label: Str, equation: Equation<F>) -> Outcome<F>
 
 // Leaves the system that adding the other constraints in order would give.
 pub fn System.remove(edit self, label: Str) fails LabelError {
+  claim succeeds == any each in old @listed { each.label == label }
+  claim identical(@listed, (old @listed).filter(each => each.label != label))
+  claim every name: Text { @variables().has(name) == (old self).variables().has(name) }
+
   at = @listed.find_where(each => each.label == label) else fail LabelError.not_in_use(label)
   _ = @listed.remove(at)
-  @solutions = Flat.solve(@variables(), @listed.map(each => each.equation)).flat catch _ {
+  @solutions = Flat.solve(@solutions.variables(), @listed.map(each => each.equation)).flat catch _ {
     no_such_variable()
   }
 }
@@ -85,7 +135,37 @@ pub fn System.redundant(self) -> List<Text> {
 
 // Returns the reason that the equation holds at each point of the set, or none if it doesn't.
 pub fn System.why(self, equation: Equation<F>) -> Reason<F>? fails VariableError {
+  claim succeeds == mention_only([equation], @variables())
+  claim if succeeds and F.is_faithful() { (result is not none) == @implies(equation) }
+  claim if succeeds and result is some(reason) { is_reason(reason, @listed, equation) }
+
   if @solutions.implies(equation) { explain(@variables(), @listed, equation) } else { none }
+}
+
+spec fn System.implies(self, equation: Equation<F>) -> Bool {
+  every point: Valuation<F> {
+    if @solutions.holds_at(point) { equation.holds_at(point) }
+  }
+}
+
+spec fn System.rules_out(self, equation: Equation<F>) -> Bool {
+  every point: Valuation<F> {
+    if @solutions.holds_at(point) { not equation.holds_at(point) }
+  }
+}
+
+// Says that the reason has this conclusion, and quotes these constraints with factors that
+// aren't 0.
+spec fn is_reason<F: Field>(
+  reason: Reason<F>,
+  constraints: [Constraint<F>],
+  conclusion: Equation<F>,
+) -> Bool {
+  identical(reason.conclusion, conclusion) and every multiple in reason.multiples {
+    not multiple.factor.is_zero() and any each in constraints {
+      each.label == multiple.label and identical(each.equation, multiple.equation)
+    }
+  }
 }
 
 // The conclusion has to follow from the constraints. The reason uses none that follows from older
@@ -94,10 +174,13 @@ fn explain<F: Field>(
   variables: [Text],
   constraints: [Constraint<F>],
   conclusion: Equation<F>,
-) -> Reason<F> fails VariableError {
+) -> Reason<F> {
+  claim is_reason(result, constraints, conclusion)
+
   scope = Variables(variables)
   rows = encode_all(scope, constraints)
-  factors = find_combination(scope.width(), rows, scope.encode(conclusion.difference))
+  target = scope.encode(conclusion.difference) catch _ { no_such_variable() }
+  factors = find_combination(scope.width(), rows, target)
     else panic("what follows from some equations is a combination of them")
   multiples = factors.entries.map(entry => {
     constraint = constraints.get(entry.column) else no_such_column()

@@ -100,14 +100,36 @@ pub fn Subspace.spanned_by(width: Size, take vectors: List<Vector<F>>) -> Subspa
   Subspace { tails }
 }
 
-// Grows the subspace just enough to have this vector. Only the rows that touch the new pivot
-// change.
+// Grows the subspace just enough to have this vector, which has to be a `remainder`. Only the rows
+// that touch its first column change.
 pub fn Subspace.add(edit self, vector: Vector<F>) {
-  var rest = @remainder(vector)
+  proved require @is_remainder(vector)
+  claim @width() == old @width()
+  claim every column in 0..@width() {
+    @is_pivot(column) == ((old self).is_pivot(column) or vector.entries.first()?.column == column)
+  }
+
+  claim every point: Point<F> {
+    @vanishes_at(point) == ((old self).vanishes_at(point) and vector.dot(point) == zero<F>())
+  }
+
+  var rest = copy vector
   first = rest.pop_first() else return
   inverse = first.value.inverse() else panic("only 0 has no inverse")
-  @tails[first.column] = rest.scaled(inverse)
+  added = rest.scaled(inverse)
+  proof filing_a_row([], first, rest)
+  proof scaling_keeps_solutions(first.column, Waiting { first: first.value, rest }, inverse, added)
+  (@tails.get(first.column) else no_such_column()) = added
+
+  spec start = @tails
   for pivot in reverse 0..first.column {
+    invariant @tails.size == start.size and is_triangular(@tails) and is_reduced_from(@tails, pivot)
+    invariant every column in 0..start.size { (@tails[column] is none) == (start[column] is none) }
+    invariant every earlier in 0..pivot { identical(@tails[earlier], start[earlier]) }
+    invariant every point: Point<F> {
+      vanish_from(@tails, 0, point) == vanish_from(start, 0, point)
+    }
+
     tail = @tails[pivot] else continue
     if tail.entries.any(entry => entry.column == first.column) {
       reduced = without_pivots(tail, @tails)
@@ -116,16 +138,66 @@ pub fn Subspace.add(edit self, vector: Vector<F>) {
   }
 }
 
-// Moves each column to the one that's listed for it. They have to stay in order, so that the basis
-// needs no elimination.
+pub spec fn Subspace.is_remainder(self, vector: Vector<F>) -> Bool {
+  is_off_pivots(vector.entries, @tails)
+}
+
+// Moves each column to the one that's listed for it. They stay in order, so the basis needs no
+// elimination.
 pub fn Subspace.widened(self, columns: [Size], width: Size) -> Subspace<F> {
+  proved require columns.size == @width() and is_placement(columns, width)
+  claim result.width() == width
+  claim every column in 0..@width() { result.is_pivot(columns[column]) == @is_pivot(column) }
+  claim every source: Point<F> {
+    every target: Point<F> {
+      if is_placed(source, columns, target) { result.vanishes_at(target) == @vanishes_at(source) }
+    }
+  }
+
   var tails = List<Vector<F>?>.filled(width, none)
   for pivot, each in @tails {
+    invariant tails.size == width
+    invariant every column in 0..width { tails[column] is none or columns[..pivot].has(column) }
+    invariant every done in 0..pivot { is_placed_tail(@tails[done], columns, tails[columns[done]]) }
+
     tail = each else continue
-    tails[columns[pivot]] = tail.moved(tail.entries.map(entry => some(columns[entry.column])))
+    (tails.get(columns.get(pivot) else no_such_column()) else no_such_column()) =
+      placed(tail, columns)
   }
 
   Subspace { tails }
+}
+
+fn placed<F: Field>(vector: Vector<F>, columns: [Size]) -> Vector<F> {
+  claim is_placed_tail(some(vector), columns, some(result))
+
+  vector.moved(vector.entries.map(entry => some(columns.get(entry.column) else no_such_column())))
+}
+
+pub spec fn is_placement(columns: [Size], width: Int) -> Bool {
+  every j in 0..columns.size {
+    columns[j] < width and every i in 0..j { columns[i] < columns[j] }
+  }
+}
+
+// Says that `target` has each of the coordinates of `source`, in the column that's listed for it.
+pub spec fn is_placed<F: Field>(source: Point<F>, columns: [Size], target: Point<F>) -> Bool {
+  every column in 0..columns.size { source.at(column) == target.at(columns[column]) }
+}
+
+spec fn is_placed_tail<F: Field>(before: Vector<F>?, columns: [Size], after: Vector<F>?) -> Bool {
+  own = before else return after is none
+  moved = after else return false
+  (every entry in moved.entries {
+    any origin in own.entries {
+      origin.column < columns.size and columns[origin.column] == entry.column
+    }
+  })
+    and every source: Point<F> {
+      every target: Point<F> {
+        if is_placed(source, columns, target) { moved.dot(target) == own.dot(source) }
+      }
+    }
 }
 
 // Returns the subspace of all vectors.

@@ -43,7 +43,7 @@ test "an annihilator has exactly the vectors that are orthogonal to all of the r
 test "adding vectors one at a time gives their span" (rows: Rows) {
   var space = spanned([])
   for at, row in rows {
-    space.add(sparse(row))
+    space.add(space.remainder(sparse(row)))
     expect space == spanned(rows[..=at])
   }
 }
