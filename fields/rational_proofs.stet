@@ -112,3 +112,42 @@ proof fn fractions_obey_laws(a: Scalar<Rational>, b: Scalar<Rational>, c: Scalar
   adding_zero_cancels(a)
   results_are_scalars(a, b)
 }
+
+pub spec fn is_at_most(a: Scalar<Rational>, b: Scalar<Rational>) -> Bool {
+  a.top * b.bottom <= b.top * a.bottom
+}
+
+proof fn only_zero_has_no_top(a: Scalar<Rational>) {
+  require is_scalar(a)
+  claim (a.top == 0) == (a == zero<Rational>())
+
+  adding_zero_cancels(a)
+  if a.top == 0 { fraction_is(0, a.bottom, zero<Rational>()) }
+}
+
+pub proof fn adding_a_square(sum: Scalar<Rational>, a: Scalar<Rational>) {
+  spec larger = sum.plus(a.times(a))
+
+  require sum.top >= 0, is_scalar(a)
+
+  claim larger.top >= 0 and (larger.top == 0) == (sum.top == 0 and a == zero<Rational>())
+
+  only_zero_has_no_top(a)
+  square = a.times(a)
+  prove square == fraction(a.top * a.top, a.bottom * a.bottom)
+  prove square.top >= 0 and (square.top == 0) == (a.top == 0)
+  prove larger
+    == fraction(sum.top * square.bottom + square.top * sum.bottom, sum.bottom * square.bottom)
+}
+
+pub proof fn adding_no_negative(a: Scalar<Rational>, extra: Scalar<Rational>) {
+  require is_scalar(a), is_scalar(extra), extra.top >= 0
+  claim is_at_most(a, a.plus(extra)) and is_at_most(a.plus(extra), a) == (extra.top == 0)
+  claim if extra.top == 0 { a.plus(extra) == a }
+
+  only_zero_has_no_top(extra)
+  sum = a.plus(extra)
+  prove sum == fraction(a.top * extra.bottom + extra.top * a.bottom, a.bottom * extra.bottom)
+  prove (sum.top * a.bottom - a.top * sum.bottom) * extra.bottom
+    == extra.top * a.bottom * sum.bottom
+}

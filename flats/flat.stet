@@ -1,12 +1,15 @@
 // Flats, and their stored form.
 part solving, spanning, projecting, reading, mapping, nearest, flat_proofs, spanning_proofs
+part nearest_proofs
 
 import ../algebra/contradiction { Contradiction, Multiple }
 import ../algebra/expression { Equation, Expression, Valuation, all_hold }
 import ../algebra/names { name_text }
 import ../fields/field { Field }
-import ../fields/rational { Rational }
-import ../fields/scalar { minus_one_is_not_zero, one, opposites, regroup_sum, zero }
+import ../fields/rational { Rational, adding_no_negative, adding_a_square, is_at_most }
+import ../fields/scalar {
+  Scalar, distribute, is_scalar, minus_one_is_not_zero, one, opposites, regroup_sum, total, zero,
+}
 import ../linear/forms {
   pairing, pairing_is_linear, pairing_of_some_columns, pairings_agree, pairings_differ,
 }

@@ -5,10 +5,16 @@ part of flat
 // Returns the points of the set at which the sum of the squared misses is least. A wish's *miss* is
 // its left side minus its right. To rank wishes, ask again of the answer.
 pub fn nearest(set: Flat, wishes: [Equation]) -> Flat fails VariableError {
+  claim succeeds == mention_only(wishes, set.variables())
+  claim if succeeds {
+    result.variables() == set.variables() and is_nearest_part(result, set, wishes)
+  }
+
   rows = wishes.map(wish => set.scope.encode(wish.difference))
   if set.is_empty() { return set }
   misses = least_misses(set, rows)
-  part_missing_by(set, wishes, misses) else panic("the misses that were found are the least")
+  part = part_missing_by(set, wishes, misses) catch _ { panic("the wishes' names were checked") }
+  part else panic("the misses that were found are the least")
 }
 
 // Does the same for the wishes that each of these variables equals its value.
@@ -26,9 +32,14 @@ pub fn nearest_to(set: Flat, values: Coordinates) -> Flat fails VariableError {
 // squares of how far its misses are from these.
 fn part_missing_by(set: Flat, wishes: [Equation], misses: [Rational]) -> Flat? fails VariableError {
   require misses.size == wishes.size
+  claim if succeeds and result is some(part) {
+    part.variables() == set.variables() and is_nearest_part(part, set, wishes)
+  }
 
   var settled = List<Equation>(), weighted = List<Expression>()
   for at, wish in wishes {
+    invariant are_settled(wishes[..at], misses[..at], settled, weighted)
+
     excess = wish.difference.sub(Expression.number(misses[at]))
     weighted.push(excess.scaled(misses[at]))
     settled.push(Equation { difference: excess })
@@ -38,16 +49,23 @@ fn part_missing_by(set: Flat, wishes: [Equation], misses: [Rational]) -> Flat? f
   own = short_equations(set)
   balance = Equation { difference: Expression.sum(weighted) }
   if Flat.solve(set.variables(), own + [balance]).flat != set { return none }
+  spec conditions = settled
   part = Flat.solve(set.variables(), own + settled).flat
-  if part.is_empty() { none } else { part }
+  if part.is_empty() { return none }
+  proof settled_part_is_nearest(part, set, wishes, misses, conditions, weighted)
+  part
 }
 
 fn short_equations(set: Flat) -> List<Equation> {
+  claim every point: Valuation<Rational> { all_hold(result, point) == set.holds_at(point) }
+
   shortened(set.relations.basis()).map(row => Equation { difference: set.scope.decode(row) })
 }
 
 // Returns each wish's miss at the nearest points of a set that isn't empty.
 fn least_misses(set: Flat, wishes: [Vector<Rational>]) -> List<Rational> {
+  claim result.size == wishes.size
+
   var directions = set.generators()
   origin = directions.pop() else panic("a set that isn't empty has a point")
 

@@ -3,16 +3,26 @@
 // A canonical basis can be far longer than the equations that it came from. In a row of boxes, each
 // edge is the sum of all the widths before it. The difference of two such sums is short again.
 import ../fields/field { Field }
-import ./vector { Entry, Vector, no_such_column }
+import ../fields/scalar { zero }
+import ./subspace { all_vanish }
+import ./vector { Entry, Point, Vector, dot_sum, no_such_column }
 
 // Returns as many vectors, with the same span, shortest first. Each is one of these plus multiples
 // of some that are no longer, and has no more entries than that one had.
 pub fn shortened<F: Field + Key>(vectors: [Vector<F>]) -> List<Vector<F>> {
+  claim every point: Point<F> { all_vanish(result, point) == all_vanish(vectors, point) }
+
   sorted = vectors.sorted_by(vector => vector.entries.size)
   var short = List<Vector<F>>(), latest = Map<Size, Latest<F>>()
   for at, vector in sorted {
+    invariant every point: Point<F> { all_vanish(short, point) == all_vanish(sorted[..at], point) }
+
     var parts = copy vector.entries
     for (position, factor), count in cancellations(vector, latest) {
+      invariant every point: Point<F> {
+        if all_vanish(sorted[..at], point) { dot_sum(parts, point) == vector.dot(point) }
+      }
+
       earlier = sorted[..at].get(position) else no_such_column()
 
       // If half of its entries cancel, it adds no more than it takes away.
