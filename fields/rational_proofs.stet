@@ -122,7 +122,6 @@ proof fn only_zero_has_no_top(a: Scalar<Rational>) {
   claim (a.top == 0) == (a == zero<Rational>())
 
   adding_zero_cancels(a)
-  if a.top == 0 { fraction_is(0, a.bottom, zero<Rational>()) }
 }
 
 pub proof fn adding_a_square(sum: Scalar<Rational>, a: Scalar<Rational>) {
@@ -134,7 +133,6 @@ pub proof fn adding_a_square(sum: Scalar<Rational>, a: Scalar<Rational>) {
 
   only_zero_has_no_top(a)
   square = a.times(a)
-  prove square == fraction(a.top * a.top, a.bottom * a.bottom)
   prove square.top >= 0 and (square.top == 0) == (a.top == 0)
   prove larger
     == fraction(sum.top * square.bottom + square.top * sum.bottom, sum.bottom * square.bottom)
@@ -146,8 +144,4 @@ pub proof fn adding_no_negative(a: Scalar<Rational>, extra: Scalar<Rational>) {
   claim if extra.top == 0 { a.plus(extra) == a }
 
   only_zero_has_no_top(extra)
-  sum = a.plus(extra)
-  prove sum == fraction(a.top * extra.bottom + extra.top * a.bottom, a.bottom * extra.bottom)
-  prove (sum.top * a.bottom - a.top * sum.bottom) * extra.bottom
-    == extra.top * a.bottom * sum.bottom
 }

@@ -64,7 +64,6 @@ proof fn square_splits<F: Field>(m: Scalar<F>, r: Scalar<F>, e: Scalar<F>) {
 
   regroup_sum(m, r.negated(), r)
   opposites(r, r)
-  prove m == r.plus(e)
   distribute(m, r, e)
   distribute(r, r, e)
   distribute(e, e, r)

@@ -156,7 +156,6 @@ pub fn Subspace.widened(self, columns: [Size], width: Size) -> Subspace<F> {
 
   var tails = List<Vector<F>?>.filled(width, none)
   for pivot, each in @tails {
-    invariant tails.size == width
     invariant every column in 0..width { tails[column] is none or columns[..pivot].has(column) }
     invariant every done in 0..pivot { is_placed_tail(@tails[done], columns, tails[columns[done]]) }
 
