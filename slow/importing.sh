@@ -10,7 +10,7 @@ cd "$project"
 stet new . tool empty > /dev/null 2>&1
 stet add "$package" geometry/subspaces
 cat > src/main.stet <<'END'
-import geometry/subspaces { Equation, Field, Flat, Modular, Rational }
+import geometry/subspaces { Equation, Field, Flat, Modular, Rational, System, nearest }
 
 data Bit { is_set: Bool }
 
@@ -33,10 +33,23 @@ fn print_line<F: Field>() {
   Console.print("{a.span(b).intersect(Flat.everything(["x"])).flat}")
 }
 
+fn print_reason<F: Field>() {
+  var system = System<F>(["x"])
+  system.add_variables(["y"])
+  _ = system.add("p", Equation.parse("x = y"))
+  _ = system.add("q", Equation.parse("y = 0"))
+  _ = system.add("r", Equation.parse("x = 0"))
+  system.remove("q")
+  if system.why(Equation.parse("y = 0")) is some(reason) { Console.print("{reason}") }
+}
+
 fn main() {
   print_line<Bit>()
   print_line<Modular<7>>()
   print_line<Rational>()
+  print_reason<Bit>()
+  print_reason<Modular<7>>()
+  Console.print("{nearest(Flat.everything(["x"]), Equation.parse_list("x = 1, x = 2"))}")
 }
 END
 rm -f src/*.tests
@@ -46,4 +59,7 @@ diff printed.txt - <<'END'
 {x, y | x + y = 1}
 {x, y | x + 5*y = 1}
 {x, y | x + 1/3*y = 1}
+1 * (p: x + y = 0) + 1 * (r: x = 0) gives y = 0
+6 * (p: x + 6*y = 0) + 1 * (r: x = 0) gives y = 0
+{x | x = 3/2}
 END
