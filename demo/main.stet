@@ -1,6 +1,6 @@
 // Two programs that use the package: an analyzer that finds a loop's invariants, and a drawing tool
-// that says which constraints are in conflict.
-import subspaces { Equation, Expression, Flat, LinearMap }
+// that keeps a box's constraints and drags it.
+import subspaces { Equation, Expression, Flat, LinearMap, Rational, System, nearest, nearest_to }
 
 // Finds every linear relation that holds at the top of this loop, by Karr's algorithm.
 //
@@ -29,36 +29,47 @@ fn analyze_loop() {
   Console.print("Once left is 0:  {at_exit.project(["offset", "size"])}")
 }
 
-// Places a box across a page, one constraint at a time.
-fn lay_out_box() {
-  variables: List<Text> = ["center", "left", "right", "width"]
-  var equations = Equation.parse_list("width = right - left, center = left/2 + right/2")
-  var labels: List<Text> = ["width's definition", "center's definition"]
-  for rule in ["center = 50", "width = 25", "left = 10"] {
-    equations.push(Equation.parse(rule))
-    solution = Flat.solve(variables, equations)
-    if solution.contradiction is some(reason) {
-      culprits = reason.multiples.filter_map(multiple => labels.get(multiple.position))
-      Console.print("Refused {rule}, which conflicts with {culprits.join(", ")}:")
+fn add_constraint(edit drawing: System, label: Str, equation: Str) {
+  match drawing.add(label, Equation.parse(equation)) {
+    :new => Console.print("Added {label}: {drawing.flat()}")
+    :redundant(reason) => Console.print("Kept {label}, which already held: {reason}")
+    :refused(reason) => {
+      Console.print("Refused {label}:")
       for multiple in reason.multiples {
-        Console.print("  {multiple.factor} * ({multiple.equation})")
+        Console.print("  {multiple.factor} * ({multiple.equation}), from {multiple.label}")
       }
 
-      Console.print("  adds up to 0 = 1")
-      _ = equations.pop()
-    } else {
-      labels.push(rule)
-      fixed = solution.flat.fixed().map((name, value) => "{name} at {value}").join(", ")
-      freedom = solution.flat.dimension() else panic("a set with no contradiction has a point")
-      Console.print(
-        "With {rule}, there's {fixed}, and {freedom.with_noun("degree", "degrees")} of freedom"
-      )
+      Console.print("  adds up to {reason.conclusion}")
     }
   }
+}
+
+// Places a box across a page, one constraint at a time. Then it frees the box, and drags an edge.
+fn draw_box() {
+  var drawing = System<Rational>(["center", "left", "right", "width"])
+  add_constraint(edit drawing, "edges", "width = right - left")
+  add_constraint(edit drawing, "middle", "center = left/2 + right/2")
+  add_constraint(edit drawing, "centered", "center = 50")
+  add_constraint(edit drawing, "symmetric", "left + right = 100")
+  add_constraint(edit drawing, "size", "width = 25")
+  add_constraint(edit drawing, "margin", "left = 10")
+  old_point = drawing.flat().point() else panic("a system's set is never empty")
+
+  for label in ["centered", "symmetric", "size"] {
+    drawing.remove(label)
+    freedom = drawing.flat().dimension() else panic("a system's set is never empty")
+    Console.print(
+      "Removed {label}, which leaves {freedom.with_noun("degree", "degrees")} of freedom"
+    )
+  }
+
+  // The pointer outranks the old point, since it's asked first.
+  following = nearest(drawing.flat(), [Equation.parse("left = 30")])
+  Console.print("Dragged left to 30: {nearest_to(following, old_point)}")
 }
 
 fn main() {
   analyze_loop()
   Console.print("")
-  lay_out_box()
+  draw_box()
 }
