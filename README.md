@@ -1,5 +1,5 @@
 # subspaces
-A Stet package that makes the solutions of some linear equations a value. A `Flat` is a point, a line, a plane and so on, or the empty set, over named variables and an exact field. Equal sets are stored identically, so `==` compares sets and a flat can be a Map's key.
+A Stet package that makes the solutions of some linear equations a value. A `Flat` is a point, a line, a plane and so on, or the empty set, over named variables and an exact field. Equal sets are stored identically, so `==` compares sets and a flat can be a Map's key. A `System` keeps constraints under labels, and `nearest` finds the part of a set that best meets some wishes.
 
 Add it to a project with `stet add DIR geometry/subspaces`, where DIR is this folder. Then:
 
@@ -24,7 +24,32 @@ fn main() {
   }
 }
 ```
-demo/main.stet goes on from there. It finds a loop's invariants, and says which of a drawing's constraints conflict.
+A drawing is built, refuses a constraint, loses one and is dragged like this:
+
+```stet
+import geometry/subspaces { Equation, Rational, System, nearest, nearest_to }
+
+fn main() {
+  var box = System<Rational>(["left", "right", "width"])
+  _ = box.add("edges", Equation.parse("width = right - left"))
+  _ = box.add("pin", Equation.parse("left = 10"))
+  _ = box.add("size", Equation.parse("width = 20"))
+  old_point = box.flat().point() else panic("a system's set is never empty")
+
+  if box.add("move left", Equation.parse("left = 16")) is :refused(reason) {
+    // -1/6 * (pin: left = 10) + 1/6 * ("move left": left = 16) gives 0 = 1
+    Console.print("{reason}")
+  }
+
+  box.remove("pin")
+
+  // The pointer outranks the old point, since it's asked first.
+  following = nearest(box.flat(), [Equation.parse("left = 16")])
+  moved = nearest_to(following, old_point)
+  Console.print("{moved}")  // {left, right, width | left = 16, right = 36, width = 20}
+}
+```
+demo/main.stet goes on from there. It finds a loop's invariants, and edits and drags a drawing.
 
 ## Calls
 | To make a set | |
@@ -37,6 +62,7 @@ demo/main.stet goes on from there. It finds a loop's invariants, and says which 
 | `a.project(variables)` | The values that just those variables can take together |
 | `a.extend(variables)`, `a.forget(variables)` | Adds free variables, or sets some free |
 | `a.image(map)`, `a.preimage(map)` | Pushes a set forward or pulls it back through `LinearMap(inputs, outputs)` or `LinearMap.assignment(variables, changes)` |
+| `nearest(a, wishes)`, `nearest_to(a, values)` | The part of a rational set that misses the wishes least |
 
 | To read a set | |
 |-|-|
@@ -50,15 +76,32 @@ demo/main.stet goes on from there. It finds a loop's invariants, and says which 
 
 A `Solution` has the `flat` and, exactly when that's empty, a `contradiction`. Its `multiples` give each equation that takes part, its position and its factor. They add up to `0 = 1`, and none could be left out. For two sets, the positions are in `a.equations() + b.equations()`.
 
-**Variables.** A set leaves free any variable that it doesn't have, so `intersect`, `span` and `contains` work over the variables of both. `==` is true only of sets that have the same variables. Elsewhere, a name that isn't one of the set's or the map's fails with a `VariableError`. A point or a direction is a Map from names to numbers. `coordinates` makes one from pairs, and keeps the later value of a repeated name.
+| To keep constraints | |
+|-|-|
+| `System<Rational>(variables)`, `add_variables(variables)` | Starts a system with no constraints, or gives it more variables |
+| `add(label, equation)` | Returns an `Outcome`: `:new` if the set got smaller, `:redundant(reason)` if the equation already held and is kept too, or `:refused(reason)` if it would leave no point |
+| `remove(label)` | Leaves the system that adding the others in order would give |
+| `variables()`, `constraints()`, `flat()` | The variables, each `Constraint`'s `label` and `equation`, oldest first, and their solutions |
+| `redundant()` | The labels of the constraints that follow from older ones, oldest first |
+| `why(equation)` | The `Reason` that it holds on the whole set, or none if it doesn't |
+
+**Systems** work over any field. `add`, `remove` and `add_variables` edit a system in place, and leave its copies alone. A refusal or a failure changes nothing. Systems are equal when their variables and lists are. A label is any text, and prints as a name does. Adding one that's in use fails with the `LabelError` `:in_use(label)`, before the variables are checked, and removing one that isn't fails with `:not_in_use(label)`.
+
+A `Reason` has `multiples`, oldest first, each with a `label`, an `equation` and a `factor` that isn't 0. They add up to exactly its `conclusion`, which is the equation that was asked about or found redundant. A refusal's reason ends with the refused constraint, and its conclusion is `0 = 1`. A reason uses no redundant constraint, so it's unique, and nothing could be left out of it.
+
+**Wishes** are equations that may go unmet. A wish's *miss* is its left side minus its right, and `nearest` gives all those points of the set at which the sum of the squared misses is least. So a repeated wish counts twice, and one with both sides doubled counts four times. `nearest_to` takes values for some or all variables, and each is the wish that the variable equals its value. To rank wishes, ask again of the answer. No wishes give the set itself, and the empty set stays empty. Both calls take only rational sets, since other fields have no distance.
+
+**Variables.** A set leaves free any variable that it doesn't have, so `intersect`, `span` and `contains` work over the variables of both. `==` is true only of sets that have the same variables. Elsewhere, a name that isn't one of the set's, the system's or the map's fails with a `VariableError`. A point or a direction is a Map from names to numbers. `coordinates` makes one from pairs, and keeps the later value of a repeated name.
 
 **Equations** can be parsed from text such as `2*x - y/3 = z + 0.25`, which has no parentheses and needs its `*`. You can also build them, with `Equation(left, right)` and `Expression(terms, constant)`.
 
-**Names** can be any text. A *plain* one starts with a letter or `_`, and goes on with those, the digits 0 to 9, `.` and `'`, as `x`, `p.x`, `y'` and `θ` do. It prints as it is. Every other name prints between double quotes, such as `"0"`, `"margin-left"` and `""`, in expressions, equations, sets, contradictions and errors. Inside the quotes, `"` is written `\"` and `\` is written `\\`, and every other character stands for itself, even a line break. The parser takes a quoted name wherever it takes a plain one, and `"x"` is the same variable as `x`. It refuses a quote that's never closed, and a backslash before any other character. The quotes are only in the text: the names that calls take and return, the keys of a point and the name that an error holds have none.
+**Names** can be any text. A *plain* one starts with a letter or `_`, and goes on with those, the digits 0 to 9, `.` and `'`, as `x`, `p.x`, `y'` and `θ` do. It prints as it is. Every other name prints between double quotes, such as `"0"`, `"margin-left"` and `""`, in expressions, equations, sets, contradictions, reasons and errors. Inside the quotes, `"` is written `\"` and `\` is written `\\`, and every other character stands for itself, even a line break. The parser takes a quoted name wherever it takes a plain one, and `"x"` is the same variable as `x`. It refuses a quote that's never closed, and a backslash before any other character. The quotes are only in the text: the names that calls take and return, the keys of a point and the name that an error holds have none.
 
 **Fields.** Numbers are `Rational` unless you name another field, as in `Equation<Modular<2>>.parse(…)`. `Modular<p>` takes a prime below 2^48, and panics if it isn't prime. Your own type can be a `Field` too, as in tests/fields.tests. Generic code that uses flats as keys needs `F: Field + Key`. Import `Field` to call `add`, `sub`, `mul` and `div` on numbers.
 
-**Speed.** Rows are sparse. In test/large_systems.stet, an operation on 10,000 variables with short equations takes from 10 ms to half a second. A dense system of 100 rational equations takes half a second, as its fractions grow, and one of 500 modulo a prime takes 0.2 s. Explaining a dense conflict takes about twice as long. The slower sparse operations take four times as long when the size doubles, and short equations can take far longer than these. Variables are eliminated in the order of their names, so it's fastest if each one sorts before those that define it. With 10,000 variables that are each the sum of two earlier ones, solving takes 5 s if the names go up, and 6 ms if they go down. Each operation makes a new set, so add equations in batches where you can.
+**Speed.** Rows are sparse. In test/large_systems.stet, an operation on 10,000 variables with short equations takes from 10 ms to half a second. A dense system of 100 rational equations takes half a second, as its fractions grow, and one of 500 modulo a prime takes 0.2 s. Explaining a dense conflict takes about twice as long. The slower sparse operations take four times as long when the size doubles, and short equations can take far longer than these. Variables are eliminated in the order of their names, so it's fastest if each one sorts before those that define it. With 10,000 variables that are each the sum of two earlier ones, solving takes 5 s if the names go up, and 6 ms if they go down. Each operation on a set makes a new one, so add equations in batches where you can, or use a `System`, whose `add` only rewrites the equations that it has to.
+
+In test/row_of_boxes.stet, a row of 200 boxes with free widths and fixed gaps takes at most 0.15 s to build one constraint at a time, and about 0.05 s to drag. A row of 1,000 takes one or two seconds for each. A drag's answer is exact, so its fractions have hundreds of digits, and they grow if it's the old point for a drag of something else. The twentieth such drag takes 0.4 s. Round the old point to avoid that, since it needn't be in the set. The nearest part of a dense set of 100 variables takes a second.
 
 ## What's proved, checked and tested
 **Proved about sets,** for calls that return, over the rationals and modulo 2 and 2^31 - 1:
@@ -72,6 +115,13 @@ A `Solution` has the `flat` and, exactly when that's empty, a `contradiction`. I
 - `simplify` keeps an expression's value at each point of the set. If `value_of` gives a value, the set has a point, and the expression has that value at each one.
 - Building, adding, subtracting and scaling expressions gives the right values, and `Equation(left, right)` holds just where its sides are equal.
 
+**Proved about systems,** for the same calls and fields:
+- A system's set is exactly the solutions of the constraints that it lists, and is never empty, whatever was added or removed before. No two constraints share a label.
+- `add` says redundant exactly when the equation held on the whole set, and refused exactly when it held nowhere on it. A refusal or a failure changes nothing, and otherwise the constraint goes at the end of the list. `remove` drops just the constraint with that label, and `add_variables` adds just those variables.
+- `add`, `remove` and `why` fail just for a wrong label or an unknown name, and `add` checks the label first.
+- `why` gives a reason exactly when the equation holds on the whole set.
+- A reason has the right conclusion, and quotes only the system's own constraints or the refused one, with factors that aren't 0.
+
 **Proved about text:**
 - The parser ends on any text.
 - Any one name, printed by itself, is read back as that name by the parser's reader of names, with nothing left over. So no two names print alike. That whole expressions and equations read back is only tested.
@@ -84,6 +134,8 @@ A `Solution` has the `flat` and, exactly when that's empty, a `contradiction`. I
 
 **Checked on every call,** with a panic if one is false:
 - A contradiction adds up to `0 = 1`, by arithmetic apart from the elimination. The check is proved to accept nothing else, but that the search finds a contradiction which passes is only tested.
+- A reason adds up to its conclusion, in the same way.
+- The nearest part has every point of the set that misses the wishes least, and no other, over the same variables. The check is proved to accept nothing else, and `nearest` to refuse just the wishes that have an unknown name. That the search finds misses which pass is only tested.
 - A few assumptions inside the package, such as that a row has only its set's columns. Adding the package reports these calls of `panic`, and test/adding.sh checks that it reports no unproved guard and no loop that may not end.
 
 **Only tested:**
@@ -91,7 +143,9 @@ A `Solution` has the `flat` and, exactly when that's empty, a `contradiction`. I
 - That a `LinearMap` stores what it's given, and the names that it, `from_points` and `has` refuse.
 - `dimension`, `fixed`, `point`, `directions` and `has`, that `value_of` finds a value whenever there's just one, that `simplify` gives one form, and that `equations()` gives the stored rows in their canonical form.
 - That a contradiction has no needless equation and ends earliest.
+- That a reason is oldest first, uses no redundant constraint and has no needless one, and that a refusal's ends with the refused constraint.
+- `redundant`, when two systems are equal, which label an error holds, and that `nearest_to` makes the right wishes.
 - That printed expressions and equations parse back to equal ones, that sets print alike only if they're equal, and which names are plain.
 - The test for primes, `sub`, `div` and `to_float` on numbers, and the rest of parsing and printing.
 
-The tests compare sets with plain lists of points. They try every pair of the 185 flats in three variables modulo 3, every pair modulo 2 over any of those variables, generated steps and maps modulo 2 and 5, and generated sets and maps of five variables modulo 3. Over the rationals, there are examples and generated tests of laws such as the dimension formula. Parsed text and printed text are compared with what they mean. Expressions, equations and sets with generated names are rebuilt from their text, over the rationals and modulo 2 and 7. After changing a proof, run slow/importing.sh too, which releases a program that has its own field and modulus.
+The tests compare sets with plain lists of points. They try every pair of the 185 flats in three variables modulo 3, every pair modulo 2 over any of those variables, generated steps and maps modulo 2 and 5, and generated sets and maps of five variables modulo 3. Systems take generated steps beside a plain list of rows, modulo 2 and 3. Over the rationals, there are examples and generated tests of laws such as the dimension formula, and that no point misses the wishes by less than the nearest part does. Parsed text and printed text are compared with what they mean. Expressions, equations and sets with generated names are rebuilt from their text, over the rationals and modulo 2 and 7. After changing a proof, run slow/importing.sh too, which releases a program that has its own field and modulus.
