@@ -25,9 +25,7 @@ pub fn Flat.extend(self, variables: [Text]) -> Flat<F> {
 
   scope = Variables(@variables() + variables)
   if @is_empty() { return Flat.nowhere(scope) }
-  var columns = @variables().map(name => scope.find(name) else no_such_column())
-  columns.push(scope.constant_column())
-  Flat { relations: @relations.widened(columns, scope.width()), scope }
+  Flat { relations: @relations.widened(@scope.columns_in(scope), scope.width()), scope }
 }
 
 // Sets some variables free, and keeps every relation among the others.

@@ -5,6 +5,7 @@ import ../fields/field { Field }
 import ../fields/rational { Rational }
 import ../fields/scalar { one, zero }
 import ../linear/points { dot_reads_only_its_columns }
+import ../linear/subspace { is_placement }
 import ../linear/vector { Entry, Point, Vector, dot_sum, no_such_column }
 
 // A value for each of some variables: a point or a direction.
@@ -168,6 +169,28 @@ pub fn Variables.encode_direction<F: Field>(self, direction: Coordinates<F>) -> 
 // Returns the coordinates that aren't 0.
 pub fn Variables.decode_coordinates<F: Field>(self, vector: Vector<F>) -> Coordinates<F> {
   Map.of(@decode(vector).terms, term => (term.variable, term.coefficient))
+}
+
+// Returns where each of these columns is in `target`, which has all of these variables.
+pub fn Variables.columns_in(self, target: Variables) -> List<Size> {
+  claim result.size == @width() and is_placement(result, target.width())
+  claim result[@names.size] == target.constant_column()
+  claim every i in 0..@names.size {
+    result[i] < target.names.size and target.names[result[i]] == @names[i]
+  }
+
+  var columns = List<Size>()
+  columns.reserve(@width())
+  for column, name in target.names {
+    invariant columns.size <= @names.size and is_placement(columns, column)
+    invariant every i in 0..columns.size { target.names[columns[i]] == @names[i] }
+
+    if columns.size < @names.size and @names[columns.size] == name { columns.push(column) }
+  }
+
+  if columns.size < @names.size { no_such_column() }
+  columns.push(target.constant_column())
+  columns
 }
 
 // Returns the vector in the columns of `target`, without the variables that aren't there.
