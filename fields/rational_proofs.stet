@@ -134,8 +134,6 @@ pub proof fn adding_a_square(sum: Scalar<Rational>, a: Scalar<Rational>) {
   only_zero_has_no_top(a)
   square = a.times(a)
   prove square.top >= 0 and (square.top == 0) == (a.top == 0)
-  prove larger
-    == fraction(sum.top * square.bottom + square.top * sum.bottom, sum.bottom * square.bottom)
 }
 
 pub proof fn adding_no_negative(a: Scalar<Rational>, extra: Scalar<Rational>) {

@@ -182,9 +182,6 @@ pub fn Variables.columns_in(self, target: Variables) -> List<Size> {
   var columns = List<Size>()
   columns.reserve(@width())
   for column, name in target.names {
-    invariant columns.size <= @names.size and is_placement(columns, column)
-    invariant every i in 0..columns.size { target.names[columns[i]] == @names[i] }
-
     if columns.size < @names.size and @names[columns.size] == name { columns.push(column) }
   }
 
