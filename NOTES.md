@@ -1,5 +1,8 @@
 # Notes
 
+## Open question
+- Should the package offer a way to round a point? A drag's answer is exact. If each answer is the next drag's old point, and a different edge is dragged each time, its fractions keep growing, and a row of 200 boxes will in time take over a second. For now the caller rounds the old point, as README.md says under Speed.
+
 ## Rules that must always hold
 1. Arithmetic is exact. Nothing is rounded, and nothing overflows.
 2. Equal sets over the same variables have identical stored forms, however they were described.
