@@ -1,7 +1,7 @@
 # Notes
 
 ## Open question
-- Should the package offer a way to round a point? A drag's answer is exact. If each answer is the next drag's old point, and a different edge is dragged each time, its fractions keep growing, and a row of 200 boxes will in time take over a second. For now the caller rounds the old point, as README.md says under Speed.
+- Is it right to refuse a change that conflicts with the other constraints? The ticket allows any equation, but that one would leave no point, and rule 9 forbids it. So it's refused as an addition would be, and the old equation stays. The refused equation takes no place in the list, so it comes last in the reason, as in every refusal.
 
 ## Rules that must always hold
 1. Arithmetic is exact. Nothing is rounded, and nothing overflows.
@@ -12,9 +12,11 @@
 6. What I read off a set is true and complete: its dimension, its fixed variables and the relations that hold on it.
 7. Over the rationals or modulo a prime, a printed expression or equation parses back to an equal one, whatever its variables are named.
 8. Over any one of those fields, two sets print alike only if they're equal.
-9. A system's set is exactly the solutions of the constraints that it lists, and is never empty, whatever was added or removed before.
+9. A system's set is exactly the solutions of the constraints that it lists, and is never empty, whatever was added, changed or removed before.
 10. Every reason adds up to what it says, from the constraints as I gave them, and none of them could be left out.
 11. The nearest part has every point of the set that misses the wishes least, and no other.
+12. Changing a constraint moves no label, and leaves every other constraint as it was.
+13. Changing a constraint and then changing it back gives a system equal to the one that I started with.
 
 ## Other rules
 - The package works over any type that is a `Field`.
@@ -33,9 +35,12 @@
 - The error for a quote that's never closed points at that quote, and the error for a wrong backslash points at the backslash.
 - A term that comes to 0 is dropped as it's made. So `0*typo` and `typo - typo` aren't refused as unknown names, and `0*x*y` is read as 0, although `x*y*0` is refused.
 - Modulo `p`, text that divides by a multiple of `p` is refused. A decimal loses its trailing zeros, and is otherwise not reduced before it's read. So modulo 5, `1.0` and `1/2` are read, and `0.5` is refused.
-- A redundant constraint is kept, so it can become needed when an older one is removed. Removing a label gives the system that adding the others in order would give.
-- A refused constraint's label stays free.
+- A redundant constraint is kept, so it can become needed when an older one is removed or changed. Removing a label gives the system that adding the others in order would give.
+- A changed constraint is as old as its place says. The set, the redundant labels and the reasons follow from the list as it now reads.
+- A change is judged against all of the other constraints, even the redundant ones, and not against the equation that it replaces.
+- A refused addition's label stays free.
 - A label is checked before the equation's variables. Labels and variables are apart, so one text can be both.
 - Removing a constraint removes no variable, and giving a system a variable that it has changes nothing.
 - A constraint is listed as the `Equation` that it was given as, so `a = b + 1` prints as `a - b = 1`, and is never scaled.
-- A row of 200 boxes, with free widths and fixed gaps, takes under a second to build one constraint at a time, or to drag.
+- A row of 200 boxes, with free widths and fixed gaps, takes under a second to build one constraint at a time, to change a gap in, or to drag.
+- The package offers no rounding. The caller rounds a drag's old point.
