@@ -33,6 +33,7 @@ pub type VariableError = variables.VariableError
 pub type System<F: Field = Rational> = system.System<F>
 pub type Constraint<F: Field = Rational> = reason.Constraint<F>
 pub type Outcome<F: Field = Rational> = system.Outcome<F>
+pub type ChangeOutcome<F: Field = Rational> = system.ChangeOutcome<F>
 pub type Reason<F: Field = Rational> = reason.Reason<F>
 pub type LabeledMultiple<F: Field = Rational> = reason.LabeledMultiple<F>
 pub type LabelError = system.LabelError

@@ -33,6 +33,9 @@ System is Equal
 // is kept too. A refused one would have left no point.
 pub type Outcome<F: Field = Rational> = new | redundant(Reason<F>) | refused(Reason<F>)
 
+// What changing a constraint did. A refused change would have left no point.
+pub type ChangeOutcome<F: Field = Rational> = changed | refused(Reason<F>)
+
 pub type LabelError = in_use(Text) | not_in_use(Text)
 
 LabelError is Shown {
@@ -113,6 +116,23 @@ pub fn System.add(edit self, label: Str, equation: Equation<F>) -> Outcome<F>
   :new
 }
 
+// Gives a constraint a new equation and keeps its place, unless that would leave no point. A
+// refusal or a failure changes nothing.
+pub fn System.change(edit self, label: Str, equation: Equation<F>) -> ChangeOutcome<F>
+    fails LabelError | VariableError {
+  at = @listed.find_where(each => each.label == label) else fail LabelError.not_in_use(label)
+  constraint = Constraint { label, equation }
+  others = @listed.filter(each => each.label != label)
+  var solutions = solve_all(@variables(), others)
+  if not solutions.narrow(equation) {
+    return :refused(explain(@variables(), others + [constraint], Equation.impossible()))
+  }
+
+  @listed[at] = constraint
+  @solutions = solutions
+  :changed
+}
+
 // Leaves the system that adding the other constraints in order would give.
 pub fn System.remove(edit self, label: Str) fails LabelError {
   claim succeeds == any each in old @listed { each.label == label }
@@ -121,9 +141,7 @@ pub fn System.remove(edit self, label: Str) fails LabelError {
 
   at = @listed.find_where(each => each.label == label) else fail LabelError.not_in_use(label)
   _ = @listed.remove(at)
-  @solutions = Flat.solve(@solutions.variables(), @listed.map(each => each.equation)).flat catch _ {
-    no_such_variable()
-  }
+  @solutions = solve_all(@solutions.variables(), @listed)
 }
 
 // Returns the labels of the constraints that follow from older ones, oldest first.
@@ -188,6 +206,10 @@ fn explain<F: Field>(
   })
 
   Reason.of(multiples, conclusion) else panic("the factors that were found give the conclusion")
+}
+
+fn solve_all<F: Field>(variables: [Text], constraints: [Constraint<F>]) -> Flat<F> {
+  Flat.solve(variables, constraints.map(each => each.equation)).flat catch _ { no_such_variable() }
 }
 
 fn encode_all<F: Field>(scope: Variables, constraints: [Constraint<F>]) -> List<Vector<F>> {

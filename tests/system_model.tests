@@ -7,7 +7,13 @@ import ./model { DrawnRow, Points, Row, plain, rows_of, satisfying, space, to_eq
 type Label = p | q | r | s | t | u
 type Axis = x | y | z
 
-type Step = add(Label, DrawnRow) | add_sum(Label, Label, Label) | remove(Label) | add_variable(Axis)
+type Step =
+  | add(Label, DrawnRow)
+  | add_sum(Label, Label, Label)
+  | change(Label, DrawnRow)
+  | change_to_sum(Label, Label, Label, u8)
+  | remove(Label)
+  | add_variable(Axis)
 
 type Steps = List<(Step, DrawnRow)> where it.size <= 16
 
@@ -23,6 +29,13 @@ fn follows(p: Int, listed: [(Text, Row)], row: Row) -> Bool {
 }
 
 fn Model.row_of(self, label: Str) -> Row? { @listed.first_where(each => each.0 == label)?.1 }
+
+// Adds two constraints' rows. The spare row stands in for a first label that isn't in use.
+fn Model.sum_of(self, first: Label, second: Label, spare: Row) -> Row {
+  a = @row_of(first.name) else spare
+  b = @row_of(second.name) else [0, 0, 0, 0]
+  [a[0] + b[0], a[1] + b[1], a[2] + b[2], a[3] + b[3]]
+}
 
 fn Model.redundant(self) -> List<Text> {
   List
@@ -84,6 +97,37 @@ fn add_to_both<p>(edit system: System<Modular<p>>, edit model: Model, label: Str
   }
 }
 
+fn change_in_both<p>(edit system: System<Modular<p>>, edit model: Model, label: Str, row: Row) {
+  equation = to_equation<p>(row)
+  old_row = model.row_of(label) else {
+    expect system.change(label, equation) fails :not_in_use(held) and held == label
+    return
+  }
+
+  if model.first_unknown(row) is some(name) {
+    expect system.change(label, equation) fails :unknown(held) and held == name
+    return
+  }
+
+  before = copy system
+  wanted = model.listed.map(each => (each.0, if each.0 == label { row } else { each.1 }))
+  match system.change(label, equation) {
+    :changed => {
+      expect not solutions(p, wanted).is_empty()
+      model.listed = wanted
+
+      var restored = copy system
+      expect restored.change(label, to_equation<p>(old_row)) is :changed and restored == before
+    }
+    :refused(reason) => {
+      expect solutions(p, wanted).is_empty() and reason.multiples.last()?.label == label
+      var tried = Model { ..model, listed: model.listed.filter(each => each.0 != label) }
+      tried.listed.push((label, row))
+      expect_reason(reason, tried, [0, 0, 0, -1])
+    }
+  }
+}
+
 fn expect_same<p>(system: System<Modular<p>>, model: Model, probe: Row) {
   expect system.variables() == model.variables.keys().sorted()
   expect system.constraints()
@@ -113,10 +157,13 @@ fn run_steps<p>(late: Axis?, steps: Steps) {
     match step {
       :add(label, row) => add_to_both(edit system, edit model, label.name, plain(row))
       :add_sum(label, first, second) => {
-        a = model.row_of(first.name) else plain(probe)
-        b = model.row_of(second.name) else [0, 0, 0, 0]
-        row = [a[0] + b[0], a[1] + b[1], a[2] + b[2], a[3] + b[3]]
-        add_to_both(edit system, edit model, label.name, row)
+        add_to_both(edit system, edit model, label.name, model.sum_of(first, second, plain(probe)))
+      }
+      :change(label, row) => change_in_both(edit system, edit model, label.name, plain(row))
+      :change_to_sum(label, first, second, shift) => {
+        var row = model.sum_of(first, second, plain(probe))
+        row[3] += shift
+        change_in_both(edit system, edit model, label.name, row)
       }
       :remove(label) => if model.row_of(label.name) is none {
         expect system.remove(label.name) fails :not_in_use(held) and held == label.name
