@@ -102,6 +102,24 @@ fn time_dragging(naming: Naming, row: Flat, title: Str) {
   }
 }
 
+fn gap_before(naming: Naming, box: Int, size: Int) -> Equation {
+  Equation.parse("{naming.of("left", box)} = {naming.of("right", box - 1)} + {size}")
+}
+
+fn time_changing(naming: Naming, system: System) {
+  for box in [1, box_count / 2, box_count - 1] {
+    var changed = copy system
+    wider = gap_before(naming, box, 25)
+    timed("  change gap {box}", () => {
+      changed.change("gap {box}", wider) is :changed and changed.flat().implies(wider)
+    })
+
+    timed("  change it back", () => {
+      changed.change("gap {box}", gap_before(naming, box, 10)) is :changed and changed == system
+    })
+  }
+}
+
 fn time_editing(naming: Naming, take system: System) {
   first = naming.of("left", 0)
   last = naming.of("right", box_count - 1)
@@ -113,6 +131,11 @@ fn time_editing(naming: Naming, take system: System) {
   })
 
   timed("  list the redundant labels", () => system.redundant() == ["length"])
+  timed("  refuse to change a gap", () => {
+    system.change("gap 1", gap_before(naming, 1, 25)) is :refused(reason)
+      and reason.multiples.size == 2 * box_count
+  })
+
   timed("  remove a gap", () => {
     system.remove("gap 1")
     system.flat().dimension() == box_count + 1
@@ -127,6 +150,7 @@ fn main() {
     ends =
       Equation.parse_list("{naming.of("left", 1)} = 30, {naming.of("right", box_count - 1)} = 9000")
     time_dragging(naming, system.flat().constrain(ends).flat, ", between two pins")
+    time_changing(naming, system)
     time_editing(naming, system)
   }
 }
