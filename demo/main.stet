@@ -44,14 +44,23 @@ fn add_constraint(edit drawing: System, label: Str, equation: Str) {
   }
 }
 
-// Places a box across a page, one constraint at a time. Then it frees the box, and drags an edge.
+fn change_constraint(edit drawing: System, label: Str, equation: Str) {
+  match drawing.change(label, Equation.parse(equation)) {
+    :changed => Console.print("Changed {label}: {drawing.flat()}")
+    :refused(reason) => Console.print("Refused to change {label}: {reason}")
+  }
+}
+
+// Places a box across a page, one constraint at a time, and resizes it. Then it frees the box, and
+// drags an edge.
 fn draw_box() {
   var drawing = System<Rational>(["center", "left", "right", "width"])
   add_constraint(edit drawing, "edges", "width = right - left")
   add_constraint(edit drawing, "middle", "center = left/2 + right/2")
   add_constraint(edit drawing, "centered", "center = 50")
   add_constraint(edit drawing, "symmetric", "left + right = 100")
-  add_constraint(edit drawing, "size", "width = 25")
+  add_constraint(edit drawing, "size", "width = 20")
+  change_constraint(edit drawing, "size", "width = 25")
   add_constraint(edit drawing, "margin", "left = 10")
   old_point = drawing.flat().point() else panic("a system's set is never empty")
 

@@ -13,7 +13,8 @@ test "the demo finds the loop's invariants, and builds, edits and drags a box" {
     Added middle: \{center, left, right, width | center - right + 1/2*width = 0, left - right + width = 0}
     Added centered: \{center, left, right, width | center = 50, left + 1/2*width = 50, right - 1/2*width = 50}
     Kept symmetric, which already held: -2 * (middle: center - 1/2*left - 1/2*right = 0) + 2 * (centered: center = 50) gives left + right = 100
-    Added size: \{center, left, right, width | center = 50, left = 75/2, right = 125/2, width = 25}
+    Added size: \{center, left, right, width | center = 50, left = 40, right = 60, width = 20}
+    Changed size: \{center, left, right, width | center = 50, left = 75/2, right = 125/2, width = 25}
     Refused margin:
       1/55 * (left - right + width = 0), from edges
       -2/55 * (center - 1/2*left - 1/2*right = 0), from middle
