@@ -1,6 +1,7 @@
 // A generic function is only proved for the types that it's called with, so this file calls the
 // package with the fields that come with it.
 import ./flats/flat { equal_sets_are_identical }
+import ./flats/system { equal_lists_mean_identical }
 import ./subspaces {
   Equation, Expression, Field, Flat, LinearMap, Modular, Rational, System, Valuation,
 }
@@ -18,6 +19,24 @@ pub proof fn equality_compares_sets(a: Flat, b: Flat) {
   if every point: Valuation<Rational> { a.holds_at(point) == b.holds_at(point) } {
     equal_sets_are_identical(a, b)
   }
+}
+
+// Changing a constraint and then changing it back is never refused, and gives an equal system.
+fn change_is_undone<F: Field>(start: System<F>, at: Size, equation: Equation<F>) -> Bool {
+  require at < start.constraints().size
+  claim if F.is_faithful() { succeeds and result }
+
+  original = start.constraints()[at]
+  var system = copy start
+  _ = system.change(original.label, equation) catch _ {}
+  outcome = system.change(original.label, original.equation)
+  proof if F.is_faithful() {
+    prove outcome is :changed
+    prove identical(system.constraints(), start.constraints())
+    equal_lists_mean_identical(system, start)
+  }
+
+  outcome is :changed and system == start
 }
 
 // The least and greatest primes that a Modular takes, and those on either side of 2^31, where its
@@ -57,6 +76,11 @@ fn use_systems<F: Field>(text: Str) {
   var system = System<F>([])
   system.add_variables([text])
   _ = system.add(text, Equation.parse(text))
+  _ = system.change(text, Equation.parse(text))
+  if not system.constraints().is_empty() {
+    _ = change_is_undone(system, 0, Equation<F>.parse(text))
+  }
+
   _ = system.why(Equation.parse(text))
   _ = system.redundant()
   system.remove(text)

@@ -61,6 +61,14 @@ pub proof fn equal_sets_are_identical<F: Field>(a: Flat<F>, b: Flat<F>) {
   equal_solutions_mean_identical(a.relations, b.relations)
 }
 
+// Variables are kept in order, so two sets that have the same ones list them alike.
+internal proof fn same_variables_are_listed_alike<F: Field>(a: Flat<F>, b: Flat<F>) {
+  require every name: Text { a.variables().has(name) == b.variables().has(name) }
+  claim a.variables() == b.variables()
+
+  same_members_sorted(a.scope.names, b.scope.names, (first, second) => first < second)
+}
+
 // Returns the whole space, in which each variable is free.
 pub fn Flat.everything(variables: [Text]) -> Flat<F> {
   claim every name: Text { result.variables().has(name) == variables.has(name) }

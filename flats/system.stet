@@ -6,7 +6,7 @@ import ../fields/field { Field }
 import ../fields/rational { Rational }
 import ../linear/subspace { find_combination, find_dependent }
 import ../linear/vector { Vector, no_such_column }
-import ./flat { Flat, mention_only }
+import ./flat { Flat, equal_sets_are_identical, mention_only, same_variables_are_listed_alike }
 import ./variables { VariableError, Variables }
 
 // Some variables, and a list of constraints that has a solution. The set depends only on those, so
@@ -28,6 +28,16 @@ pub type System<F: Field = Rational> { listed: List<Constraint<F>>, solutions: F
   }
 
 System is Equal
+
+// A system depends only on its variables and its list, and not on the edits that led to them.
+pub proof fn equal_lists_mean_identical<F: Field>(a: System<F>, b: System<F>) {
+  require F.is_faithful(),
+    a.variables() == b.variables(),
+    identical(a.constraints(), b.constraints())
+  claim identical(a, b)
+
+  equal_sets_are_identical(a.solutions, b.solutions)
+}
 
 // What adding a constraint did. A new one made the set smaller. A redundant one already held, and
 // is kept too. A refused one would have left no point.
@@ -120,10 +130,39 @@ pub fn System.add(edit self, label: Str, equation: Equation<F>) -> Outcome<F>
 // refusal or a failure changes nothing.
 pub fn System.change(edit self, label: Str, equation: Equation<F>) -> ChangeOutcome<F>
     fails LabelError | VariableError {
+  spec is_in_use = any each in old @listed { each.label == label }
+  spec the_others = (old @listed).filter(each => each.label != label)
+
+  claim fails LabelError == not is_in_use
+  claim succeeds == (is_in_use and mention_only([equation], (old self).variables()))
+  claim @variables() == (old self).variables()
+  claim if fails or result is :refused(_) { identical(self, old self) }
+
+  // No label moves, and only this one's equation changes.
+  claim @listed.size == old @listed.size and every at in 0..@listed.size {
+    @listed[at].label == (old @listed)[at].label
+      and (@listed[at].label == label or identical(@listed[at], (old @listed)[at]))
+  }
+
+  claim if succeeds and result is :changed {
+    every each in @listed { each.label != label or identical(each.equation, equation) }
+  }
+
+  claim if succeeds and F.is_faithful() {
+    (result is :refused(_)) == every point: Valuation<F> {
+      if all_met(the_others, point) { not equation.holds_at(point) }
+    }
+  }
+
+  claim if succeeds and result is :refused(reason) {
+    is_reason(reason, the_others + [Constraint { label, equation }], Equation.impossible())
+  }
+
   at = @listed.find_where(each => each.label == label) else fail LabelError.not_in_use(label)
   constraint = Constraint { label, equation }
   others = @listed.filter(each => each.label != label)
   var solutions = solve_all(@variables(), others)
+  proof same_variables_are_listed_alike(solutions, @solutions)
   if not solutions.narrow(equation) {
     return :refused(explain(@variables(), others + [constraint], Equation.impossible()))
   }
@@ -172,6 +211,10 @@ spec fn System.rules_out(self, equation: Equation<F>) -> Bool {
   }
 }
 
+spec fn all_met<F: Field>(constraints: [Constraint<F>], point: Valuation<F>) -> Bool {
+  every each in constraints { each.equation.holds_at(point) }
+}
+
 // Says that the reason has this conclusion, and quotes these constraints with factors that
 // aren't 0.
 spec fn is_reason<F: Field>(
@@ -209,6 +252,11 @@ fn explain<F: Field>(
 }
 
 fn solve_all<F: Field>(variables: [Text], constraints: [Constraint<F>]) -> Flat<F> {
+  claim every name: Text { result.variables().has(name) == variables.has(name) }
+  claim if F.is_faithful() {
+    every point: Valuation<F> { result.holds_at(point) == all_met(constraints, point) }
+  }
+
   Flat.solve(variables, constraints.map(each => each.equation)).flat catch _ { no_such_variable() }
 }
 
