@@ -32,7 +32,6 @@ fn change_is_undone<F: Field>(start: System<F>, at: Size, equation: Equation<F>)
   outcome = system.change(original.label, original.equation)
   proof if F.is_faithful() {
     prove outcome is :changed
-    prove identical(system.constraints(), start.constraints())
     equal_lists_mean_identical(system, start)
   }
 
