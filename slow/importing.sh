@@ -36,8 +36,9 @@ fn print_line<F: Field>() {
 fn print_reason<F: Field>() {
   var system = System<F>(["x"])
   system.add_variables(["y"])
-  _ = system.add("p", Equation.parse("x = y"))
+  _ = system.add("p", Equation.parse("x = 1"))
   _ = system.add("q", Equation.parse("y = 0"))
+  _ = system.change("p", Equation.parse("x = y"))
   _ = system.add("r", Equation.parse("x = 0"))
   system.remove("q")
   if system.why(Equation.parse("y = 0")) is some(reason) { Console.print("{reason}") }
