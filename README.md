@@ -24,7 +24,7 @@ fn main() {
   }
 }
 ```
-A drawing is built, refuses a constraint, loses one and is dragged like this:
+A drawing is built, is resized, refuses a constraint, loses one and is dragged like this:
 
 ```stet
 import geometry/subspaces { Equation, Rational, System, nearest, nearest_to }
@@ -34,6 +34,10 @@ fn main() {
   _ = box.add("edges", Equation.parse("width = right - left"))
   _ = box.add("pin", Equation.parse("left = 10"))
   _ = box.add("size", Equation.parse("width = 20"))
+  if box.change("size", Equation.parse("width = 25")) is :changed {
+    Console.print("{box.flat()}")  // {left, right, width | left = 10, right = 35, width = 25}
+  }
+
   old_point = box.flat().point() else panic("a system's set is never empty")
 
   if box.add("move left", Equation.parse("left = 16")) is :refused(reason) {
@@ -46,7 +50,7 @@ fn main() {
   // The pointer outranks the old point, since it's asked first.
   following = nearest(box.flat(), [Equation.parse("left = 16")])
   moved = nearest_to(following, old_point)
-  Console.print("{moved}")  // {left, right, width | left = 16, right = 36, width = 20}
+  Console.print("{moved}")  // {left, right, width | left = 16, right = 41, width = 25}
 }
 ```
 demo/main.stet goes on from there. It finds a loop's invariants, and edits and drags a drawing.
@@ -80,12 +84,15 @@ A `Solution` has the `flat` and, exactly when that's empty, a `contradiction`. I
 |-|-|
 | `System<Rational>(variables)`, `add_variables(variables)` | Starts a system with no constraints, or gives it more variables |
 | `add(label, equation)` | Returns an `Outcome`: `:new` if the set got smaller, `:redundant(reason)` if the equation already held and is kept too, or `:refused(reason)` if it would leave no point |
+| `change(label, equation)` | Gives a constraint a new equation, in the same place. Returns a `ChangeOutcome`: `:changed`, or `:refused(reason)` if that would leave no point |
 | `remove(label)` | Leaves the system that adding the others in order would give |
 | `variables()`, `constraints()`, `flat()` | The variables, each `Constraint`'s `label` and `equation`, oldest first, and their solutions |
 | `redundant()` | The labels of the constraints that follow from older ones, oldest first |
 | `why(equation)` | The `Reason` that it holds on the whole set, or none if it doesn't |
 
-**Systems** work over any field. `add`, `remove` and `add_variables` edit a system in place, and leave its copies alone. A refusal or a failure changes nothing. Systems are equal when their variables and lists are. A label is any text, and prints as a name does. Adding one that's in use fails with the `LabelError` `:in_use(label)`, before the variables are checked, and removing one that isn't fails with `:not_in_use(label)`.
+**Systems** work over any field. `add`, `change`, `remove` and `add_variables` edit a system in place, and leave its copies alone. A refusal or a failure changes nothing. Systems are equal when their variables and lists are. A label is any text, and prints as a name does. Adding one that's in use fails with the `LabelError` `:in_use(label)`, and changing or removing one that isn't fails with `:not_in_use(label)`. The label is checked before the variables.
+
+A changed constraint is as old as its place says, so the set, the redundant labels and the reasons are those of the list as it now reads. The new equation has to agree with all of the other constraints, even those that are redundant for now. If it's refused, the old one stays, and the reason is the one that removing the constraint and adding the new equation would give.
 
 A `Reason` has `multiples`, oldest first, each with a `label`, an `equation` and a `factor` that isn't 0. They add up to exactly its `conclusion`, which is the equation that was asked about or found redundant. A refusal's reason ends with the refused constraint, and its conclusion is `0 = 1`. A reason uses no redundant constraint, so it's unique, and nothing could be left out of it.
 
@@ -101,7 +108,7 @@ A `Reason` has `multiples`, oldest first, each with a `label`, an `equation` and
 
 **Speed.** Rows are sparse. In test/large_systems.stet, an operation on 10,000 variables with short equations takes from 10 ms to half a second. A dense system of 100 rational equations takes half a second, as its fractions grow, and one of 500 modulo a prime takes 0.2 s. Explaining a dense conflict takes about twice as long. The slower sparse operations take four times as long when the size doubles, and short equations can take far longer than these. Variables are eliminated in the order of their names, so it's fastest if each one sorts before those that define it. With 10,000 variables that are each the sum of two earlier ones, solving takes 5 s if the names go up, and 6 ms if they go down. Each operation on a set makes a new one, so add equations in batches where you can, or use a `System`, whose `add` only rewrites the equations that it has to.
 
-In test/row_of_boxes.stet, a row of 200 boxes with free widths and fixed gaps takes at most 0.15 s to build one constraint at a time, and about 0.05 s to drag. A row of 1,000 takes one or two seconds for each. A drag's answer is exact, so its fractions have hundreds of digits, and they grow if it's the old point for a drag of something else. The twentieth such drag takes 0.4 s. Round the old point to avoid that, since it needn't be in the set. The nearest part of a dense set of 100 variables takes a second.
+In test/row_of_boxes.stet, a row of 200 boxes with free widths and fixed gaps takes at most 0.15 s to build one constraint at a time, and about 0.05 s to drag. A row of 1,000 takes one or two seconds for each. `change` and `remove` solve the other constraints again, which takes about 5 ms in the row of 200. A drag's answer is exact, so its fractions have hundreds of digits, and they grow if it's the old point for a drag of something else. The twentieth such drag takes 0.4 s. Round the old point to avoid that, since it needn't be in the set. The nearest part of a dense set of 100 variables takes a second.
 
 ## What's proved, checked and tested
 **Proved about sets,** for calls that return, over the rationals and modulo 2 and 2^31 - 1:
@@ -116,9 +123,11 @@ In test/row_of_boxes.stet, a row of 200 boxes with free widths and fixed gaps ta
 - Building, adding, subtracting and scaling expressions gives the right values, and `Equation(left, right)` holds just where its sides are equal.
 
 **Proved about systems,** for the same calls and fields:
-- A system's set is exactly the solutions of the constraints that it lists, and is never empty, whatever was added or removed before. No two constraints share a label.
+- A system's set is exactly the solutions of the constraints that it lists, and is never empty, whatever was added, changed or removed before. No two constraints share a label.
 - `add` says redundant exactly when the equation held on the whole set, and refused exactly when it held nowhere on it. A refusal or a failure changes nothing, and otherwise the constraint goes at the end of the list. `remove` drops just the constraint with that label, and `add_variables` adds just those variables.
-- `add`, `remove` and `why` fail just for a wrong label or an unknown name, and `add` checks the label first.
+- `change` is refused exactly when the new equation has no solution in common with the other constraints. A refusal or a failure changes nothing, and otherwise the label has the new equation. No label moves, and the other constraints and the variables stay as they were.
+- Changing a constraint back is never refused, and gives a system equal to the one from before the change.
+- `add`, `change`, `remove` and `why` fail just for a wrong label or an unknown name, and `add` and `change` check the label first.
 - `why` gives a reason exactly when the equation holds on the whole set.
 - A reason has the right conclusion, and quotes only the system's own constraints or the refused one, with factors that aren't 0.
 
@@ -144,7 +153,7 @@ In test/row_of_boxes.stet, a row of 200 boxes with free widths and fixed gaps ta
 - `dimension`, `fixed`, `point`, `directions` and `has`, that `value_of` finds a value whenever there's just one, that `simplify` gives one form, and that `equations()` gives the stored rows in their canonical form.
 - That a contradiction has no needless equation and ends earliest.
 - That a reason is oldest first, uses no redundant constraint and has no needless one, and that a refusal's ends with the refused constraint.
-- `redundant`, when two systems are equal, which label an error holds, and that `nearest_to` makes the right wishes.
+- `redundant`, which systems are equal apart from one that's changed back, which label an error holds, and that `nearest_to` makes the right wishes.
 - That printed expressions and equations parse back to equal ones, that sets print alike only if they're equal, and which names are plain.
 - The test for primes, `sub`, `div` and `to_float` on numbers, and the rest of parsing and printing.
 
