@@ -108,7 +108,30 @@ A `Reason` has `multiples`, oldest first, each with a `label`, an `equation` and
 
 **Speed.** Rows are sparse. In test/large_systems.stet, an operation on 10,000 variables with short equations takes from 10 ms to half a second. A dense system of 100 rational equations takes half a second, as its fractions grow, and one of 500 modulo a prime takes 0.2 s. Explaining a dense conflict takes about twice as long. The slower sparse operations take four times as long when the size doubles, and short equations can take far longer than these. Variables are eliminated in the order of their names, so it's fastest if each one sorts before those that define it. With 10,000 variables that are each the sum of two earlier ones, solving takes 5 s if the names go up, and 6 ms if they go down. Each operation on a set makes a new one, so add equations in batches where you can, or use a `System`, whose `add` only rewrites the equations that it has to.
 
-In test/row_of_boxes.stet, a row of 200 boxes with free widths and fixed gaps takes at most 0.15 s to build one constraint at a time, and about 0.05 s to drag. A row of 1,000 takes one or two seconds for each. `change` and `remove` solve the other constraints again, which takes about 5 ms in the row of 200. A drag's answer is exact, so its fractions have hundreds of digits, and they grow if it's the old point for a drag of something else. The twentieth such drag takes 0.4 s. Round the old point to avoid that, since it needn't be in the set. The nearest part of a dense set of 100 variables takes a second.
+In test/row_of_boxes.stet, a row of 200 boxes with free widths and fixed gaps takes at most 0.15 s to build one constraint at a time, and about 0.05 s to drag. A row of 1,000 takes one or two seconds for each. `change` and `remove` solve the other constraints again, which takes about 5 ms in the row of 200. A drag's answer is exact, so its fractions have hundreds of digits, and they grow if it's the old point for a drag of something else. The twentieth such drag takes 0.4 s. The nearest part of a dense set of 100 variables takes a second.
+
+**Rounding.** The package never rounds. To keep a drag's fractions short, round its old point yourself, since that needn't be in the set:
+
+```stet
+import geometry/subspaces { Coordinates, Equation, Flat, Rational, coordinates, nearest_to }
+
+fn rounded(take point: Coordinates) -> Coordinates {
+  for _, edit value in point {
+    value = Rational(value.to_float()?.round().to_int() else panic("the point is on the page"))
+  }
+
+  point
+}
+
+fn main() {
+  line = Flat.solve(["x", "y"], Equation.parse_list("y = 2*x")).flat
+  moved = nearest_to(line, coordinates([("x", 4), ("y", 4)]))
+  Console.print("{moved}")  // {x, y | x = 12/5, y = 24/5}
+
+  old_point = rounded(moved.point() else panic("the line has a nearest point"))
+  Console.print("{old_point["x"]}, {old_point["y"]}")  // 2, 5
+}
+```
 
 ## What's proved, checked and tested
 **Proved about sets,** for calls that return, over the rationals and modulo 2 and 2^31 - 1:
@@ -157,4 +180,4 @@ In test/row_of_boxes.stet, a row of 200 boxes with free widths and fixed gaps ta
 - That printed expressions and equations parse back to equal ones, that sets print alike only if they're equal, and which names are plain.
 - The test for primes, `sub`, `div` and `to_float` on numbers, and the rest of parsing and printing.
 
-The tests compare sets with plain lists of points. They try every pair of the 185 flats in three variables modulo 3, every pair modulo 2 over any of those variables, generated steps and maps modulo 2 and 5, and generated sets and maps of five variables modulo 3. Systems take generated steps beside a plain list of rows, modulo 2 and 3. Over the rationals, there are examples and generated tests of laws such as the dimension formula, and that no point misses the wishes by less than the nearest part does. Parsed text and printed text are compared with what they mean. Expressions, equations and sets with generated names are rebuilt from their text, over the rationals and modulo 2 and 7. After changing a proof, run slow/importing.sh too, which releases a program that has its own field and modulus.
+The tests compare sets with plain lists of points. They try every pair of the 185 flats in three variables modulo 3, every pair modulo 2 over any of those variables, generated steps and maps modulo 2 and 5, and generated sets and maps of five variables modulo 3. Systems take generated steps beside a plain list of rows, modulo 2 and 3. Over the rationals, there are examples and generated tests of laws such as the dimension formula, and that no point misses the wishes by less than the nearest part does. Parsed text and printed text are compared with what they mean. Expressions, equations and sets with generated names are rebuilt from their text, over the rationals and modulo 2 and 7. test/readme.sh runs this page's examples. After changing a proof, run slow/importing.sh too, which releases a program that has its own field and modulus.
