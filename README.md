@@ -149,7 +149,7 @@ fn main() {
 - A system's set is exactly the solutions of the constraints that it lists, and is never empty, whatever was added, changed or removed before. No two constraints share a label.
 - `add` says redundant exactly when the equation held on the whole set, and refused exactly when it held nowhere on it. A refusal or a failure changes nothing, and otherwise the constraint goes at the end of the list. `remove` drops just the constraint with that label, and `add_variables` adds just those variables.
 - `change` is refused exactly when the new equation has no solution in common with the other constraints. A refusal or a failure changes nothing, and otherwise the label has the new equation. No label moves, and the other constraints and the variables stay as they were.
-- Changing a constraint back is never refused, and gives a system equal to the one from before the change.
+- If a constraint is changed and the next edit changes it back, that is never refused, and gives a system equal to the first.
 - `add`, `change`, `remove` and `why` fail just for a wrong label or an unknown name, and `add` and `change` check the label first.
 - `why` gives a reason exactly when the equation holds on the whole set.
 - A reason has the right conclusion, and quotes only the system's own constraints or the refused one, with factors that aren't 0.
