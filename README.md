@@ -134,18 +134,24 @@ fn main() {
 ```
 
 ## What's proved, checked and tested
-**Proved about sets,** for calls that return, over the rationals and modulo 2 and 2^31 - 1:
+The proofs have these limits:
+- Sets, systems and the parser are proved over the rationals, modulo 2 and modulo 2^31 - 1. Other moduli, such as 7, and a field of your own run the same code, but aren't proved here. It's up to you to make your own field obey the laws of a field, and fields/field.stet shows how you can prove that.
+- A proof says that an answer is right if the call returns. It doesn't rule out a panic or a long wait.
+- The rules are about equations once they're built. That `parse` gives the equation that your text means is only tested.
+- The proofs rely on the claims of Stet's own packages.
+
+**Proved about sets:**
 - Elimination loses no solution and makes none up, and its rows are in reduced row echelon form.
 - `solve`, `constrain`, `intersect`, `extend`, `everything` and `empty` give exactly the right points, over the right variables. `solve` and `constrain` refuse just the equations that have an unknown name.
-- Equal sets over the same variables are stored identically, however they were made. This one is proved for the rationals and for any field with a faithful model (see below).
+- Equal sets over the same variables are stored identically, however they were made.
 - A span contains both sets, and is inside every flat over its variables that does.
 - A `Solution` has a contradiction exactly when its flat has no points, and it quotes the equations that were being solved, at their positions.
-- `project` and `forget` refuse just the names that the set lacks, and give a set over the right variables. So do `image` and `preimage`, for the inputs and outputs that a map has stored.
+- `project` and `forget` refuse just the names that the set lacks, `image` just a set with a variable that isn't one of the map's inputs, and `preimage` just one with a variable that isn't an output. All four give a set over the right variables, but that it has the right points is only tested.
 - `equations()` has exactly the set's points as its solutions, and `is_empty`, `implies` and `contains` give the right answer.
 - `simplify` keeps an expression's value at each point of the set. If `value_of` gives a value, the set has a point, and the expression has that value at each one.
 - Building, adding, subtracting and scaling expressions gives the right values, and `Equation(left, right)` holds just where its sides are equal.
 
-**Proved about systems,** for the same calls and fields:
+**Proved about systems:**
 - A system's set is exactly the solutions of the constraints that it lists, and is never empty, whatever was added, changed or removed before. No two constraints share a label.
 - `add` says redundant exactly when the equation held on the whole set, and refused exactly when it held nowhere on it. A refusal or a failure changes nothing, and otherwise the constraint goes at the end of the list. `remove` drops just the constraint with that label, and `add_variables` adds just those variables.
 - `change` is refused exactly when the new equation has no solution in common with the other constraints. A refusal or a failure changes nothing, and otherwise the label has the new equation. No label moves, and the other constraints and the variables stay as they were.
@@ -156,19 +162,18 @@ fn main() {
 
 **Proved about text:**
 - The parser ends on any text.
-- Any one name, printed by itself, is read back as that name by the parser's reader of names, with nothing left over. So no two names print alike. That whole expressions and equations read back is only tested.
+- A name that's printed by itself reads back as that name, so no two names print alike. That whole expressions and equations read back is only tested.
 
-**Proved about numbers,** for calls that return:
+**Proved about numbers:**
 - Adding, negating, multiplying or inverting fractions gives the exact value. A fraction is in lowest terms, and has one stored form.
 - Sums, negatives, products and inverses of remainders are exact for every modulus, and an inverse is found whenever the modulus is prime. That `Modular` calls them rightly is proved for the least and greatest primes that it takes, and those on either side of 2^31.
 
-**Where the proofs stop.** They rely on the claims of Stet's own packages. They see a field through a *model* of its arithmetic, in fields/field.stet, which is *faithful* if it tells all of the numbers apart. `Rational` and `Modular` have such models, and proved.stet lists the moduli that are proved. Unless you give a field of your own a model, nothing checks that it obeys the laws of a field, and the claims about points say nothing about it.
+**Checked on every call.** The package checks these answers before it gives them, and panics if one is wrong. It's proved that no wrong answer passes, but only tested that the package always finds one that does.
+- A contradiction adds up to `0 = 1`.
+- A reason adds up to its conclusion.
+- The nearest part has every point of the set that misses the wishes least, and no other, over the same variables. It's also proved that wishes are refused just for an unknown name.
 
-**Checked on every call,** with a panic if one is false:
-- A contradiction adds up to `0 = 1`, by arithmetic apart from the elimination. The check is proved to accept nothing else, but that the search finds a contradiction which passes is only tested.
-- A reason adds up to its conclusion, in the same way.
-- The nearest part has every point of the set that misses the wishes least, and no other, over the same variables. The check is proved to accept nothing else, and `nearest` to refuse just the wishes that have an unknown name. That the search finds misses which pass is only tested.
-- A few assumptions inside the package, such as that a row has only its set's columns. Adding the package reports these calls of `panic`, and test/adding.sh checks that it reports no unproved guard and no loop that may not end.
+The package also checks a few of its own assumptions, such as that a row has only its set's columns. Adding the package reports these calls of `panic`, and test/adding.sh checks that it reports no unproved guard and no loop that may not end.
 
 **Only tested:**
 - That `from_points`, `project`, `forget`, `image` and `preimage` give the right points. They use the proved elimination, but what they give it isn't proved.
@@ -176,7 +181,9 @@ fn main() {
 - `dimension`, `fixed`, `point`, `directions` and `has`, that `value_of` finds a value whenever there's just one, that `simplify` gives one form, and that `equations()` gives the stored rows in their canonical form.
 - That a contradiction has no needless equation and ends earliest.
 - That a reason is oldest first, uses no redundant constraint and has no needless one, and that a refusal's ends with the refused constraint.
-- `redundant`, which systems are equal apart from one that's changed back, which label an error holds, and that `nearest_to` makes the right wishes.
+- Which labels `redundant` lists, and which label or name an error holds.
+- That equations are equal whatever the order of their terms, and that systems are equal just when their variables and lists are.
+- That `nearest` and `nearest_to` pass your set and your wishes or values on, unchanged, to the code that finds and checks the nearest part.
 - That printed expressions and equations parse back to equal ones, that sets print alike only if they're equal, and which names are plain.
 - The test for primes, `sub`, `div` and `to_float` on numbers, and the rest of parsing and printing.
 
