@@ -1,5 +1,5 @@
 // A row of boxes with free widths and fixed gaps, for the scripts to time.
-import subspaces { Constraint, Equation }
+import subspaces { Constraint, Equation, Flat }
 
 // Elimination follows the order of the names, so a row is tried with several ways of naming.
 pub type Naming = box_first | part_first | padded | backward | scattered
@@ -33,4 +33,14 @@ pub fn Row.constraints(self, box: Int) -> List<Constraint> {
 
   if box > 0 { rules.push(("gap {box}", @gap_before(box, 10))) }
   rules.map(((label, equation)) => Constraint { label, equation })
+}
+
+pub fn Row.variables(self) -> List<Text> { List.filled_by(@count, box => @parts(box)).join([]) }
+
+pub fn Row.all_constraints(self) -> List<Constraint> {
+  List.filled_by(@count, box => @constraints(box)).join([])
+}
+
+pub fn Row.solved(self) -> Flat {
+  Flat.solve(@variables(), @all_constraints().map(constraint => constraint.equation)).flat
 }
