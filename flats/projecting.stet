@@ -14,7 +14,7 @@ pub fn Flat.project(self, onto: [Text]) -> Flat<F> fails VariableError {
 }
 
 // Adds variables, which are free. Any that the set already has are left as they are.
-pub fn Flat.extend(self, variables: [Text]) -> Flat<F> {
+pub fn Flat.extend(take self, variables: [Text]) -> Flat<F> {
   claim every name: Text {
     result.variables().has(name) == (@variables().has(name) or variables.has(name))
   }
@@ -25,7 +25,8 @@ pub fn Flat.extend(self, variables: [Text]) -> Flat<F> {
 
   scope = Variables(@variables() + variables)
   if @is_empty() { return Flat.nowhere(scope) }
-  Flat { relations: @relations.widened(@scope.columns_in(scope), scope.width()), scope }
+  columns = @scope.columns_in(scope)
+  Flat { relations: @relations.widened(columns, scope.width()), scope }
 }
 
 // Sets some variables free, and keeps every relation among the others.

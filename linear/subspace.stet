@@ -13,7 +13,7 @@ import ./points {
 }
 import ./vector {
   unit_point, all_fit, Entry, Point, Vector, dot_of_both, dot_sum, has_column, no_such_column,
-  is_plus_multiple, transpose,
+  is_plus_multiple, transpose, widening_keeps_dots,
 }
 
 // The basis has a row for each column that has a tail: a 1 in that column, which is the row's
@@ -122,19 +122,19 @@ pub fn Subspace.add(edit self, vector: Vector<F>) {
   (@tails.get(first.column) else no_such_column()) = added
 
   spec start = @tails
-  for pivot in reverse 0..first.column {
-    invariant @tails.size == start.size and is_triangular(@tails) and is_reduced_from(@tails, pivot)
+  for pivot in 0..first.column {
+    invariant @tails.size == start.size and is_triangular(@tails)
     invariant every column in 0..start.size { (@tails[column] is none) == (start[column] is none) }
-    invariant every earlier in 0..pivot { identical(@tails[earlier], start[earlier]) }
+    invariant every later in pivot..start.size { identical(@tails[later], start[later]) }
+    invariant every done in 0..pivot {
+      if @tails[done] is some(tail) { is_off_pivots(tail.entries, start) }
+    }
+
     invariant every point: Point<F> {
       vanish_from(@tails, 0, point) == vanish_from(start, 0, point)
     }
 
-    tail = @tails[pivot] else continue
-    if tail.entries.any(entry => entry.column == first.column) {
-      reduced = without_pivots(tail, @tails)
-      @tails[pivot] = reduced
-    }
+    if edit @tails[pivot] is some(tail) { tail.clear(first.column, added) }
   }
 }
 
@@ -144,7 +144,7 @@ pub spec fn Subspace.is_remainder(self, vector: Vector<F>) -> Bool {
 
 // Moves each column to the one that's listed for it. They stay in order, so the basis needs no
 // elimination.
-pub fn Subspace.widened(self, columns: [Size], width: Size) -> Subspace<F> {
+pub fn Subspace.widened(take self, columns: [Size], width: Size) -> Subspace<F> {
   proved require columns.size == @width() and is_placement(columns, width)
   claim result.width() == width
   claim every column in 0..@width() { result.is_pivot(columns[column]) == @is_pivot(column) }
@@ -155,11 +155,13 @@ pub fn Subspace.widened(self, columns: [Size], width: Size) -> Subspace<F> {
   }
 
   var tails = List<Vector<F>?>.filled(width, none)
-  for pivot, each in @tails {
+  for pivot, each in take @tails {
     invariant every column in 0..width { tails[column] is none or columns[..pivot].has(column) }
-    invariant every done in 0..pivot { is_placed_tail(@tails[done], columns, tails[columns[done]]) }
+    invariant every done in 0..pivot {
+      is_placed_tail((old @tails)[done], columns, tails[columns[done]])
+    }
 
-    tail = each else continue
+    tail = take each else continue
     (tails.get(columns.get(pivot) else no_such_column()) else no_such_column()) =
       placed(tail, columns)
   }
@@ -167,10 +169,23 @@ pub fn Subspace.widened(self, columns: [Size], width: Size) -> Subspace<F> {
   Subspace { tails }
 }
 
-fn placed<F: Field>(vector: Vector<F>, columns: [Size]) -> Vector<F> {
-  claim is_placed_tail(some(vector), columns, some(result))
+fn placed<F: Field>(take vector: Vector<F>, columns: [Size]) -> Vector<F> {
+  proved require every j in 0..columns.size {
+    every i in 0..j { columns[i] < columns[j] }
+  }
 
-  vector.moved(vector.entries.map(entry => some(columns.get(entry.column) else no_such_column())))
+  claim is_placed_tail(some(old vector), columns, some(result))
+
+  vector.widen(columns)
+  prove every source: Point<F> {
+    every target: Point<F> {
+      if is_placed(source, columns, target) { vector.dot(target) == (old vector).dot(source) }
+    }
+  } by {
+    widening_keeps_dots(vector.entries, (old vector).entries, columns, source, target)
+  }
+
+  vector
 }
 
 pub spec fn is_placement(columns: [Size], width: Int) -> Bool {

@@ -1,10 +1,10 @@
 // Sparse vectors. A matrix is a list of them, one for each row.
-part vector_proofs
+part editing, vector_proofs
 
 import ../fields/field { Field }
 import ../fields/scalar {
-  Scalar, is_scalar, distribute, one, regroup_product, regroup_sum, total, total_ignores_order,
-  total_of_both, zero,
+  Scalar, is_scalar, distribute, one, opposites, regroup_product, regroup_sum, total,
+  total_ignores_order, total_of_both, zero,
 }
 
 pub data Entry<F: Field> { column: Size, value: F }

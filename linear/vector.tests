@@ -31,3 +31,13 @@ test "entries can be moved and dropped" {
   moved = sparse([1, 2, 1]).moved([3, 2, none])
   expect moved == sparse([0, 0, 2, 1])
 }
+
+test "clearing a pivot subtracts a multiple of its row" (a: [Digit; 24], b: [Digit; 24]) {
+  for pivot in 0..24 {
+    tail = sparse(List.filled(pivot + 1, 0) + b[pivot + 1..].map(n => Int(n)))
+    row = tail.plus_multiple(Mod3.from_int(1), Vector.unit(pivot))
+    var cleared = sparse(a)
+    cleared.clear(pivot, tail)
+    expect cleared == sparse(a).plus_multiple(Mod3.from_int(-a[pivot]), row)
+  }
+}

@@ -155,3 +155,76 @@ spec fn is_transposed<F: Field>(
     }
   }
 }
+
+proof fn dropping_an_entry<F: Field>(entries: [Entry<F>], at: Int) {
+  require 0 <= at < entries.size
+  claim every point: Point<F> {
+    dot_sum(entries, point) == dot_sum(entries.without(at), point).plus(entries[at].dot(point))
+  } by {
+    dot_of_both(entries[..=at], entries[at + 1..], point)
+    dot_of_both(entries[..at], entries[at + 1..], point)
+    regroup_sum(
+      dot_sum(entries[..at], point),
+      entries[at].dot(point),
+      dot_sum(entries[at + 1..], point),
+    )
+  }
+}
+
+proof fn adding_to_an_entry<F: Field>(
+  entries: [Entry<F>],
+  at: Int,
+  added: Entry<F>,
+  sum: Entry<F>,
+) {
+  require 0 <= at < entries.size, sum.column == entries[at].column, sum.column == added.column
+  require sum.value.model() == entries[at].value.model().plus(added.value.model())
+  claim agree(entries.with_item_at(at, sum), entries + [added])
+
+  dropping_an_entry(entries, at)
+  dropping_an_entry(entries.with_item_at(at, sum), at)
+  prove identical(entries.with_item_at(at, sum).without(at), entries.without(at))
+  prove every point: Point<F> {
+    dot_sum(entries.with_item_at(at, sum), point) == dot_sum(entries, point).plus(added.dot(point))
+  } by {
+    distribute(point.at(sum.column), entries[at].value.model(), added.value.model())
+    regroup_sum(dot_sum(entries.without(at), point), entries[at].dot(point), added.dot(point))
+  }
+}
+
+// Where a row vanishes, its pivot can be replaced by minus its tail.
+proof fn clearing_step<F: Field>(
+  after: [Entry<F>],
+  before: [Entry<F>],
+  at: Int,
+  factor: F,
+  tail: [Entry<F>],
+) {
+  require 0 <= at < before.size, factor.model() == before[at].value.model().negated()
+  require is_plus_multiple(after, before.without(at), factor, tail)
+  claim every point: Point<F> {
+    if point.at(before[at].column).plus(dot_sum(tail, point)) == zero<F>() {
+      dot_sum(after, point) == dot_sum(before, point)
+    }
+  } by {
+    dropping_an_entry(before, at)
+    opposites(dot_sum(tail, point), point.at(before[at].column))
+    regroup_product(before[at].value.model(), F.model_of_int(-1), dot_sum(tail, point))
+  }
+}
+
+pub proof fn widening_keeps_dots<F: Field>(
+  after: [Entry<F>],
+  before: [Entry<F>],
+  columns: [Size],
+  source: Point<F>,
+  target: Point<F>,
+) {
+  require is_widened(after, before, columns, before.size)
+  require every column in 0..columns.size { source.at(column) == target.at(columns[column]) }
+  claim dot_sum(after, target) == dot_sum(before, source)
+
+  if before.size > 0 {
+    widening_keeps_dots(after[..after.size - 1], before[..before.size - 1], columns, source, target)
+  }
+}
