@@ -1,6 +1,7 @@
 // A small conflict with a large set has to cost little more than no conflict does.
-import subspaces { Flat, Solution }
-import ./support/boxes { Row }
+import random
+import subspaces { Equation, Flat, Rational, Solution }
+import ./support/boxes { Naming, Row }
 import ./support/timing { confirm, timed }
 
 // Returns a contradiction's positions and factors.
@@ -21,4 +22,33 @@ fn time_wrong_gap() {
   confirm(outline(crossed) == "2: 1, 4: -1, 7499: -1")
 }
 
-fn main() { time_wrong_gap() }
+// What a row is intersected with. Each has one wrong gap.
+type Rival = gap | row | point
+
+fn time_drawn(rival: Rival, edit rng: random.Rng) {
+  row = Row { naming: Naming.all[rng.below(Naming.all.size)], count: 1_000 }
+  box = 1 + rng.below(row.count - 1)
+  others =
+    row.all_constraints().filter(each => each.label != "gap {box}").map(each => each.equation)
+  pinned = List.filled_by(row.count, each => row.name("width", each)) + [row.name("left", 0)]
+  bystanders = match rival {
+    :gap => List<Equation>()
+    :row => others
+    :point => others + pinned.map(name => Equation<Rational>.parse("{name} = {rng.below(50)}"))
+  }
+
+  set = row.solved()
+  other = Flat.solve(set.variables(), bystanders + [row.gap_before(box, 11)]).flat
+  timed("intersect both ways with a {rival} that's wrong at {row.name("left", box)}", 6s, () => {
+    confirm(set.intersect(other).flat.is_empty() and other.intersect(set).flat.is_empty())
+  })
+}
+
+fn main() {
+  var rng = random.new(1)
+  for rival in Rival.all {
+    for _ in 0..2 { time_drawn(rival, edit rng) }
+  }
+
+  time_wrong_gap()
+}
