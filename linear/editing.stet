@@ -58,35 +58,36 @@ fn Vector.replace_entry(edit self, at: Size, factor: F, other: Vector<F>) {
     spec before = @entries
     value = factor.mul(entry.value)
     proof multiple_step(before, base, base.size, base.size, factor, other.entries, done, value)
-    place = add_entry(edit @entries, Entry { column: entry.column, value })
+    place = add_entry(edit @entries, 0, Entry { column: entry.column, value })
     proof dropping_an_entry(@entries, place)
     if @entries[place].value.is_zero() { @entries.remove(place) }
   }
 }
 
-spec fn is_made_of<F: Field>(sum: [Entry<F>], a: [Entry<F>], b: [Entry<F>]) -> Bool {
-  every entry in sum { has_column(a, entry.column) or has_column(b, entry.column) }
-}
-
-// Adds to one column, and returns where its entry is. That's kept even if it comes to 0.
-fn add_entry<F: Field>(edit entries: List<Entry<F>>, take added: Entry<F>) -> Size {
-  proved require is_in_order(entries)
+// Adds to one column, and returns where its entry is. That's kept even if it comes to 0. The
+// entries before `start` have to be in earlier columns.
+fn add_entry<F: Field>(edit entries: List<Entry<F>>, start: Size, take added: Entry<F>) -> Size {
+  require start <= entries.size
+  proved require is_in_order(entries) and (start == 0 or entries[start - 1].column < added.column)
   claim is_in_order(entries)
-  claim result < entries.size and entries[result].column == added.column
-  claim every at in 0..entries.size {
-    at == result or any each in old entries { identical(each, entries[at]) }
+  claim start <= result < entries.size
+  claim entries[result].column == added.column
+  claim identical(entries[..start], (old entries)[..start])
+  claim every at in start..entries.size {
+    at == result or any each in (old entries)[start..] { identical(each, entries[at]) }
   }
 
-  claim agree(entries, old entries + [added])
+  claim agree(entries[start..], (old entries)[start..] + [added])
 
-  at = place_of(entries, added.column)
+  at = start + place_of(entries[start..], added.column)
   if at < entries.size and entries[at].column == added.column {
     entries[at].value = entries[at].value.add(added.value)
-    proof adding_to_an_entry(old entries, at, added, entries[at])
+    proof adding_to_an_entry((old entries)[start..], at - start, added, entries[at])
+    prove identical(entries[start..], (old entries)[start..].with_item_at(at - start, entries[at]))
   } else {
     entries.insert(at, added)
-    proof dropping_an_entry(entries, at)
-    prove identical(entries.without(at), old entries)
+    proof dropping_an_entry(entries[start..], at - start)
+    prove identical(entries[start..].without(at - start), (old entries)[start..])
   }
 
   at

@@ -136,7 +136,7 @@ proof fn mirror_images_agree<F: Field>(vectors: [Vector<F>], mirror: Subspace<F>
 proof fn Subspace.row_is_a_form(self, pivot: Size, tail: Vector<F>, point: Point<F>) {
   spec form = moved_along(as_form(tail, @width()), one<F>(), unit_point<F>(pivot))
 
-  require pivot < @width(), is_between(tail, pivot, @width())
+  require pivot < @width(), is_between(tail.entries, pivot, @width())
 
   claim pairing(form, point, @width()) == point.at(pivot).plus(tail.dot(point))
 

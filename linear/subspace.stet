@@ -12,8 +12,8 @@ import ./points {
   moved_along, moved_coordinate, regroup_multiples,
 }
 import ./vector {
-  unit_point, all_fit, Entry, Point, Vector, dot_of_both, dot_sum, has_column, no_such_column,
-  is_plus_multiple, transpose, widening_keeps_dots,
+  unit_point, all_fit, Draft, Entry, Point, Vector, dot_of_both, dot_sum, has_column,
+  no_such_column, is_plus_multiple, transpose, widening_keeps_dots,
 }
 
 // The basis has a row for each column that has a tail: a 1 in that column, which is the row's
@@ -23,13 +23,13 @@ pub type Subspace<F: Field> { tails: List<Vector<F>?> }
 
 Subspace is Equal
 
-spec fn is_between<F: Field>(vector: Vector<F>, after: Int, width: Int) -> Bool {
-  every entry in vector.entries { after < entry.column < width }
+spec fn is_between<F: Field>(entries: [Entry<F>], after: Int, width: Int) -> Bool {
+  every entry in entries { after < entry.column < width }
 }
 
 spec fn is_triangular<F: Field>(tails: [Vector<F>?]) -> Bool {
   every pivot in 0..tails.size {
-    if tails[pivot] is some(tail) { is_between(tail, pivot, tails.size) }
+    if tails[pivot] is some(tail) { is_between(tail.entries, pivot, tails.size) }
   }
 }
 
@@ -113,11 +113,10 @@ pub fn Subspace.add(edit self, vector: Vector<F>) {
     @vanishes_at(point) == ((old self).vanishes_at(point) and vector.dot(point) == zero<F>())
   }
 
-  var rest = copy vector
+  var rest = Draft(vector)
   first = rest.pop_first() else return
   inverse = first.value.inverse() else panic("only 0 has no inverse")
   added = rest.scaled(inverse)
-  proof filing_a_row([], first, rest)
   proof scaling_keeps_solutions(first.column, Waiting { first: first.value, rest }, inverse, added)
   (@tails.get(first.column) else no_such_column()) = added
 
@@ -399,11 +398,11 @@ fn without_pivots<F: Field>(vector: Vector<F>, tails: [Vector<F>?]) -> Vector<F>
 }
 
 // A row that's waiting for elimination to reach its first column.
-type Waiting<F: Field> { first: F, rest: Vector<F> }
+type Waiting<F: Field> { first: F, rest: Draft<F> }
 
 spec fn is_filed<F: Field>(waiting: [List<Waiting<F>>]) -> Bool {
   every column in 0..waiting.size {
-    every row in waiting[column] { is_between(row.rest, column, waiting.size) }
+    every row in waiting[column] { is_between(row.rest.entries(), column, waiting.size) }
   }
 }
 
@@ -436,13 +435,13 @@ fn eliminate_forward<F: Field>(width: Size, take rows: List<Vector<F>>) -> List<
       waiting_vanish(waiting, point) == all_vanish((old rows)[..at], point)
     }
 
-    enqueue(edit waiting, row)
+    enqueue(edit waiting, Draft(row))
   }
 
   for column in 0..width {
     invariant waiting.size == width and is_filed(waiting) and tails.size == column
     invariant every pivot in 0..column {
-      if tails[pivot] is some(tail) { is_between(tail, pivot, width) }
+      if tails[pivot] is some(tail) { is_between(tail.entries, pivot, width) }
     }
 
     invariant every earlier in 0..column { waiting[earlier].is_empty() }
@@ -466,7 +465,7 @@ fn clear_column<F: Field>(edit waiting: List<List<Waiting<F>>>, column: Size) ->
   proved require is_filed(waiting)
   claim waiting.size == old waiting.size and is_filed(waiting) and waiting[column].is_empty()
   claim every earlier in 0..column { identical(waiting[earlier], (old waiting)[earlier]) }
-  claim if result is some(tail) { is_between(tail, column, waiting.size) }
+  claim if result is some(tail) { is_between(tail.entries, column, waiting.size) }
   claim every point: Point<F> {
     waiting_vanish(old waiting, point)
       == (waiting_vanish(waiting, point) and tail_vanishes(column, result, point))
@@ -480,29 +479,31 @@ fn clear_column<F: Field>(edit waiting: List<List<Waiting<F>>>, column: Size) ->
   proof scaling_keeps_solutions(column, chosen, inverse, tail)
 
   spec later = waiting
-  for at, row in group {
+  spec others = group
+  for at, row in take group {
     invariant every earlier in 0..=column { identical(waiting[earlier], later[earlier]) }
     invariant every point: Point<F> {
       if row_vanishes(column, tail, point) {
         waiting_vanish(waiting, point)
-          == (waiting_vanish(later, point) and group_vanishes(column, group[..at], point))
+          == (waiting_vanish(later, point) and group_vanishes(column, others[..at], point))
       }
     }
 
     factor = row.first.neg()
-    reduced = row.rest.plus_multiple(factor, tail)
-    proof subtracting_keeps_solutions(column, row, factor, tail, reduced)
+    var reduced = take row.rest
+    reduced.add_multiple(factor, tail)
+    proof subtracting_keeps_solutions(column, others[at], factor, tail, reduced)
     enqueue(edit waiting, reduced)
   }
 
   tail
 }
 
-fn enqueue<F: Field>(edit waiting: List<List<Waiting<F>>>, take row: Vector<F>) {
+fn enqueue<F: Field>(edit waiting: List<List<Waiting<F>>>, take row: Draft<F>) {
   claim waiting.size == old waiting.size
   claim if is_filed(old waiting) { is_filed(waiting) }
   claim every column in 0..waiting.size {
-    if not has_column(row.entries, column) { identical(waiting[column], (old waiting)[column]) }
+    if not has_column(row.entries(), column) { identical(waiting[column], (old waiting)[column]) }
   }
 
   claim every point: Point<F> {
@@ -512,16 +513,15 @@ fn enqueue<F: Field>(edit waiting: List<List<Waiting<F>>>, take row: Vector<F>) 
 
   var rest = row
   first = rest.pop_first() else return
-  last = rest.entries.last()?.column else first.column
+  last = rest.entries().last()?.column else first.column
   if max(first.column, last) >= waiting.size { no_such_column() }
-  proof filing_a_row(waiting, first, rest)
   waiting[first.column].push(Waiting { first: first.value, rest })
 }
 
 // The choice of a pivot row only affects speed. A short one keeps the others sparse. One that goes
 // on far to the right lets the others part ways, where x = a, x = b, x = c and so on would
 // otherwise all meet again in each column.
-fn cost_as_pivot<F: Field>(rest: Vector<F>) -> (Int, Int) {
-  next = rest.entries.first() else return (0, 0)
-  (rest.entries.size, -next.column)
+fn cost_as_pivot<F: Field>(rest: Draft<F>) -> (Int, Int) {
+  next = rest.entries().first() else return (0, 0)
+  (rest.entries().size, -next.column)
 }

@@ -1,16 +1,6 @@
 // Shows that each step of elimination keeps the solutions.
 part of subspace
 
-proof fn filing_a_row<F: Field>(waiting: [List<Waiting<F>>], first: Entry<F>, rest: Vector<F>) {
-  spec row = Waiting { first: first.value, rest }
-
-  claim every point: Point<F> {
-    row.vanishes(first.column, point) == (dot_sum([first] + rest.entries, point) == zero<F>())
-  } by {
-    dot_of_both([first], rest.entries, point)
-  }
-}
-
 proof fn adding_a_tail<F: Field>(tails: [Vector<F>?], tail: Vector<F>?) {
   claim every point: Point<F> {
     vanish_from(tails + [tail], 0, point)
@@ -58,10 +48,10 @@ proof fn subtracting_keeps_solutions<F: Field>(
   row: Waiting<F>,
   factor: F,
   tail: Vector<F>,
-  reduced: Vector<F>,
+  reduced: Draft<F>,
 ) {
   require factor.model() == row.first.model().negated()
-  require is_plus_multiple(reduced.entries, row.rest.entries, factor, tail.entries)
+  require is_plus_multiple(reduced.entries(), row.rest.entries(), factor, tail.entries)
   claim every point: Point<F> {
     if row_vanishes(column, tail, point) {
       (reduced.dot(point) == zero<F>()) == row.vanishes(column, point)

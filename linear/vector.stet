@@ -1,5 +1,5 @@
 // Sparse vectors. A matrix is a list of them, one for each row.
-part editing, vector_proofs
+part editing, draft, vector_proofs
 
 import ../fields/field { Field }
 import ../fields/scalar {
@@ -28,6 +28,14 @@ spec fn all_precede<F: Field>(done: [Entry<F>], source: [Entry<F>], next: Size) 
 
 pub spec fn has_column<F: Field>(entries: [Entry<F>], column: Int) -> Bool {
   any entry in entries { entry.column == column }
+}
+
+pub spec fn is_made_of<F: Field>(sum: [Entry<F>], a: [Entry<F>], b: [Entry<F>]) -> Bool {
+  every entry in sum { has_column(a, entry.column) or has_column(b, entry.column) }
+}
+
+spec fn has_no_zero<F: Field>(entries: [Entry<F>]) -> Bool {
+  every entry in entries { not entry.value.is_zero() }
 }
 
 // A number for each column. What a vector means is its dot product with each such point.
@@ -134,17 +142,6 @@ pub fn Vector.unit(column: Size) -> Vector<F> {
 
 pub fn Vector.is_zero(self) -> Bool { @entries.is_empty() }
 
-// Removes and returns the first entry, or returns none if the vector is 0.
-pub fn Vector.pop_first(edit self) -> Entry<F>? {
-  claim if result is some(first) {
-    identical(old @entries, [first] + @entries)
-  } else {
-    (old @entries).is_empty() and @entries.is_empty()
-  }
-
-  if @is_zero() { none } else { @entries.remove(0) }
-}
-
 pub fn Vector.scaled(self, factor: F) -> Vector<F> {
   claim every entry in result.entries { has_column(@entries, entry.column) }
   claim every point: Point<F> { result.dot(point) == factor.model().times(@dot(point)) }
@@ -160,38 +157,47 @@ pub fn Vector.plus_multiple(self, factor: F, other: Vector<F>) -> Vector<F> {
 
   claim is_plus_multiple(result.entries, @entries, factor, other.entries)
 
+  Vector { entries: merge(@entries, factor, other.entries) }
+}
+
+fn merge<F: Field>(base: [Entry<F>], factor: F, other: [Entry<F>]) -> List<Entry<F>> {
+  proved require is_in_order(base) and is_in_order(other)
+  claim is_in_order(result) and is_made_of(result, base, other)
+  claim if has_no_zero(base) { has_no_zero(result) }
+  claim is_plus_multiple(result, base, factor, other)
+
   var merged = List<Entry<F>>(), next: Size = 0
-  merged.reserve(max(@entries.size, other.entries.size))
-  for at, entry in other.entries {
+  merged.reserve(max(base.size, other.size))
+  for at, entry in other {
     // The merged entries stay in order, since they precede what either vector has left.
-    invariant next <= @entries.size and is_in_order(merged)
-    invariant all_precede(merged, @entries, next) and all_precede(merged, other.entries, at)
+    invariant next <= base.size and is_in_order(merged)
+    invariant all_precede(merged, base, next) and all_precede(merged, other, at)
 
     // What's merged is the answer for the entries that have been read.
-    invariant is_plus_multiple(merged, @entries[..next], factor, other.entries[..at])
+    invariant is_plus_multiple(merged, base[..next], factor, other[..at])
 
-    while next < @entries.size and @entries[next].column < entry.column {
-      invariant all_precede(merged, @entries, next) and all_precede(merged, other.entries, at)
+    while next < base.size and base[next].column < entry.column {
+      invariant all_precede(merged, base, next) and all_precede(merged, other, at)
 
-      proof copying_step(merged, @entries, next, next + 1, factor, other.entries[..at])
-      merged.push(@entries[next])
+      proof copying_step(merged, base, next, next + 1, factor, other[..at])
+      merged.push(base[next])
       next += 1
     }
 
     spec start = next
     var value = factor.mul(entry.value)
-    if next < @entries.size and @entries[next].column == entry.column {
-      value = value.add(@entries[next].value)
+    if next < base.size and base[next].column == entry.column {
+      value = value.add(base[next].value)
       next += 1
     }
 
-    proof multiple_step(merged, @entries, start, next, factor, other.entries, at, value)
+    proof multiple_step(merged, base, start, next, factor, other, at, value)
     if not value.is_zero() { merged.push(Entry { column: entry.column, value }) }
   }
 
-  proof copying_step(merged, @entries, next, @entries.size, factor, other.entries)
-  merged.extend(@entries[next..])
-  Vector { entries: merged }
+  proof copying_step(merged, base, next, base.size, factor, other)
+  merged.extend(base[next..])
+  merged
 }
 
 // Returns the combination of a matrix's rows that has this vector's entries as its factors.

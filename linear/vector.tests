@@ -41,3 +41,20 @@ test "clearing a pivot subtracts a multiple of its row" (a: [Digit; 24], b: [Dig
     expect cleared == sparse(a).plus_multiple(Mod3.from_int(-a[pivot]), row)
   }
 }
+
+type Wide = Int where 0 <= it < 60
+
+test "a draft gives the entries of a vector that has had the same additions" (
+  start: [Digit; 60],
+  additions: List<([(Wide, Digit); 2], Digit)>,
+) {
+  var vector = sparse(start), draft = Draft(sparse(start))
+  for (parts, factor) in additions {
+    other = Vector.sum(parts.map(((column, n)) => Entry { column, value: Mod3.from_int(n) }))
+    draft.add_multiple(Mod3.from_int(factor), other)
+    vector = vector.plus_multiple(Mod3.from_int(factor), other)
+    expect draft.scaled(Mod3.from_int(1)) == vector
+    expect draft.pop_first() == vector.entries.first()
+    if not vector.is_zero() { vector = Vector.sum(copy vector.entries[1..]) }
+  }
+}

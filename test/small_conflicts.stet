@@ -26,7 +26,9 @@ fn time_wrong_gap() {
 type Rival = gap | row | point
 
 fn time_drawn(rival: Rival, edit rng: random.Rng) {
-  row = Row { naming: Naming.all[rng.below(Naming.all.size)], count: 1_000 }
+  // A point's contradiction isn't always small, since it may quote the width of every box.
+  count = if rival == :point { 500 } else { 1_000 }
+  row = Row { naming: Naming.all[rng.below(Naming.all.size)], count }
   box = 1 + rng.below(row.count - 1)
   others =
     row.all_constraints().filter(each => each.label != "gap {box}").map(each => each.equation)
