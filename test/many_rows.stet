@@ -1,0 +1,62 @@
+// Far more points or equations than a set needs have to cost no more at once than in pieces.
+import random
+import subspaces { Coordinates, Equation, Expression, Field, Flat, Rational, Term, coordinates }
+import ./support/timing { confirm, timed }
+
+fn name(n: Int) -> Text { "v{n.zero_pad(5)}" }
+
+fn names(count: Size) -> List<Text> { List.filled_by(count, n => name(n)) }
+
+fn to_point(values: [Int]) -> Coordinates {
+  coordinates(List.filled_by(values.size, n => (name(n), values[n])))
+}
+
+fn recorded_state(edit rng: random.Rng) -> List<Int> {
+  free = List.filled_by(98, _ => Int(rng.below(1_000)))
+  free + [4 * free[2] + 8, free[0] + free[1]]
+}
+
+fn small_numbers(count: Size, edit rng: random.Rng) -> List<Int> {
+  List.filled_by(count, _ => rng.below(19) - 9)
+}
+
+fn equation_through(values: [Int], coefficients: [Int]) -> Equation {
+  var terms = List<Term>(), total = 0
+  for n, coefficient in coefficients {
+    terms.push(Term { coefficient: Rational(coefficient), variable: name(n) })
+    total += coefficient * values[n]
+  }
+
+  Equation { difference: Expression(terms, Rational(-total)) }
+}
+
+fn time_states(edit rng: random.Rng) {
+  laws = Equation<Rational>.parse_list("v00000 + v00001 - v00099 = 0, v00002 - 1/4*v00098 = -2")
+  var points = List.filled_by(10_000, _ => to_point(recorded_state(edit rng)))
+  set = timed("span 10,000 states", 7s, () => Flat.from_points(names(100), points))
+  confirm(set.equations() == laws)
+
+  points[9_999]["v00099"] = points[9_999]["v00099"].add(Rational(1))
+  wider = timed("  when the last breaks a law", 7s, () => Flat.from_points(names(100), points))
+  confirm(wider.equations() == laws[1..])
+}
+
+fn time_equations(edit rng: random.Rng) {
+  state = recorded_state(edit rng)
+  var equations = List.filled_by(2_000, _ => equation_through(state, small_numbers(100, edit rng)))
+  solved = timed("solve 2,000 equations", 3s, () => Flat.solve(names(100), equations))
+  confirm(solved.flat == Flat.from_points(names(100), [to_point(state)]))
+
+  equations.push(Equation(equations[0].difference, Expression.number(Rational(1))))
+  conflict = timed("  with a conflict at the end", 5s, () => Flat.solve(names(100), equations))
+  confirm(
+    conflict.contradiction is some(reason)
+      and reason.multiples.map(each => "{each.position}: {each.factor}") == ["0: -1", "2000: 1"]
+  )
+}
+
+fn main() {
+  var rng = random.new(1)
+  time_equations(edit rng)
+  time_states(edit rng)
+}
