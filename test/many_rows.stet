@@ -1,7 +1,7 @@
 // Far more points or equations than a set needs have to cost no more at once than in pieces.
 import random
 import subspaces { Coordinates, Equation, Expression, Field, Flat, Rational, Term, coordinates }
-import ./support/timing { confirm, timed }
+import ./support/timing { confirm, measured, timed }
 
 fn name(n: Int) -> Text { "v{n.zero_pad(5)}" }
 
@@ -55,8 +55,62 @@ fn time_equations(edit rng: random.Rng) {
   )
 }
 
+// Draws many rows that span few dimensions, and may each come several times running.
+fn drawn_rows(edit rng: random.Rng) -> List<List<Int>> {
+  rank = 30 + rng.below(20)
+  sums = List.filled_by(rng.below(200), _ => (rng.below(rank), rng.below(rank)))
+  repeats = 1 + rng.below(4)
+  var rows = List<List<Int>>()
+  for _ in 0..1_000 / repeats {
+    free = small_numbers(rank, edit rng)
+    rows.grow_by(repeats, free + sums.map(((a, b)) => free[a] + free[b]))
+  }
+
+  rows
+}
+
+fn time_drawn_points(rows: [List<Int>]) {
+  variables = names(rows[0].size)
+  points = rows.map(row => to_point(row))
+  var set = Flat<Rational>.empty(variables)
+  (_, in_pieces) = measured(() => {
+    for point in points { set = set.span(Flat.from_points(variables, [point])) }
+  })
+
+  timed(
+    "span points over {variables.size} variables ({in_pieces.ms()} ms in pieces)",
+    in_pieces * 2,
+    () => { confirm(Flat.from_points(variables, points) == set) },
+  )
+}
+
+fn time_drawn_equations(rows: [List<Int>], edit rng: random.Rng) {
+  variables = names(rows[0].size)
+  var equations = rows.map(row => equation_through(rows[0], row))
+  var set = Flat<Rational>.everything(variables)
+  (_, in_pieces) = measured(() => {
+    for piece in equations.chunks(20) { set = set.constrain(piece).flat }
+  })
+
+  timed("  solve them as equations ({in_pieces.ms()} ms in pieces)", in_pieces * 3, () => {
+    confirm(Flat.solve(variables, equations).flat == set)
+  })
+
+  at = equations.size - 1 - rng.below(equations.size / 2)
+  equations[at] = Equation(equations[at].difference, Expression.number(Rational(1)))
+  timed("  with a conflict at {at}", in_pieces * 10, () => {
+    confirm(Flat.solve(variables, equations).contradiction?.multiples.last()?.position == at)
+  })
+}
+
 fn main() {
   var rng = random.new(1)
+  for _ in 0..6 {
+    rows = drawn_rows(edit rng)
+    time_drawn_points(rows)
+    time_drawn_equations(rows, edit rng)
+  }
+
   time_equations(edit rng)
   time_states(edit rng)
 }

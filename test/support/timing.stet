@@ -1,13 +1,17 @@
 // Times work by the processor, since the scripts run side by side.
 import unix
 
-// Prints how long the work took, and panics if that's over the limit.
-pub fn timed<R, E>(title: Str, limit: Duration, work: fn() -> R fails E) -> R {
+pub fn measured<R, E>(work: fn() -> R fails E) -> (R, Duration) {
   start = unix.Process.read_clock(:thread)
   answer = work()
-  elapsed = (unix.Process.read_clock(:thread) - start) / 1_000_000
-  Console.print("{title.pad_end(64)}{elapsed} ms")
-  if elapsed > limit.ms() { panic("a benchmark took too long") }
+  (answer, Duration.from_ms((unix.Process.read_clock(:thread) - start) / 1_000_000))
+}
+
+// Prints how long the work took, and panics if that's over the limit.
+pub fn timed<R, E>(title: Str, limit: Duration, work: fn() -> R fails E) -> R {
+  (answer, elapsed) = measured(work)
+  Console.print("{title.pad_end(64)}{elapsed.ms()} ms")
+  if elapsed > limit { panic("a benchmark took too long") }
   answer
 }
 
