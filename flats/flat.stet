@@ -135,6 +135,9 @@ pub fn Flat.dimension(self) -> Size? {
   Size.of(@scope.names.size - @relations.dimension()) else panic("only variables are pivots")
 }
 
+// Returns the number of independent relations.
+internal fn Flat.rank(self) -> Size { @relations.dimension() }
+
 // Returns the canonical equations. Every linear relation that holds on the set is a combination of
 // them. Each one's first variable has the coefficient 1, and appears in none of the others. The
 // empty set has just `0 = 1`.

@@ -23,9 +23,11 @@ pub fn Flat.solve(variables: [Text], equations: [Equation<F>]) -> Solution<F> fa
 
   scope = Variables(variables)
   rows = equations.map(equation => scope.encode(equation.difference))
-  flat = Flat.from_relations(scope, rows)
+  relations = Subspace.spanned_by(scope.width(), rows)
+  rank = relations.dimension()
+  flat = Flat.canonical(relations, scope)
   Solution {
-    contradiction: if flat.is_empty() { explain(scope, rows, equations) } else { none },
+    contradiction: if flat.is_empty() { explain(scope, rows, rank, equations) } else { none },
     flat,
   }
 }
@@ -109,12 +111,13 @@ spec fn quotes<F: Field>(multiples: [Multiple<F>], equations: [Equation<F>]) -> 
 fn explain<F: Field>(
   scope: Variables,
   rows: [Vector<F>],
+  rank: Size,
   equations: [Equation<F>],
 ) -> Contradiction<F> {
   claim quotes(result.multiples, equations)
 
   impossible = Vector<F>.unit(scope.constant_column()).scaled(F.from_int(-1))
-  factors = find_combination(scope.width(), rows, impossible)
+  factors = find_combination(scope.width(), rows, rank, impossible)
     else panic("equations with no solution can be combined into 0 = 1")
   multiples = factors.entries.map(entry => {
     equation = equations.get(entry.column) else no_such_column()

@@ -119,7 +119,9 @@ pub fn System.add(edit self, label: Str, equation: Equation<F>) -> Outcome<F>
   }
 
   if not @solutions.narrow(equation) {
-    return :refused(explain(@variables(), @listed + [constraint], Equation.impossible()))
+    return :refused(
+      explain(@variables(), @listed + [constraint], @solutions.rank(), Equation.impossible())
+    )
   }
 
   @listed.push(constraint)
@@ -164,7 +166,9 @@ pub fn System.change(edit self, label: Str, equation: Equation<F>) -> ChangeOutc
   var solutions = solve_all(@variables(), others)
   proof same_variables_are_listed_alike(solutions, @solutions)
   if not solutions.narrow(equation) {
-    return :refused(explain(@variables(), others + [constraint], Equation.impossible()))
+    return :refused(
+      explain(@variables(), others + [constraint], solutions.rank(), Equation.impossible())
+    )
   }
 
   @listed[at] = constraint
@@ -186,7 +190,7 @@ pub fn System.remove(edit self, label: Str) fails LabelError {
 // Returns the labels of the constraints that follow from older ones, oldest first.
 pub fn System.redundant(self) -> List<Text> {
   scope = Variables(@variables())
-  positions = find_dependent(scope.width(), encode_all(scope, @listed))
+  positions = find_dependent(scope.width(), encode_all(scope, @listed), @solutions.rank())
   positions.map(at => (@listed.get(at) else no_such_column()).label)
 }
 
@@ -196,7 +200,11 @@ pub fn System.why(self, equation: Equation<F>) -> Reason<F>? fails VariableError
   claim if succeeds and F.is_faithful() { (result is not none) == @implies(equation) }
   claim if succeeds and result is some(reason) { is_reason(reason, @listed, equation) }
 
-  if @solutions.implies(equation) { explain(@variables(), @listed, equation) } else { none }
+  if @solutions.implies(equation) {
+    explain(@variables(), @listed, @solutions.rank(), equation)
+  } else {
+    none
+  }
 }
 
 spec fn System.implies(self, equation: Equation<F>) -> Bool {
@@ -234,6 +242,7 @@ spec fn is_reason<F: Field>(
 fn explain<F: Field>(
   variables: [Text],
   constraints: [Constraint<F>],
+  rank: Size,
   conclusion: Equation<F>,
 ) -> Reason<F> {
   claim is_reason(result, constraints, conclusion)
@@ -241,7 +250,7 @@ fn explain<F: Field>(
   scope = Variables(variables)
   rows = encode_all(scope, constraints)
   target = scope.encode(conclusion.difference) catch _ { no_such_variable() }
-  factors = find_combination(scope.width(), rows, target)
+  factors = find_combination(scope.width(), rows, rank, target)
     else panic("what follows from some equations is a combination of them")
   multiples = factors.entries.map(entry => {
     constraint = constraints.get(entry.column) else no_such_column()

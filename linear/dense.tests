@@ -1,4 +1,5 @@
 // Dense vectors of plain Ints modulo 3, for tests to compare the sparse ones with.
+import random
 import ../fields/modular { Modular }
 import ./vector { Entry, Vector }
 
@@ -33,4 +34,25 @@ pub fn combinations(rows: [Dense]) -> Set<Dense> {
   }
 
   reached
+}
+
+// Draws far more rows than their rank, which grows now and then. Some seeds give sparse rows, and
+// others dense ones.
+pub fn many_rows(seed: u32, width: Size, count: Size) -> List<Vector<Mod3>> {
+  var rng = random.new(seed), sources = List<Vector<Mod3>>(), rows = List<Vector<Mod3>>()
+  terms = 1 + rng.below(1 + rng.below(3 * width))
+  rarity = 1 + rng.below(30)
+  for _ in 0..count {
+    if sources.is_empty() or rng.below(rarity) == 0 { sources.push(drawn(width, terms, edit rng)) }
+    rows.push(drawn(sources.size, terms, edit rng).times(sources))
+  }
+
+  rows
+}
+
+pub fn drawn(width: Size, terms: Size, edit rng: random.Rng) -> Vector<Mod3> {
+  Vector.sum(List.filled_by(terms, _ => Entry {
+    column: rng.below(width),
+    value: Mod3.from_int(1 + rng.below(2)),
+  }))
 }

@@ -1,5 +1,5 @@
 // Linear subspaces in reduced row echelon form. All of the package's elimination is done here.
-part subspace_proofs, solutions_proofs, kernel_proofs
+part thinning, subspace_proofs, solutions_proofs, kernel_proofs
 
 import ../fields/field { Field }
 import ../fields/scalar { Scalar, distribute, one, opposites, regroup_product, regroup_sum, zero }
@@ -82,14 +82,26 @@ pub fn Subspace.spanned_by(width: Size, take vectors: List<Vector<F>>) -> Subspa
   // Elimination loses no solution, and makes none up.
   claim every point: Point<F> { result.vanishes_at(point) == all_vanish(vectors, point) }
 
-  var tails = eliminate_forward(width, vectors)
+  Subspace.reduced(eliminate_forward(width, without_surplus(width, vectors)))
+}
+
+// The second half of Gaussian elimination.
+fn Subspace.reduced(take tails: List<Vector<F>?>) -> Subspace<F> {
+  proved require is_triangular(tails)
+  claim result.width() == tails.size
+  claim every point: Point<F> {
+    result.vanishes_at(point) == vanish_from(old tails, 0, point)
+  }
+
   for pivot in reverse 0..tails.size {
     // A tail only touches later pivots, whose own tails are already reduced.
-    invariant tails.size == width and is_triangular(tails) and is_reduced_from(tails, pivot)
+    invariant tails.size == old tails.size
+      and is_triangular(tails)
+      and is_reduced_from(tails, pivot)
 
     // Substituting later rows into a tail keeps the solutions.
     invariant every point: Point<F> {
-      vanish_from(tails, 0, point) == all_vanish(old vectors, point)
+      vanish_from(tails, 0, point) == vanish_from(old tails, 0, point)
     }
 
     tail = tails[pivot] else continue
@@ -280,10 +292,17 @@ pub fn Subspace.basis(self) -> List<Vector<F>> {
   claim every row in result { row.fits(@width()) }
   claim every point: Point<F> { all_vanish(result, point) == @vanishes_at(point) }
 
+  rows_of(@tails)
+}
+
+fn rows_of<F: Field>(tails: [Vector<F>?]) -> List<Vector<F>> {
+  claim if is_triangular(tails) { all_fit(result, tails.size) }
+  claim every point: Point<F> { all_vanish(result, point) == vanish_from(tails, 0, point) }
+
   var rows = List<Vector<F>>()
-  for pivot, each in @tails {
+  for pivot, each in tails {
     invariant every point: Point<F> {
-      all_vanish(rows, point) == vanish_from(@tails[..pivot], 0, point)
+      all_vanish(rows, point) == vanish_from(tails[..pivot], 0, point)
     }
 
     if each is some(tail) {
@@ -333,15 +352,24 @@ pub fn Subspace.has(self, vector: Vector<F>) -> Bool {
 }
 
 // Returns factors with which the rows add up to `target`, or none if there aren't any. It uses no
-// row that's a combination of earlier ones, so none of those that it uses could be left out.
-pub fn find_combination<F: Field>(width: Size, rows: [Vector<F>], target: Vector<F>) -> Vector<F>? {
-  // The factors are the unknowns here, and the target's own factor is -1.
-  tails = eliminate_forward(rows.size + 1, transpose(rows + [target], width))
-  if (tails.get(rows.size) else no_such_column()) is not none { return none }
+// row that's a combination of earlier ones, so none of those that it uses could be left out. The
+// rows' rank only affects speed.
+pub fn find_combination<F: Field>(
+  width: Size,
+  rows: [Vector<F>],
+  rank: Size,
+  target: Vector<F>,
+) -> Vector<F>? {
+  positions = candidates(width, rows, rank)
+  count = positions.size
 
-  var factors = List.filled(rows.size, F.from_int(0))
+  // The factors are the unknowns here, and the target's own factor is -1.
+  tails = eliminate_forward(count + 1, transpose(rows_at(rows, positions) + [target], width))
+  if (tails.get(count) else no_such_column()) is not none { return none }
+
+  var factors = List.filled(count, F.from_int(0))
   factors.push(F.from_int(-1))
-  for pivot in reverse 0..rows.size {
+  for pivot in reverse 0..count {
     tail = tails[pivot] else continue
     for entry in tail.entries {
       factors[pivot] =
@@ -349,17 +377,23 @@ pub fn find_combination<F: Field>(width: Size, rows: [Vector<F>], target: Vector
     }
   }
 
-  Vector.sum(List.filled_by(rows.size, column => Entry { column, value: factors[column] }))
+  Vector.sum(List.filled_by(count, at => Entry { column: positions[at], value: factors[at] }))
 }
 
-// Returns the positions of the rows that are combinations of earlier ones.
-pub fn find_dependent<F: Field>(width: Size, rows: [Vector<F>]) -> List<Size> {
-  var positions = List<Size>()
-  for at, tail in eliminate_forward(rows.size, transpose(rows, width)) {
-    if tail is none { positions.push(at) }
+// Returns the positions of the rows that are combinations of earlier ones. Their rank only affects
+// speed.
+pub fn find_dependent<F: Field>(width: Size, rows: [Vector<F>], rank: Size) -> List<Size> {
+  positions = candidates(width, rows, rank)
+  var independent = Set<Size>()
+  for at, tail in eliminate_forward(positions.size, transpose(rows_at(rows, positions), width)) {
+    if tail is not none { independent.add(positions.get(at) else no_such_column()) }
   }
 
-  positions
+  List.filled_by(rows.size, at => Size(at)).filter(at => not independent.has(at))
+}
+
+fn rows_at<F: Field>(rows: [Vector<F>], positions: [Size]) -> List<Vector<F>> {
+  positions.map(at => rows.get(at) else no_such_column())
 }
 
 // Subtracts the rows whose pivots the vector touches. Their tails have to be reduced already.

@@ -1,4 +1,4 @@
-import ./dense { Dense, Mod3, combinations, every_vector, sparse }
+import ./dense { Dense, Mod3, combinations, every_vector, many_rows, sparse }
 
 type Rows = List<Dense> where it.size <= 5
 
@@ -26,7 +26,7 @@ test "a combination is found exactly when there is one" (rows: Rows) {
   matrix = rows.map(row => sparse(row))
   members = combinations(rows)
   for target in every_vector() {
-    factors = find_combination(4, matrix, sparse(target))
+    factors = find_combination(4, matrix, spanned(rows).dimension(), sparse(target))
     expect factors.map(found => found.times(matrix))
       == if members.has(target) { some(sparse(target)) } else { none }
   }
@@ -51,4 +51,25 @@ test "adding vectors one at a time gives their span" (rows: Rows) {
 test "a widened subspace is the span of its vectors, with zeros in the new columns" (rows: Rows) {
   wide_rows = rows.map(row => sparse([0, row[0], row[1], 0, 0, row[2], row[3]]))
   expect spanned(rows).widened([1, 2, 5, 6], 8) == Subspace.spanned_by(8, wide_rows)
+}
+
+test "many rows at once give the answers that they do one at a time" (seed: u32) {
+  width = 4 + Size(seed % 12)
+  rows = many_rows(seed, width, 200)
+  var space = Subspace<Mod3>.spanned_by(width, []), dependent = List<Size>()
+  for at, row in rows {
+    if space.has(row) { dependent.push(at) }
+    space.add(space.remainder(row))
+  }
+
+  expect Subspace.spanned_by(width, rows) == space
+  expect find_dependent(width, rows, space.dimension()) == dependent
+  for target in [rows[199], Vector<Mod3>.unit(0)] {
+    factors = find_combination(width, rows, space.dimension(), target)
+    expect (factors is not none) == space.has(target)
+    if factors is some(found) {
+      expect found.times(rows) == target
+      expect not found.entries.any(entry => dependent.has(entry.column))
+    }
+  }
 }
