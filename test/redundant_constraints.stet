@@ -1,6 +1,7 @@
 // A constraint that follows from a few others has to be quick to add, however large the system is.
-import subspaces { Constraint, Equation, Reason, System }
-import ./support/timing { confirm, timed }
+import random
+import subspaces { Constraint, Equation, Expression, Flat, Rational, Reason, System }
+import ./support/timing { confirm, measured, timed }
 
 fn constraint(take label: Text, equation: Str) -> Constraint {
   Constraint { label, equation: Equation.parse(equation) }
@@ -69,4 +70,49 @@ fn time_table() {
   )
 }
 
-fn main() { time_table() }
+// What makes a table's reasons harder to find.
+type Twist = shuffled | shared_gap | pinned | mistakes
+
+fn drawn_table(twist: Twist, edit rng: random.Rng) -> List<Constraint> {
+  side = 40 + rng.below(10)
+  var constraints = aligned_boxes(side, if twist == :shared_gap { "gap" } else { "10" })
+  match twist {
+    :shuffled | :shared_gap => rng.shuffle(edit constraints)
+    :pinned => {
+      constraints.insert(0, constraint("pin", "r0c0.left = 0"))
+      for column in 0..side {
+        width = "r{rng.below(side)}c{column}.width"
+        constraints.insert(rng.below(constraints.size), constraint(width, "{width} = 20"))
+      }
+    }
+    :mistakes => for at, each in aligned_boxes(side, "10") {
+      wrong = Equation(each.equation.difference, Expression.number(Rational(1)))
+      if rng.below(4) == 0 {
+        constraints.push(Constraint { label: "mistake {at}", equation: wrong })
+      }
+    }
+  }
+
+  constraints
+}
+
+// On average, a reason has to cost far less than solving the whole system does.
+fn time_drawn(twist: Twist, edit rng: random.Rng) {
+  constraints = drawn_table(twist, edit rng)
+  ((system, reasons), building) = measured(() => build(constraints))
+  equations = system.constraints().map(each => each.equation)
+  (solution, solving) = measured(() => Flat.solve(system.variables(), equations))
+  Console.print("{twist}: {reasons.size} reasons in {building}, and one solution in {solving}")
+  if building > solving * (reasons.size / 4) { panic("a benchmark took too long") }
+
+  confirm(solution.flat == system.flat())
+  redundant = Set.of(system.redundant())
+  confirm(reasons.all((label, _) => redundant.has(label) != label.starts_with("mistake")))
+  confirm(reasons.all((_, reason) => not reason.multiples.any(each => redundant.has(each.label))))
+}
+
+fn main() {
+  var rng = random.new(1)
+  for twist in Twist.all { time_drawn(twist, edit rng) }
+  time_table()
+}
