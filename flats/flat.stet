@@ -27,7 +27,7 @@ import ./variables { Coordinates, VariableError, Variables }
 //
 // It's stored as its *relations*, which are all the expressions that are 0 at each of its points.
 // They depend only on the set, so `==` compares sets, and a Flat can be the key of a Map.
-pub type Flat<F: Field = Rational> { scope: Variables, relations: Subspace<F> }
+pub type Flat<F: Field = Rational> { internal readonly scope: Variables, relations: Subspace<F> }
   claim @relations.width() == @scope.width()
   claim if @relations.is_pivot(@scope.constant_column()) { @relations.is_whole() }
 

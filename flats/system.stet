@@ -1,17 +1,26 @@
 // Constraints that are kept under labels, and why an equation follows from them.
+part explaining
+
 import ../algebra/expression { Equation, Valuation }
 import ../algebra/names { name_text }
 import ../algebra/reason { Constraint, LabeledMultiple, Reason }
 import ../fields/field { Field }
 import ../fields/rational { Rational }
+import ../linear/searching { search_combination }
 import ../linear/subspace { find_combination, find_dependent }
-import ../linear/vector { Vector, no_such_column }
+import ../linear/vector { Entry, Vector, no_such_column }
 import ./flat { Flat, equal_sets_are_identical, mention_only, same_variables_are_listed_alike }
+import ./mentions { Mentions, index_is_unique }
 import ./variables { VariableError, Variables }
 
-// Some variables, and a list of constraints that has a solution. The set depends only on those, so
+// Some variables, and a list of constraints that has a solution. The rest depends only on those, so
 // `==` compares the variables and the lists.
-pub type System<F: Field = Rational> { listed: List<Constraint<F>>, solutions: Flat<F> }
+pub type System<F: Field = Rational> {
+  listed: List<Constraint<F>>,
+  solutions: Flat<F>,
+  mentions: Mentions,
+}
+  claim @mentions.is_index_of(@solutions.variables(), @listed)
   claim every j in 0..@listed.size {
     every i in 0..j { @listed[i].label != @listed[j].label }
   }
@@ -37,6 +46,7 @@ pub proof fn equal_lists_mean_identical<F: Field>(a: System<F>, b: System<F>) {
   claim identical(a, b)
 
   equal_sets_are_identical(a.solutions, b.solutions)
+  index_is_unique(a.mentions, b.mentions, a.variables(), a.listed)
 }
 
 // What adding a constraint did. A new one made the set smaller. A redundant one already held, and
@@ -64,7 +74,7 @@ pub fn System.new(variables: [Text]) -> System<F> {
 
   solutions = Flat<F>.everything(variables)
   prove if F.is_faithful() { solutions.holds_at(Valuation { names: [], values: [] }) }
-  System { listed: [], solutions }
+  System { listed: [], mentions: Mentions(solutions.variables().size), solutions }
 }
 
 // Returns the names of the variables, in order.
@@ -83,7 +93,9 @@ pub fn System.add_variables(edit self, variables: [Text]) {
     @variables().has(name) == ((old self).variables().has(name) or variables.has(name))
   }
 
+  narrower = copy @solutions.scope
   @solutions = @solutions.extend(variables)
+  @mentions = @mentions.widened(narrower, @solutions.scope)
 }
 
 // Adds a constraint, unless it would leave no point. A refusal or a failure changes nothing.
@@ -113,19 +125,14 @@ pub fn System.add(edit self, label: Str, equation: Equation<F>) -> Outcome<F>
 
   if @listed.any(each => each.label == label) { fail LabelError.in_use(label) }
   constraint = Constraint { label, equation }
-  if @why(equation) is some(reason) {
-    @listed.push(constraint)
-    return :redundant(reason)
+  reason = @why(equation)
+  if reason is none and not @solutions.narrow(equation) {
+    return :refused(explain_refusal(@listed, @factors_of(equation), constraint))
   }
 
-  if not @solutions.narrow(equation) {
-    return :refused(
-      explain(@variables(), @listed + [constraint], @solutions.rank(), Equation.impossible())
-    )
-  }
-
+  @mentions.record(@solutions.scope, @listed.size, equation)
   @listed.push(constraint)
-  :new
+  if take reason is some(found) { :redundant(found) } else { :new }
 }
 
 // Gives a constraint a new equation and keeps its place, unless that would leave no point. A
@@ -166,11 +173,12 @@ pub fn System.change(edit self, label: Str, equation: Equation<F>) -> ChangeOutc
   var solutions = solve_all(@variables(), others)
   proof same_variables_are_listed_alike(solutions, @solutions)
   if not solutions.narrow(equation) {
-    return :refused(
-      explain(@variables(), others + [constraint], solutions.rank(), Equation.impossible())
-    )
+    factors = solve_for_factors(others, solutions, equation)
+    return :refused(explain_refusal(others, factors, constraint))
   }
 
+  @mentions.erase(at)
+  @mentions.record(solutions.scope, at, equation)
   @listed[at] = constraint
   @solutions = solutions
   :changed
@@ -184,14 +192,16 @@ pub fn System.remove(edit self, label: Str) fails LabelError {
 
   at = @listed.find_where(each => each.label == label) else fail LabelError.not_in_use(label)
   _ = @listed.remove(at)
+  @mentions.remove(at)
   @solutions = solve_all(@solutions.variables(), @listed)
+  proof same_variables_are_listed_alike(@solutions, old @solutions)
 }
 
 // Returns the labels of the constraints that follow from older ones, oldest first.
 pub fn System.redundant(self) -> List<Text> {
-  scope = Variables(@variables())
-  positions = find_dependent(scope.width(), encode_all(scope, @listed), @solutions.rank())
-  positions.map(at => (@listed.get(at) else no_such_column()).label)
+  rows = @listed.map(each => left_side(@solutions.scope, each.equation))
+  positions = find_dependent(@solutions.scope.width(), rows, @solutions.rank())
+  positions.map(at => constraint_at(@listed, at).label)
 }
 
 // Returns the reason that the equation holds at each point of the set, or none if it doesn't.
@@ -201,7 +211,7 @@ pub fn System.why(self, equation: Equation<F>) -> Reason<F>? fails VariableError
   claim if succeeds and result is some(reason) { is_reason(reason, @listed, equation) }
 
   if @solutions.implies(equation) {
-    explain(@variables(), @listed, @solutions.rank(), equation)
+    explain(@listed, @factors_of(equation), equation)
   } else {
     none
   }
@@ -230,34 +240,15 @@ spec fn is_reason<F: Field>(
   constraints: [Constraint<F>],
   conclusion: Equation<F>,
 ) -> Bool {
-  identical(reason.conclusion, conclusion) and every multiple in reason.multiples {
+  identical(reason.conclusion, conclusion) and quotes(reason.multiples, constraints)
+}
+
+spec fn quotes<F: Field>(multiples: [LabeledMultiple<F>], constraints: [Constraint<F>]) -> Bool {
+  every multiple in multiples {
     not multiple.factor.is_zero() and any each in constraints {
       each.label == multiple.label and identical(each.equation, multiple.equation)
     }
   }
-}
-
-// The conclusion has to follow from the constraints. The reason uses none that follows from older
-// ones, so there's only one such reason, and nothing could be left out of it.
-fn explain<F: Field>(
-  variables: [Text],
-  constraints: [Constraint<F>],
-  rank: Size,
-  conclusion: Equation<F>,
-) -> Reason<F> {
-  claim is_reason(result, constraints, conclusion)
-
-  scope = Variables(variables)
-  rows = encode_all(scope, constraints)
-  target = scope.encode(conclusion.difference) catch _ { no_such_variable() }
-  factors = find_combination(scope.width(), rows, rank, target)
-    else panic("what follows from some equations is a combination of them")
-  multiples = factors.entries.map(entry => {
-    constraint = constraints.get(entry.column) else no_such_column()
-    LabeledMultiple { label: constraint.label, factor: entry.value, equation: constraint.equation }
-  })
-
-  Reason.of(multiples, conclusion) else panic("the factors that were found give the conclusion")
 }
 
 fn solve_all<F: Field>(variables: [Text], constraints: [Constraint<F>]) -> Flat<F> {
@@ -267,10 +258,6 @@ fn solve_all<F: Field>(variables: [Text], constraints: [Constraint<F>]) -> Flat<
   }
 
   Flat.solve(variables, constraints.map(each => each.equation)).flat catch _ { no_such_variable() }
-}
-
-fn encode_all<F: Field>(scope: Variables, constraints: [Constraint<F>]) -> List<Vector<F>> {
-  constraints.map(each => scope.encode(each.equation.difference)) catch _ { no_such_variable() }
 }
 
 fn no_such_variable() -> never {

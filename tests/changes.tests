@@ -107,7 +107,7 @@ test "a change that would leave no point is refused, even by a constraint that w
   expect change(edit system, "size", "width = 25")
     == "refused: -1/5 * (edges: left - right + width = 0) + 1/5 * (pin: left = 10)"
       + " + -1/5 * (end: right = 30) + 1/5 * (size: width = 25) gives 0 = 1"
-  expect system == box_with_end()
+  expect system == box_with_end() and system.redundant() == ["end"]
 }
 
 test "a change to an impossible equation is refused by itself" {
