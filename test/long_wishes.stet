@@ -1,4 +1,5 @@
 // A wish about many variables has to take little more time and memory than solving it does.
+import random
 import subspaces { Equation, Flat, Rational, nearest }
 import unix
 import ./support/timing { confirm, timed }
@@ -28,4 +29,28 @@ fn time_sums() {
   confirm(two == Flat.solve(variables, [sum_is(variables, 8)]).flat)
 }
 
-fn main() { time_sums() }
+// Draws a few long wishes, on a set that ties some variables together. Beside them there's a short
+// wish for this many of the variables.
+fn time_drawn(short_count: Size, edit rng: random.Rng) {
+  variables = names(10_000)
+  ties =
+    List.filled_by(rng.below(2_000), n => Equation<Rational>.parse("x{2 * n} = 2*x{2 * n + 1} + 1"))
+  long = List.filled_by(
+    1 + rng.below(4),
+    _ => sum_is(variables.filter(_ => rng.below(4) > 0), rng.below(100)),
+  )
+  short = List.filled_by(short_count, n => Equation<Rational>.parse("x{n} = {rng.below(10)}"))
+  set = Flat.solve(variables, ties).flat
+  part = timed_nearest(
+    "{long.size} long wishes and {short.size} short, with {ties.size} ties",
+    set,
+    long + short,
+  )
+  confirm(not part.is_empty() and set.contains(part))
+}
+
+fn main() {
+  var rng = random.new(1)
+  for short_count in [0, 0, 100, 5_000, 10_000, 10_000] { time_drawn(short_count, edit rng) }
+  time_sums()
+}
