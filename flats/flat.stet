@@ -18,9 +18,12 @@ import ../linear/points {
 }
 import ../linear/shortening { shortened }
 import ../linear/subspace {
-  Subspace, all_vanish, equal_solutions_mean_identical, find_combination, is_spanned,
+  Subspace, all_vanish, equal_solutions_mean_identical, find_combination, find_dependent,
+  is_spanned,
 }
-import ../linear/vector { unit_point, all_fit, Point, Vector, no_such_column, transpose }
+import ../linear/vector {
+  unit_point, all_fit, Point, Vector, count_entries, no_such_column, transpose,
+}
 import ./variables { Coordinates, VariableError, Variables }
 
 // The solutions of some linear equations: a point, a line, a plane and so on, or the empty set.

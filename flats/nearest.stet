@@ -72,20 +72,61 @@ fn least_misses(set: Flat, wishes: [Vector<Rational>]) -> List<Rational> {
   // A direction's effect is how it changes each miss, and the origin's is its misses. Short
   // directions seldom change the same misses, which keeps the conditions below sparse.
   wishes_by_column = transpose(wishes, set.scope.width())
-  effects = (shortened(directions) + [origin]).map(generator => generator.times(wishes_by_column))
-
-  // The unknowns are how far to go in each direction. At the nearest points, the misses are at
-  // right angles to each direction's effect.
-  effects_by_wish = transpose(effects, wishes.size)
-  var conditions = effects.map(effect => effect.times(effects_by_wish))
-  _ = conditions.pop()
-  distances = Subspace.spanned_by(effects.size, conditions).kernel().pop()
-    else panic("a sum of squares has a least value")
+  var effects = shortened(directions).map(direction => direction.times(wishes_by_column))
+  if effects.size > 2 * wishes.size { effects = without_dependent(wishes.size, effects) }
+  effects.push(origin.times(wishes_by_column))
 
   var misses = List.filled(wishes.size, Rational.from_int(0))
-  for entry in distances.times(effects).entries {
+  for entry in shortest_sum(effects, wishes.size).entries {
     (misses.get(entry.column) else no_such_column()) = entry.value
   }
 
   misses
+}
+
+// A few wishes need no more directions than that.
+fn without_dependent(width: Size, effects: [Vector<Rational>]) -> List<Vector<Rational>> {
+  dependent = Set.of(find_dependent(width, effects, width))
+  var needed = List<Vector<Rational>>()
+  for at, effect in effects {
+    if not dependent.has(at) { needed.push(effect) }
+  }
+
+  needed
+}
+
+// Returns the shortest vector that's the last effect plus multiples of the others.
+fn shortest_sum(take effects: List<Vector<Rational>>, wish_count: Size) -> Vector<Rational> {
+  // The unknowns are how far to go in each direction. Spelling out a long wish's miss in each of
+  // its directions' conditions would square its length, so such a miss is an unknown too.
+  long = long_wishes(effects, wish_count)
+  origin = effects.pop() else panic("the last effect is the origin's")
+  first_spare = effects.size
+  effects.grow_by(long.size, Vector.sum([]))
+  effects.push(origin)
+
+  var misses = transpose(effects, wish_count), conditions = List<Vector<Rational>>()
+  for at, wish in long {
+    unknown = Vector<Rational>.unit(first_spare + at)
+    edit miss = misses.get(wish) else no_such_column()
+    conditions.push(miss.plus_multiple(Rational.from_int(-1), unknown))
+    miss = unknown
+  }
+
+  // At the nearest points, the misses are at right angles to each direction's effect.
+  for effect in effects[..first_spare] { conditions.push(effect.times(misses)) }
+  distances = Subspace.spanned_by(effects.size, conditions).kernel().pop()
+    else panic("a sum of squares has a least value")
+  distances.times(effects)
+}
+
+// Returns the wishes whose length, squared, is several times that of all the wishes together.
+fn long_wishes(effects: [Vector<Rational>], wish_count: Size) -> List<Size> {
+  longest_short = 2 * count_entries(effects).isqrt()
+  var long = List<Size>()
+  for wish, miss in transpose(effects, wish_count) {
+    if miss.entries.size > longest_short { long.push(wish) }
+  }
+
+  long
 }

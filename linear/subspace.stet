@@ -12,7 +12,7 @@ import ./points {
   moved_along, moved_coordinate, regroup_multiples,
 }
 import ./vector {
-  unit_point, all_fit, Draft, Entry, Point, Vector, dot_of_both, dot_sum, has_column,
+  unit_point, all_fit, Draft, Entry, Point, Vector, count_entries, dot_of_both, dot_sum, has_column,
   no_such_column, is_plus_multiple, transpose, widening_keeps_dots,
 }
 

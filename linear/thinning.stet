@@ -108,15 +108,6 @@ fn thinned<F: Field>(width: Size, take rows: List<Vector<F>>, trial: Size) -> Th
   Thinned { rows: batch, kept }
 }
 
-fn count_entries<F: Field>(rows: [Vector<F>]) -> Size {
-  var count: Size = 0
-  for row in rows {
-    count = Size.of(count + row.entries.size) else panic("the rows fit in memory")
-  }
-
-  count
-}
-
 // How many of a batch's rows have each column, and how many more entries its crowded rows may have.
 type Crowding { uses: List<Int>, allowance: Size }
 

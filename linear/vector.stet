@@ -266,6 +266,15 @@ pub spec fn is_moved<F: Field>(moved: [Entry<F>], entries: [Entry<F>], columns: 
   }
 }
 
+pub fn count_entries<F: Field>(rows: [Vector<F>]) -> Size {
+  var count: Size = 0
+  for row in rows {
+    count = Size.of(count + row.entries.size) else panic("the rows fit in memory")
+  }
+
+  count
+}
+
 // Returns the columns of a matrix that has `width` of them.
 pub fn transpose<F: Field>(rows: [Vector<F>], width: Size) -> List<Vector<F>> {
   claim result.size == width and all_fit(result, rows.size)

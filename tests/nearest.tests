@@ -1,3 +1,4 @@
+import random
 import subspaces {
   Coordinates, Equation, Expression, Field, Flat, Rational, Term, coordinates, nearest, nearest_to,
 }
@@ -83,15 +84,46 @@ fn squared_misses(wishes: [Equation], point: Coordinates) -> Rational {
   total
 }
 
-test "the nearest part is where the sum of squares has no slope" (given: Rows, wished: Rows) {
-  set = Flat.solve(names, to_equations(given)).flat
-  wishes = to_equations(wished)
+fn part_with_no_slope(set: Flat, wishes: [Equation]) -> Flat {
   slopes = set.directions().map(direction => {
     parts = wishes.map(wish => wish.difference.scaled(change_along(wish, direction)))
     Equation { difference: Expression.sum(parts) }
   })
 
-  expect nearest(set, wishes) == set.constrain(slopes).flat
+  set.constrain(slopes).flat
+}
+
+test "the nearest part is where the sum of squares has no slope" (given: Rows, wished: Rows) {
+  set = Flat.solve(names, to_equations(given)).flat
+  wishes = to_equations(wished)
+  expect nearest(set, wishes) == part_with_no_slope(set, wishes)
+}
+
+fn drawn_equations(
+  variables: [Text],
+  count: Size,
+  length: Size,
+  edit rng: random.Rng,
+) -> List<Equation> {
+  List.filled_by(count, _ => {
+    terms = List.filled_by(length, _ => {
+      Term {
+        coefficient: Rational(rng.below(5) - 2),
+        variable: variables[rng.below(variables.size)],
+      }
+    })
+
+    Equation { difference: Expression(terms, Rational(rng.below(9))) }
+  })
+}
+
+test "long wishes among short ones leave no slope either" (seed: u32) {
+  var rng = random.new(seed)
+  variables = List.filled_by(30, n => "x{n}")
+  set = Flat.solve(variables, drawn_equations(variables, rng.below(3), 4, edit rng)).flat
+  long = drawn_equations(variables, 1 + rng.below(3), 200, edit rng)
+  wishes = long + drawn_equations(variables, rng.below(60), 1, edit rng)
+  expect nearest(set, wishes) == part_with_no_slope(set, wishes)
 }
 
 test "no point misses by less, and those that miss by as little are kept" (
