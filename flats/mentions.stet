@@ -73,7 +73,6 @@ pub fn Mentions.record<F: Field>(
   }
 
   for done, term in equation.difference.terms {
-    invariant every list in @lists { is_rising(list) }
     invariant @lists.size == old @lists.size and every column in 0..@lists.size {
       every at: Size {
         @lists[column].has(at)
@@ -151,7 +150,6 @@ pub fn Mentions.widened(take self, scope: Variables, wider: Variables) -> Mentio
   columns = scope.columns_in(wider)
   var lists = List.filled(wider.names.size, List<Size>())
   for own, list in take @lists {
-    invariant lists.size == wider.names.size and every each in lists { is_rising(each) }
     invariant every column in 0..lists.size {
       lists[column].is_empty() or columns[..own].has(column)
     }

@@ -37,10 +37,8 @@ pub fn Draft.pop_first(edit self) -> Entry<F>? {
 
   for at in @start..@stored.size {
     invariant identical(self, old self) and agree(@stored[at..], before)
-    invariant at == @start or @stored[@start].value.is_zero()
 
     proof dropping_an_entry(@stored[at..], 0)
-    prove identical(@stored[at..].without(0), @stored[at + 1..])
     if not @stored[at].value.is_zero() {
       @start = at + 1
       return @stored[at]
@@ -63,10 +61,8 @@ pub fn Draft.add_multiple(edit self, factor: F, other: Vector<F>) {
   }
 
   for done, entry in other.entries {
-    invariant is_in_order(@stored) and @start <= @stored.size
-    invariant identical(@stored[..@start], (old @stored)[..@start])
-    invariant is_made_of(@stored[@start..], base, other.entries)
-    invariant is_plus_multiple(@stored[@start..], base, factor, other.entries[..done])
+    // The row has had the entries so far added to it.
+    invariant is_plus_multiple(@entries(), base, factor, other.entries[..done])
 
     value = factor.mul(entry.value)
     proof multiple_step(

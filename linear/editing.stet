@@ -43,14 +43,14 @@ fn Vector.replace_entry(edit self, at: Size, factor: F, other: Vector<F>) {
       and first.column < next.column {
     @entries[at] = Entry { column: first.column, value: F.from_int(0) }
     proof dropping_an_entry(@entries, at)
-    prove identical(@entries.without(at), base)
   } else {
     @entries.remove(at)
   }
 
   for done, entry in other.entries {
     invariant is_in_order(@entries) and is_made_of(@entries, base, other.entries)
-    invariant is_plus_multiple(@entries, base, factor, other.entries[..done])
+
+    // The only 0 is one that holds a place for the first entry.
     invariant every each in @entries {
       not each.value.is_zero() or (done == 0 and other.entries.first()?.column == each.column)
     }
@@ -83,11 +83,9 @@ fn add_entry<F: Field>(edit entries: List<Entry<F>>, start: Size, take added: En
   if at < entries.size and entries[at].column == added.column {
     entries[at].value = entries[at].value.add(added.value)
     proof adding_to_an_entry((old entries)[start..], at - start, added, entries[at])
-    prove identical(entries[start..], (old entries)[start..].with_item_at(at - start, entries[at]))
   } else {
     entries.insert(at, added)
     proof dropping_an_entry(entries[start..], at - start)
-    prove identical(entries[start..].without(at - start), (old entries)[start..])
   }
 
   at
@@ -114,9 +112,7 @@ pub fn Vector.widen(edit self, columns: [Size]) {
 
   claim is_widened(@entries, old @entries, columns, @entries.size)
 
-  for at, edit entry in @entries {
-    invariant is_widened(@entries, old @entries, columns, at)
-
+  for edit entry in @entries {
     entry.column = columns.get(entry.column) else no_such_column()
   }
 }

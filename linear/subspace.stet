@@ -193,6 +193,7 @@ fn placed<F: Field>(take vector: Vector<F>, columns: [Size]) -> Vector<F> {
       if is_placed(source, columns, target) { vector.dot(target) == (old vector).dot(source) }
     }
   } by {
+    // Each entry meets the same coordinate in its new column.
     widening_keeps_dots(vector.entries, (old vector).entries, columns, source, target)
   }
 

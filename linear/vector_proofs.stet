@@ -162,7 +162,6 @@ proof fn dropping_an_entry<F: Field>(entries: [Entry<F>], at: Int) {
     dot_sum(entries, point) == dot_sum(entries.without(at), point).plus(entries[at].dot(point))
   } by {
     dot_of_both(entries[..=at], entries[at + 1..], point)
-    dot_of_both(entries[..at], entries[at + 1..], point)
     regroup_sum(
       dot_sum(entries[..at], point),
       entries[at].dot(point),
@@ -183,7 +182,6 @@ proof fn adding_to_an_entry<F: Field>(
 
   dropping_an_entry(entries, at)
   dropping_an_entry(entries.with_item_at(at, sum), at)
-  prove identical(entries.with_item_at(at, sum).without(at), entries.without(at))
   prove every point: Point<F> {
     dot_sum(entries.with_item_at(at, sum), point) == dot_sum(entries, point).plus(added.dot(point))
   } by {
