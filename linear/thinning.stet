@@ -12,13 +12,13 @@ const crowd = 8
 fn without_surplus<F: Field>(width: Size, take rows: List<Vector<F>>) -> List<Vector<F>> {
   claim every point: Point<F> { all_vanish(result, point) == all_vanish(rows, point) }
 
-  if not is_surplus(rows.size, least_rank(width, rows)) { return rows }
+  fresh = count_fresh(width, rows) else return rows
 
   // Short rows make the best pivots, so they mustn't wait for a later batch.
   sorted = rows.sorted_by(row => rough_length(row.entries.size))
 
   // Batches limit the choice of pivots, so they only get a trial unless the surplus is certain.
-  trial = if is_surplus(rows.size, width) { rows.size } else { rows.size / 4 }
+  trial = if is_surplus(rows.size, width, fresh) { rows.size } else { (3 * fresh + rows.size) / 4 }
   fewer = thinned(width, sorted, trial) else return rows
   fewer.rows
 }
@@ -28,21 +28,26 @@ fn rough_length(size: Size) -> (Int, Int) { (min(size, 16), -Int(u64(size).leadi
 
 // Returns the positions of some rows, which include all that aren't combinations of earlier ones.
 fn candidates<F: Field>(width: Size, rows: [Vector<F>], rank: Size) -> List<Size> {
-  if is_surplus(rows.size, rank) and thinned(width, copy rows, rows.size) is some(fewer) {
+  if count_fresh(width, rows) is some(fresh)
+      and is_surplus(rows.size, rank, fresh)
+      and thinned(width, copy rows, rows.size) is some(fewer) {
     return fewer.kept
   }
 
   List.filled_by(rows.size, at => at)
 }
 
-// Says that so many rows of this rank are worth thinning.
-fn is_surplus(count: Size, rank: Size) -> Bool { count > 2 * rank }
+// Says that so many rows of this rank are worth thinning, leaving aside those that are fresh.
+fn is_surplus(count: Size, rank: Size, fresh: Size) -> Bool { count - fresh > 2 * (rank - fresh) }
 
-// Counts the rows that have a column which no shorter one has, since those are independent.
-fn least_rank<F: Field>(width: Size, rows: [Vector<F>]) -> Size {
+// A row is *fresh* if it has a column that no shorter one has, so the fresh rows are independent.
+// Returns none if they have half of all the entries, which leaves little to thin.
+fn count_fresh<F: Field>(width: Size, rows: [Vector<F>]) -> Size? {
   var order = List.filled_by(rows.size, at => at), is_seen = List.filled(width, false)
   order.sort_by_int(at => (rows.get(at) else no_such_column()).entries.size)
-  order.count(at => {
+
+  var fresh: Size = 0, entries_left = count_entries(rows) / 2
+  for at in order {
     row = rows.get(at) else no_such_column()
     var is_fresh = false
     for entry in row.entries {
@@ -50,8 +55,13 @@ fn least_rank<F: Field>(width: Size, rows: [Vector<F>]) -> Size {
       if not replace(edit seen, true) { is_fresh = true }
     }
 
-    is_fresh
-  })
+    if not is_fresh { continue }
+    if row.entries.size >= entries_left { return none }
+    entries_left -= row.entries.size
+    fresh += 1
+  }
+
+  fresh
 }
 
 type Thinned<F: Field> {

@@ -53,6 +53,11 @@ fn time_equations(edit rng: random.Rng) {
     conflict.contradiction is some(reason)
       and reason.multiples.map(each => "{each.position}: {each.factor}") == ["0: -1", "2000: 1"]
   )
+
+  chain =
+    List.filled_by(5_000, n => Equation<Rational>.parse("{name(n + 100)} = {name(n + 101)} + 1"))
+  mixed = timed("  after 5,000 short ones", 12s, () => Flat.solve(names(5_101), chain + equations))
+  confirm(mixed.contradiction?.multiples.size == 2)
 }
 
 // Draws many rows that span few dimensions, and may each come several times running.
