@@ -126,6 +126,22 @@ pub spec fn is_closed_up(after: [Size], before: [Size], position: Size) -> Bool 
   }
 }
 
+// Removing a position gives the index of the list without that constraint.
+pub proof fn removal_keeps_index<F: Field>(
+  after: Mentions,
+  before: Mentions,
+  names: [Text],
+  constraints: [Constraint<F>],
+  position: Size,
+) {
+  require before.is_index_of(names, constraints), position < constraints.size
+  require after.lists.size == before.lists.size and every column in 0..after.lists.size {
+    is_closed_up(after.lists[column], before.lists[column], position)
+  }
+
+  claim after.is_index_of(names, constraints.without(position))
+}
+
 fn close_up(edit list: List<Size>, position: Size) {
   proved require is_rising(list)
   claim is_rising(list) and is_closed_up(list, old list, position)

@@ -10,7 +10,7 @@ import ../linear/searching { search_combination }
 import ../linear/subspace { find_combination, find_dependent }
 import ../linear/vector { Entry, Vector, no_such_column }
 import ./flat { Flat, equal_sets_are_identical, mention_only, same_variables_are_listed_alike }
-import ./mentions { Mentions, index_is_unique }
+import ./mentions { Mentions, index_is_unique, removal_keeps_index }
 import ./variables { VariableError, Variables }
 
 // Some variables, and a list of constraints that has a solution. The rest depends only on those, so
@@ -193,6 +193,7 @@ pub fn System.remove(edit self, label: Str) fails LabelError {
   at = @listed.find_where(each => each.label == label) else fail LabelError.not_in_use(label)
   _ = @listed.remove(at)
   @mentions.remove(at)
+  proof removal_keeps_index(@mentions, old @mentions, @solutions.variables(), old @listed, at)
   @solutions = solve_all(@solutions.variables(), @listed)
   proof same_variables_are_listed_alike(@solutions, old @solutions)
 }
