@@ -1,8 +1,5 @@
 # Notes
 
-## Open question
-- Is it right to refuse a change that conflicts with the other constraints? The ticket allows any equation, but that one would leave no point, and rule 9 forbids it. So it's refused as an addition would be, and the old equation stays. The refused equation takes no place in the list, so it comes last in the reason, as in every refusal.
-
 ## Rules that must always hold
 1. Arithmetic is exact. Nothing is rounded, and nothing overflows.
 2. Equal sets over the same variables have identical stored forms, however they were described.
@@ -22,7 +19,8 @@
 - The package works over any type that is a `Field`.
 - A set leaves free every variable that it doesn't have, so an intersection or a span is over the variables of both.
 - A map may add a constant.
-- Large sparse systems may be as slow as README.md says under Speed. The owner accepts that.
+- Large sparse systems may be slow if their variables sort after those that define them, and far slower as a `System`. The owner accepts that, so long as README.md warns of it.
+- Every time in README.md was measured on the code as it is, and README.md says what still takes minutes or gigabytes.
 - `coordinates` keeps the later value of a repeated name.
 - Variables are ordered by the bytes of their names, so `x10` comes before `x2`. Each canonical equation is solved for the earliest variable that it has.
 - A list of variables may be in any order, and may repeat a name.
@@ -37,10 +35,13 @@
 - Modulo `p`, text that divides by a multiple of `p` is refused. A decimal loses its trailing zeros, and is otherwise not reduced before it's read. So modulo 5, `1.0` and `1/2` are read, and `0.5` is refused.
 - A redundant constraint is kept, so it can become needed when an older one is removed or changed. Removing a label gives the system that adding the others in order would give.
 - A changed constraint is as old as its place says. The set, the redundant labels and the reasons follow from the list as it now reads.
-- A change is judged against all of the other constraints, even the redundant ones, and not against the equation that it replaces.
+- A change is judged against all of the other constraints, even the redundant ones, and not against the equation that it replaces. If it conflicts with them it's refused, and its reason ends with the refused equation.
 - A refused addition's label stays free.
 - A label is checked before the equation's variables. Labels and variables are apart, so one text can be both.
 - Removing a constraint removes no variable, and giving a system a variable that it has changes nothing.
 - A constraint is listed as the `Equation` that it was given as, so `a = b + 1` prints as `a - b = 1`, and is never scaled.
 - A row of 200 boxes, with free widths and fixed gaps, takes under a second to build one constraint at a time, to change a gap in, or to drag.
+- On the owner's machine, a table of 70 by 70 aligned boxes builds in under 15 s, reasons included, and a row of 1,000 boxes in as near to a second or two as can be.
+- Many points or equations take about as long at once as in pieces, or less. A conflict after 2,000 equations over 100 variables takes under 5 s there, and a small one with a row of 2,500 boxes under 10 s.
+- A wish or two for the sum of 10,000 variables take under a second and 200 MB.
 - The package offers no rounding. The caller rounds a drag's old point.

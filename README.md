@@ -94,7 +94,7 @@ A `Solution` has the `flat` and, exactly when that's empty, a `contradiction`. I
 
 A changed constraint is as old as its place says, so the set, the redundant labels and the reasons are those of the list as it now reads. The new equation has to agree with all of the other constraints, even those that are redundant for now. If it's refused, the old one stays, and the reason is the one that removing the constraint and adding the new equation would give.
 
-A `Reason` has `multiples`, oldest first, each with a `label`, an `equation` and a `factor` that isn't 0. They add up to exactly its `conclusion`, which is the equation that was asked about or found redundant. A refusal's reason ends with the refused constraint, and its conclusion is `0 = 1`. A reason uses no redundant constraint, so it's unique, and nothing could be left out of it.
+A `Reason` has `multiples`, oldest first, each with a `label`, an `equation` and a `factor` that isn't 0. They add up to exactly its `conclusion`, which is the equation that was asked about or found redundant. A refusal's reason ends with the refused constraint, and its conclusion is `0 = 1`. A reason uses no redundant constraint, so it's unique, and nothing could be left out of it. A refused change's reason is judged without the old equation, so it may quote a constraint that's listed as redundant.
 
 **Wishes** are equations that may go unmet. A wish's *miss* is its left side minus its right, and `nearest` gives all those points of the set at which the sum of the squared misses is least. So a repeated wish counts twice, and one with both sides doubled counts four times. `nearest_to` takes values for some or all variables, and each is the wish that the variable equals its value. To rank wishes, ask again of the answer. No wishes give the set itself, and the empty set stays empty. Both calls take only rational sets, since other fields have no distance.
 
@@ -105,10 +105,6 @@ A `Reason` has `multiples`, oldest first, each with a `label`, an `equation` and
 **Names** can be any text. A *plain* one starts with a letter or `_`, and goes on with those, the digits 0 to 9, `.` and `'`, as `x`, `p.x`, `y'` and `θ` do. It prints as it is. Every other name prints between double quotes, such as `"0"`, `"margin-left"` and `""`, in expressions, equations, sets, contradictions, reasons and errors. Inside the quotes, `"` is written `\"` and `\` is written `\\`, and every other character stands for itself, even a line break. The parser takes a quoted name wherever it takes a plain one, and `"x"` is the same variable as `x`. It refuses a quote that's never closed, and a backslash before any other character. The quotes are only in the text: the names that calls take and return, the keys of a point and the name that an error holds have none.
 
 **Fields.** Numbers are `Rational` unless you name another field, as in `Equation<Modular<2>>.parse(…)`. `Modular<p>` takes a prime below 2^48, and panics if it isn't prime. Your own type can be a `Field` too, as in tests/fields.tests. Generic code that uses flats as keys needs `F: Field + Key`. Import `Field` to call `add`, `sub`, `mul` and `div` on numbers.
-
-**Speed.** Rows are sparse. In test/large_systems.stet, an operation on 10,000 variables with short equations takes from 10 ms to half a second. A dense system of 100 rational equations takes half a second, as its fractions grow, and one of 500 modulo a prime takes 0.2 s. Explaining a dense conflict takes about twice as long. The slower sparse operations take four times as long when the size doubles, and short equations can take far longer than these. Variables are eliminated in the order of their names, so it's fastest if each one sorts before those that define it. With 10,000 variables that are each the sum of two earlier ones, solving takes 5 s if the names go up, and 6 ms if they go down. Each operation on a set makes a new one, so add equations in batches where you can, or use a `System`, whose `add` only rewrites the equations that it has to.
-
-In test/row_of_boxes.stet, a row of 200 boxes with free widths and fixed gaps takes at most 0.15 s to build one constraint at a time, and about 0.05 s to drag. A row of 1,000 takes one or two seconds for each. `change` and `remove` solve the other constraints again, which takes about 5 ms in the row of 200. A drag's answer is exact, so its fractions have hundreds of digits, and they grow if it's the old point for a drag of something else. The twentieth such drag takes 0.4 s. The nearest part of a dense set of 100 variables takes a second.
 
 **Rounding.** The package never rounds. To keep a drag's fractions short, round its old point yourself, since that needn't be in the set:
 
@@ -132,6 +128,45 @@ fn main() {
   Console.print("{old_point["x"]}, {old_point["y"]}")  // 2, 5
 }
 ```
+
+## Speed
+These times are from optimized builds on one machine, over the rationals unless it says otherwise. The scripts in test/ have most of the inputs.
+
+Each operation on a set makes a new one, so give equations and points all at once where you can. To add constraints one at a time, use a `System`, but see the warning about names below.
+
+| Sets | |
+|-|-|
+| An operation on a chain, a star or a grid of 10,000 variables | 3 to 80 ms |
+| Solving 100 dense equations, or explaining their conflict | 0.4 s, or 0.8 s |
+| The same for 500, modulo a prime | 0.15 s, or 0.3 s |
+| Solving 2,000 dense equations over 100 variables, or explaining their conflict | 0.6 s, or 1.7 s |
+| The set through 10,000 points over 100 variables | 1.3 s |
+| A conflict between one gap and a row of 2,500 boxes | 1 to 2 s |
+| Wishing that 10,000 variables add up to 7 | 4 ms, and under 25 MB |
+| The nearest part of a dense set of 100 variables | 0.7 s |
+
+The row below has boxes with free widths and fixed gaps. Each time is for the slowest of five ways of naming, except that the twentieth drag was only timed with names such as `box5.left`.
+
+| A system's row of boxes | 200 boxes | 1,000 boxes |
+|-|-|-|
+| Building it one constraint at a time, with the variables given first | 3 ms | 0.4 s |
+| The same, giving each box's variables just before its constraints | 10 ms | 1.4 s |
+| `change` or `remove`, which solve the other constraints again | 1 ms | 50 ms |
+| The first drag | 40 ms | 0.9 s |
+| The second, from where the first ended | 60 ms | 1.7 s |
+| The third | 80 ms | 2.9 s |
+| The twentieth | 0.7 s | 7.5 s |
+
+A drag's answer is exact, so its fractions have hundreds of digits, and they grow if it's the old point for a drag of something else. Rounding that point, as above, stops that.
+
+A table of 70 by 70 aligned boxes takes 0.6 s to build, with the reasons for its 4,761 redundant constraints.
+
+**What still takes minutes or gigabytes:**
+- **A system whose variables sort after those that define them.** Variables are eliminated in the order of their names. Take 10,000 that are each the sum of two earlier ones. If the names go up, adding them to a system takes four minutes, where solving them at once takes 19 s. If the names go down, those take 0.1 s and 9 ms.
+- **Sets whose canonical equations are long,** however short the ones that you gave. In a row, each edge is a sum of widths, so memory grows with the square of the number of boxes. The conflict with 2,500 boxes takes 1.4 to 3 GB. Each `add_variables` goes through all of those equations, so building 3,000 boxes that way takes 28 s, against 0.6 s with the variables given first.
+- **Hundreds of dense, independent rational equations,** as their fractions grow. Solving 300 takes 34 s, and explaining their conflict 68 s.
+- **Thousands of reasons that each need most of a system.** That's so if they're long, or if they pass through a variable that thousands of older constraints share. Tie 10,000 variables to one, and only then pin that one: 5,000 redundant constraints that rely on the pin take 16 s. Among 100 dense constraints, each reason takes 0.4 s.
+- **Hundreds of long wishes that cross, beside many short ones.** Wishing for each row's sum, each column's sum and each cell of a table of 150 by 150 takes 21 s and 1.6 GB.
 
 ## What's proved, checked and tested
 The proofs have these limits:
@@ -181,10 +216,11 @@ The package also checks a few of its own assumptions, such as that a row has onl
 - `dimension`, `fixed`, `point`, `directions` and `has`, that `value_of` finds a value whenever there's just one, that `simplify` gives one form, and that `equations()` gives the stored rows in their canonical form.
 - That a contradiction has no needless equation and ends earliest.
 - That a reason is oldest first, uses no redundant constraint and has no needless one, and that a refusal's ends with the refused constraint.
+- The times and the memory under Speed. The scripts put limits on some of them, and the rest were measured by hand.
 - Which labels `redundant` lists, and which label or name an error holds.
 - That equations are equal whatever the order of their terms, and that systems are equal just when their variables and lists are.
 - That `nearest` and `nearest_to` pass your set and your wishes or values on, unchanged, to the code that finds and checks the nearest part.
 - That printed expressions and equations parse back to equal ones, that sets print alike only if they're equal, and which names are plain.
 - The test for primes, `sub`, `div` and `to_float` on numbers, and the rest of parsing and printing.
 
-The tests compare sets with plain lists of points. They try every pair of the 185 flats in three variables modulo 3, every pair modulo 2 over any of those variables, generated steps and maps modulo 2 and 5, and generated sets and maps of five variables modulo 3. Systems take generated steps beside a plain list of rows, modulo 2 and 3. Over the rationals, there are examples and generated tests of laws such as the dimension formula, and that no point misses the wishes by less than the nearest part does. Parsed text and printed text are compared with what they mean. Expressions, equations and sets with generated names are rebuilt from their text, over the rationals and modulo 2 and 7. test/readme.sh runs this page's examples. After changing a proof, run slow/importing.sh too, which releases a program that has its own field and modulus.
+The tests compare sets with plain lists of points. They try every pair of the 185 flats in three variables modulo 3, every pair modulo 2 over any of those variables, generated steps and maps modulo 2 and 5, and generated sets and maps of five variables modulo 3. Systems take generated steps beside a plain list of rows, modulo 2 and 3. The quick search for a reason is compared with full elimination, and many rows at once with the same rows one at a time, modulo 3. Over the rationals, there are examples and generated tests of laws such as the dimension formula, and that no point misses the wishes by less than the nearest part does. Parsed text and printed text are compared with what they mean. Expressions, equations and sets with generated names are rebuilt from their text, over the rationals and modulo 2 and 7. test/readme.sh runs this page's examples. After changing a proof, run slow/importing.sh too, which releases a program that has its own field and modulus.
