@@ -18,6 +18,7 @@ spec fn is_rising(list: [Size]) -> Bool {
 }
 
 pub spec fn has_variable<F: Field>(equation: Equation<F>, name: Text) -> Bool {
+  opaque
   any term in equation.difference.terms { term.variable == name }
 }
 
@@ -134,12 +135,35 @@ pub proof fn removal_keeps_index<F: Field>(
   constraints: [Constraint<F>],
   position: Size,
 ) {
-  require before.is_index_of(names, constraints), position < constraints.size
+  require before.is_index_of(names, constraints), position < constraints.size <= Size.max_items()
   require after.lists.size == before.lists.size and every column in 0..after.lists.size {
     is_closed_up(after.lists[column], before.lists[column], position)
   }
 
   claim after.is_index_of(names, constraints.without(position))
+
+  // Each position is listed just where the one that it came from was.
+  rest = constraints.without(position)
+  prove every column in 0..names.size {
+    every at: Size {
+      after.lists[column].has(at)
+        == (at < rest.size and has_variable(rest[at].equation, names[column]))
+    }
+  } by {
+    // Without this, a program that has its own field may fail to prove it.
+    if at < rest.size {
+      source = if at < position { at } else { Size(at + 1) }
+      closing_moves_down(after.lists[column], before.lists[column], position, at, source)
+      prove before.lists[column].has(source)
+        == has_variable(constraints[source].equation, names[column])
+      prove identical(rest[at], constraints[source])
+    }
+  }
+}
+
+proof fn closing_moves_down(after: [Size], before: [Size], position: Size, at: Size, source: Size) {
+  require is_closed_up(after, before, position), source == if at < position { at } else { at + 1 }
+  claim after.has(at) == before.has(source)
 }
 
 fn close_up(edit list: List<Size>, position: Size) {
