@@ -1,6 +1,6 @@
 import subspaces { Equation, Expression, Field, Modular, Rational, System }
 import ./fields { Surd }
-import ./helpers { xy }
+import ./helpers { why, xy }
 
 fn system_of<F: Field>(variables: [Text], constraints: [(Text, Text)]) -> System<F> {
   var system = System<F>(variables)
@@ -31,8 +31,6 @@ fn change<F: Field>(edit system: System<F>, label: Str, equation: Str) -> Text {
     :refused(reason) => "refused: {reason}"
   }
 }
-
-fn why(system: System, equation: Str) -> Text? { "{try system.why(Equation.parse(equation))}" }
 
 fn listing<F: Field>(system: System<F>) -> List<Text> { system.constraints().map(each => "{each}") }
 

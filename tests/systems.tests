@@ -1,6 +1,6 @@
 import subspaces { Equation, Expression, Field, LabelError, Modular, Rational, System }
 import ./fields { Surd }
-import ./helpers { xy }
+import ./helpers { why, xy }
 
 const abc: List<Text> = ["a", "b", "c"]
 
@@ -12,8 +12,6 @@ fn add<F: Field>(edit system: System<F>, label: Str, equation: Str) -> Text {
     :refused(reason) => "refused: {reason}"
   }
 }
-
-fn why(system: System, equation: Str) -> Text? { "{try system.why(Equation.parse(equation))}" }
 
 fn pinned_chain() -> System {
   var system = System<Rational>(abc)
