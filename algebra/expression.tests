@@ -47,6 +47,8 @@ test reprinted {
   "x = 123456789012345678901234567890.1" => "x = 1234567890123456789012345678901/10"
   "x - x = 0"                            => "0 = 0"
   "x*y = 1"                              => fails ParseError { message: "this isn't linear", offset: 1, .. }
+  "0*x*y = 0"                            => "0 = 0"
+  "x*y*0 = 0"                            => fails ParseError { message: "this isn't linear", offset: 1, .. }
   "1/x = 1"                              => fails ParseError { message: "this isn't linear", offset: 1, .. }
   "x = 1/0"                              => fails ParseError { message: "this divides by zero", offset: 5, .. }
   "x = 1e5"                              => fails ParseError { message: "expected * between a number and a variable", .. }

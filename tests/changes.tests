@@ -114,3 +114,17 @@ test "a change to an impossible equation is refused by itself" {
   expect change(edit system, "size", "0 = 2") == "refused: 1/2 * (size: 0 = 2) gives 0 = 1"
   expect system == before
 }
+
+test "reasons follow a system through new variables, a change and a removal" {
+  var system = system_of<Rational>(["b", "d"], [("p", "b = d + 1"), ("q", "d = 0")])
+  system.add_variables(["a", "c"])
+  expect system.add("r", Equation.parse("c = b + 2")) is :new
+  expect change(edit system, "q", "a = d") == "changed"
+  expect why(system, "c = a + 3")
+    == "1 * (p: b - d = 1) + -1 * (q: a - d = 0) + 1 * (r: -b + c = 2) gives -a + c = 3"
+
+  system.remove("p")
+  expect why(system, "c = a + 3") is none
+  expect "{system.flat()}" == `{a, b, c, d | a - d = 0, b - c = -2}`
+  expect why(system, "2*c = 2*b + 4") == "2 * (r: -b + c = 2) gives -2*b + 2*c = 4"
+}

@@ -30,6 +30,10 @@ test "the space with no variables has one point" {
 
 test "a misspelled variable is refused" { expect flat(xy, "x = why") fails :unknown("why") }
 
+test "a term that comes to 0 is dropped before its name is checked" {
+  expect "{flat(["x"], each("x + 0*typo = 1", "x + typo - typo = 1"))}" == `{x | x = 1}`
+}
+
 test "variables are ordered by the bytes of their names" {
   expect "{flat(["x2", "x10", "Y"], "x2 = 2*x10")}" == `{Y, x10, x2 | x10 - 1/2*x2 = 0}`
 }

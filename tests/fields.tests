@@ -1,5 +1,5 @@
 import sim
-import subspaces { Equation, Expression, Field, Flat, Modular, Rational }
+import subspaces { Equation, Expression, Field, Flat, Modular, Rational, System }
 import tasks
 import ./helpers { xy }
 
@@ -49,6 +49,35 @@ test "a contradiction's factor is in parentheses if it prints as a sum" {
   equations = [Equation(stretched, Expression<Surd>.parse("1")), Equation<Surd>.parse("x = 0")]
   expect "{try Flat.solve(xy, equations).contradiction}"
     == "1 * ((1 + 1√2)*x = 1) + (-1 + -1√2) * (x = 0) gives 0 = 1"
+}
+
+// A field whose numbers don't print as digits.
+data Parity { is_odd: Bool }
+
+Parity is Shown {
+  fn text(self) -> Text {
+    if @is_odd { "odd" } else { "even" }
+  }
+}
+
+Parity is Field {
+  fn from_int(n: Int) -> Parity { Parity { is_odd: n % 2 != 0 } }
+  fn is_zero(self) -> Bool { not @is_odd }
+  fn add(self, other: Parity) -> Parity { Parity { is_odd: @is_odd != other.is_odd } }
+  fn neg(self) -> Parity { self }
+  fn mul(self, other: Parity) -> Parity { Parity { is_odd: @is_odd and other.is_odd } }
+  fn inverse(self) -> Parity? {
+    if @is_odd { self } else { none }
+  }
+}
+
+test "a contradiction ends in digits, and a reason in its field's own numbers" {
+  impossible = Equation<Parity>.impossible()
+  expect "{try Flat.solve(xy, [impossible]).contradiction}" == "(odd) * ((even) = odd) gives 0 = 1"
+
+  var system = System<Parity>(xy)
+  :refused(reason) = system.add("p", impossible) else never
+  expect "{reason}" == "(odd) * (p: (even) = odd) gives (even) = odd"
 }
 
 test "equations that have a rational solution may have none modulo 2" {

@@ -32,6 +32,13 @@ test "the empty set is its own contradiction" {
   expect reason.multiples[0].position == 1
 }
 
+test "constraining the empty set blames only its own equation, and still checks names" {
+  nothing = Flat<Rational>.empty(xy)
+  reason = try nothing.constrain(Equation.parse_list("x = 1, x = 2")).contradiction
+  expect "{reason}" == "1 * (0 = 1) gives 0 = 1" and reason.multiples[0].position == 0
+  expect nothing.constrain(Equation.parse_list("z = 1")) fails :unknown("z")
+}
+
 test "a set is constrained by all of the equations" {
   plane = Flat<Rational>.everything(xy)
   expect plane.constrain(Equation.parse_list("x = 1, y = 2")).flat == flat(xy, "x = 1, y = 2")

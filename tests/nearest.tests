@@ -40,6 +40,15 @@ test "values are wishes for just the variables that they name" {
   expect nearest_to(plane, coordinates([])) == plane
 }
 
+test "values whose sum is too great each give up the same amount" {
+  variables: List<Text> = ["a", "b", "c", "d", "e", "f", "g", "h"]
+  set = flat(variables, "a + b + c + d + e + f + g + h = 0")
+  values = coordinates<Rational>(List.filled_by(8, n => (variables[n], n + 1)))
+  expect "{nearest_to(set, values)}"
+    == `{a, b, c, d, e, f, g, h | a = -7/2, b = -5/2, c = -3/2, d = -1/2,`
+      + ` e = 1/2, f = 3/2, g = 5/2, h = 7/2}`
+}
+
 test "the empty set and a single point are their own nearest parts" {
   set = each(Flat<Rational>.empty(["x"]), flat(["x"], "x = 5"))
   expect wish_for(set, each("x = 1", "")) == set

@@ -1,4 +1,6 @@
-import subspaces { Equation, Expression, Field, LabelError, Modular, Rational, System }
+import subspaces {
+  Equation, Expression, Field, Flat, LabelError, Modular, Rational, Reason, System,
+}
 import ./fields { Surd }
 import ./helpers { why, xy }
 
@@ -11,6 +13,10 @@ fn add<F: Field>(edit system: System<F>, label: Str, equation: Str) -> Text {
     :redundant(reason) => "redundant: {reason}"
     :refused(reason) => "refused: {reason}"
   }
+}
+
+fn labeled_factors(reason: Reason) -> List<Text> {
+  reason.multiples.map(multiple => "{multiple.label}: {multiple.factor}")
 }
 
 fn pinned_chain() -> System {
@@ -122,4 +128,40 @@ test "a system works over a caller's own field" {
   stretched = Expression<Surd>.variable("x").scaled(Surd { whole: Rational(1), roots: Rational(1) })
   expect "{try system.why(Equation { difference: stretched })}"
     == "(1 + 1√2) * (p: x = 0) gives (1 + 1√2)*x = 0"
+}
+
+test "a long chain's reasons quote every link, oldest first" {
+  variables = List.filled_by(300, n => "v{n.zero_pad(3)}")
+  labels = List.filled_by(299, n => "c{(n + 1).zero_pad(3)}")
+  var system = System<Rational>(variables)
+  for n, label in labels {
+    expect add(edit system, label, "{variables[n + 1]} = {variables[n]} + 1") == "new"
+  }
+
+  reason = try system.why(Equation.parse("v299 = v000 + 299"))
+  expect labeled_factors(reason) == labels.map(label => "{label}: 1")
+  :refused(refusal) = system.add("far", Equation.parse("v299 = v000 + 300")) else never
+  expect labeled_factors(refusal) == labels.map(label => "{label}: -1") + ["far: 1"]
+}
+
+test "a label may be a variable's name" {
+  var system = System<Rational>(["x"])
+  expect add(edit system, "x", "x = 1") == "new"
+  expect why(system, "2*x = 2") == "2 * (x: x = 1) gives 2*x = 2"
+  system.remove("x")
+  expect system == System(["x"])
+}
+
+test "a refusal has the factors of the same equations' contradiction" {
+  equations = Equation<Rational>.parse_list("x = y, 2*x = 2*y, y = 1, x = 3")
+  contradiction = try Flat.solve(xy, equations).contradiction
+  expect contradiction.multiples.map(multiple => Int(multiple.position)) == [0, 2, 3]
+  expect "{contradiction}" == "-1/2 * (x - y = 0) + -1/2 * (y = 1) + 1/2 * (x = 3) gives 0 = 1"
+
+  var system = System<Rational>(xy)
+  expect add(edit system, "p", "x = y") == "new"
+  expect add(edit system, "q", "2*x = 2*y").starts_with("redundant")
+  expect add(edit system, "r", "y = 1") == "new"
+  expect add(edit system, "s", "x = 3")
+    == "refused: -1/2 * (p: x - y = 0) + -1/2 * (r: y = 1) + 1/2 * (s: x = 3) gives 0 = 1"
 }
