@@ -18,11 +18,10 @@ import ../linear/points {
 }
 import ../linear/shortening { shortened }
 import ../linear/subspace {
-  Subspace, all_vanish, equal_solutions_mean_identical, find_combination, find_dependent,
-  is_spanned,
+  Subspace, equal_solutions_mean_identical, find_combination, find_dependent, is_spanned,
 }
 import ../linear/vector {
-  unit_point, all_fit, Point, Vector, count_entries, no_such_column, transpose,
+  unit_point, all_fit, all_vanish, Point, Vector, count_entries, no_such_column, transpose,
 }
 import ./variables { Coordinates, VariableError, Variables }
 

@@ -79,6 +79,11 @@ pub spec fn dot_sum<F: Field>(entries: [Entry<F>], point: Point<F>) -> Scalar<F>
 
 pub spec fn Vector.dot(self, point: Point<F>) -> Scalar<F> { dot_sum(@entries, point) }
 
+// Read as equations, these vectors all hold at the point.
+pub spec fn all_vanish<F: Field>(vectors: [Vector<F>], point: Point<F>) -> Bool {
+  every vector in vectors { vector.dot(point) == zero<F>() }
+}
+
 pub spec fn agree<F: Field>(a: [Entry<F>], b: [Entry<F>]) -> Bool {
   every point: Point<F> { dot_sum(a, point) == dot_sum(b, point) }
 }
