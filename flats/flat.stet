@@ -10,6 +10,7 @@ import ../fields/rational { Rational, adding_no_negative, adding_a_square, is_at
 import ../fields/scalar {
   Scalar, distribute, is_scalar, minus_one_is_not_zero, one, opposites, regroup_sum, total, zero,
 }
+import ../linear/combining { find_combination, find_dependent }
 import ../linear/forms {
   pairing, pairing_is_linear, pairing_of_some_columns, pairings_agree, pairings_differ,
 }
@@ -17,9 +18,7 @@ import ../linear/points {
   dot_is_linear, dot_of_zeros, dot_reads_only_its_columns, moved_along, moved_coordinate,
 }
 import ../linear/shortening { shortened }
-import ../linear/subspace {
-  Subspace, equal_solutions_mean_identical, find_combination, find_dependent, is_spanned,
-}
+import ../linear/subspace { Subspace, equal_solutions_mean_identical, is_spanned }
 import ../linear/vector {
   unit_point, all_fit, all_vanish, Point, Vector, count_entries, no_such_column, transpose,
 }

@@ -6,8 +6,8 @@ import ../algebra/names { name_text }
 import ../algebra/reason { Constraint, LabeledMultiple, Reason }
 import ../fields/field { Field }
 import ../fields/rational { Rational }
+import ../linear/combining { find_combination, find_dependent }
 import ../linear/searching { search_combination }
-import ../linear/subspace { find_combination, find_dependent }
 import ../linear/vector { Entry, Vector, no_such_column }
 import ./flat { Flat, equal_sets_are_identical, mention_only, same_variables_are_listed_alike }
 import ./mentions { Mentions, index_is_unique, removal_keeps_index }

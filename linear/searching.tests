@@ -1,6 +1,6 @@
 import random
+import ./combining { find_combination }
 import ./dense { Mod3, drawn, many_rows, sparse }
-import ./subspace { find_combination }
 import ./vector { transpose }
 
 fn searched(

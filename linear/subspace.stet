@@ -313,51 +313,6 @@ pub fn Subspace.has(self, vector: Vector<F>) -> Bool {
   remainder.is_zero()
 }
 
-// Returns factors with which the rows add up to `target`, or none if there aren't any. It uses no
-// row that's a combination of earlier ones, so none of those that it uses could be left out. The
-// rows' rank only affects speed.
-pub fn find_combination<F: Field>(
-  width: Size,
-  rows: [Vector<F>],
-  rank: Size,
-  target: Vector<F>,
-) -> Vector<F>? {
-  positions = candidates(width, rows, rank)
-  count = positions.size
-
-  // The factors are the unknowns here, and the target's own factor is -1.
-  tails = eliminate_forward(count + 1, transpose(rows_at(rows, positions) + [target], width))
-  if (tails.get(count) else no_such_column()) is not none { return none }
-
-  var factors = List.filled(count, F.from_int(0))
-  factors.push(F.from_int(-1))
-  for pivot in reverse 0..count {
-    tail = tails[pivot] else continue
-    for entry in tail.entries {
-      factors[pivot] =
-        factors[pivot].sub(entry.value.mul(factors.get(entry.column) else no_such_column()))
-    }
-  }
-
-  Vector.sum(List.filled_by(count, at => Entry { column: positions[at], value: factors[at] }))
-}
-
-// Returns the positions of the rows that are combinations of earlier ones. Their rank only affects
-// speed.
-pub fn find_dependent<F: Field>(width: Size, rows: [Vector<F>], rank: Size) -> List<Size> {
-  positions = candidates(width, rows, rank)
-  var independent = Set<Size>()
-  for at, tail in eliminate_forward(positions.size, transpose(rows_at(rows, positions), width)) {
-    if tail is not none { independent.add(positions.get(at) else no_such_column()) }
-  }
-
-  List.filled_by(rows.size, at => Size(at)).filter(at => not independent.has(at))
-}
-
-fn rows_at<F: Field>(rows: [Vector<F>], positions: [Size]) -> List<Vector<F>> {
-  positions.map(at => rows.get(at) else no_such_column())
-}
-
 // Subtracts the rows whose pivots the vector touches. Their tails have to be reduced already.
 fn without_pivots<F: Field>(vector: Vector<F>, tails: [Vector<F>?]) -> Vector<F> {
   spec start = vector.entries.first()?.column else tails.size

@@ -1,3 +1,4 @@
+import ./combining { find_combination, find_dependent }
 import ./dense { Dense, Mod3, combinations, every_vector, many_rows, sparse }
 
 type Rows = List<Dense> where it.size <= 5

@@ -27,7 +27,7 @@ fn without_surplus<F: Field>(width: Size, take rows: List<Vector<F>>) -> List<Ve
 fn rough_length(size: Size) -> (Int, Int) { (min(size, 16), -Int(u64(size).leading_zeros())) }
 
 // Returns the positions of some rows, which include all that aren't combinations of earlier ones.
-fn candidates<F: Field>(width: Size, rows: [Vector<F>], rank: Size) -> List<Size> {
+pub fn candidates<F: Field>(width: Size, rows: [Vector<F>], rank: Size) -> List<Size> {
   if count_fresh(width, rows) is some(fresh)
       and is_surplus(rows.size, rank, fresh)
       and thinned(width, copy rows, rows.size) is some(fewer) {
