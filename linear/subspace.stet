@@ -1,5 +1,6 @@
-// Linear subspaces in reduced row echelon form.
-part thinning, subspace_proofs, solutions_proofs, kernel_proofs
+// Linear subspaces, stored in reduced row echelon form. elimination.stet makes a basis triangular,
+// and this file reduces it and keeps it reduced.
+part kernel, thinning, widening, subspace_proofs, solutions_proofs, kernel_proofs
 
 import ../fields/field { Field }
 import ../fields/scalar { Scalar, one, opposites, zero }
@@ -39,20 +40,6 @@ spec fn is_reduced_from<F: Field>(tails: [Vector<F>?], start: Int) -> Bool {
 
 // Says that the point solves each row of the basis.
 pub spec fn Subspace.vanishes_at(self, point: Point<F>) -> Bool { vanish_from(@tails, 0, point) }
-
-// Says that the form is 0 at each solution.
-pub spec fn Subspace.implies(self, form: Point<F>) -> Bool {
-  every point: Point<F> {
-    if @vanishes_at(point) { pairing(form, point, @width()) == zero<F>() }
-  }
-}
-
-// Says that the point meets each equation that all of the vectors meet.
-pub spec fn is_spanned<F: Field>(vectors: [Vector<F>], point: Point<F>, width: Size) -> Bool {
-  every form: Point<F> {
-    if all_vanish(vectors, form) { pairing(form, point, width) == zero<F>() }
-  }
-}
 
 // Returns the smallest subspace that has all of these vectors.
 pub fn Subspace.spanned_by(width: Size, take vectors: List<Vector<F>>) -> Subspace<F> {
@@ -132,79 +119,6 @@ pub spec fn Subspace.is_remainder(self, vector: Vector<F>) -> Bool {
   is_off_pivots(vector.entries, @tails)
 }
 
-// Moves each column to the one that's listed for it. They stay in order, so the basis needs no
-// elimination.
-pub fn Subspace.widened(take self, columns: [Size], width: Size) -> Subspace<F> {
-  proved require columns.size == @width() and is_placement(columns, width)
-  claim result.width() == width
-  claim every column in 0..@width() { result.is_pivot(columns[column]) == @is_pivot(column) }
-  claim every source: Point<F> {
-    every target: Point<F> {
-      if is_placed(source, columns, target) { result.vanishes_at(target) == @vanishes_at(source) }
-    }
-  }
-
-  var tails = List<Vector<F>?>.filled(width, none)
-  for pivot, each in take @tails {
-    invariant every column in 0..width { tails[column] is none or columns[..pivot].has(column) }
-    invariant every done in 0..pivot {
-      is_placed_tail((old @tails)[done], columns, tails[columns[done]])
-    }
-
-    tail = take each else continue
-    (tails.get(columns.get(pivot) else no_such_column()) else no_such_column()) =
-      placed(tail, columns)
-  }
-
-  Subspace { tails }
-}
-
-fn placed<F: Field>(take vector: Vector<F>, columns: [Size]) -> Vector<F> {
-  proved require every j in 0..columns.size {
-    every i in 0..j { columns[i] < columns[j] }
-  }
-
-  claim is_placed_tail(some(old vector), columns, some(result))
-
-  vector.widen(columns)
-  prove every source: Point<F> {
-    every target: Point<F> {
-      if is_placed(source, columns, target) { vector.dot(target) == (old vector).dot(source) }
-    }
-  } by {
-    // Each entry meets the same coordinate in its new column.
-    widening_keeps_dots(vector.entries, (old vector).entries, columns, source, target)
-  }
-
-  vector
-}
-
-pub spec fn is_placement(columns: [Size], width: Int) -> Bool {
-  every j in 0..columns.size {
-    columns[j] < width and every i in 0..j { columns[i] < columns[j] }
-  }
-}
-
-// Says that `target` has each of the coordinates of `source`, in the column that's listed for it.
-pub spec fn is_placed<F: Field>(source: Point<F>, columns: [Size], target: Point<F>) -> Bool {
-  every column in 0..columns.size { source.at(column) == target.at(columns[column]) }
-}
-
-spec fn is_placed_tail<F: Field>(before: Vector<F>?, columns: [Size], after: Vector<F>?) -> Bool {
-  own = before else return after is none
-  moved = after else return false
-  (every entry in moved.entries {
-    any origin in own.entries {
-      origin.column < columns.size and columns[origin.column] == entry.column
-    }
-  })
-    and every source: Point<F> {
-      every target: Point<F> {
-        if is_placed(source, columns, target) { moved.dot(target) == own.dot(source) }
-      }
-    }
-}
-
 // Returns the subspace of all vectors.
 pub fn Subspace.whole(width: Size) -> Subspace<F> {
   claim result.width() == width and result.is_whole()
@@ -214,49 +128,6 @@ pub fn Subspace.whole(width: Size) -> Subspace<F> {
 
 pub spec fn Subspace.is_whole(self) -> Bool {
   every tail in @tails { tail is not none }
-}
-
-// Returns the subspace of all vectors whose dot product with each of these is 0.
-pub fn Subspace.annihilator(width: Size, vectors: [Vector<F>]) -> Subspace<F> {
-  claim result.width() == width
-  claim every point: Point<F> {
-    result.vanishes_at(point) == is_spanned(vectors, point, width)
-  }
-
-  // A kernel's vectors end in their free columns, where a basis has to start with its pivots. So
-  // working in mirror image gives a kernel that needs no second elimination.
-  mirror = Subspace.spanned_by(width, mirrored(width, vectors))
-  prove every point: Point<F> {
-    mirror.implies(flipped(point, width)) == is_spanned(vectors, point, width)
-  } by {
-    mirror_images_agree(vectors, mirror, point)
-  }
-
-  Subspace.spanned_by(width, mirrored(width, mirror.kernel()))
-}
-
-fn mirrored<F: Field>(width: Size, vectors: [Vector<F>]) -> List<Vector<F>> {
-  claim all_fit(vectors, width) and all_fit(result, width)
-  claim every point: Point<F> {
-    all_vanish(result, point) == all_vanish(vectors, flipped(point, width))
-  }
-
-  vectors.map(vector => mirror_image(width, vector))
-}
-
-fn mirror_image<F: Field>(width: Size, vector: Vector<F>) -> Vector<F> {
-  claim vector.fits(width) and result.fits(width)
-  claim every point: Point<F> { result.dot(point) == vector.dot(flipped(point, width)) }
-
-  var columns = List<Size?>()
-  for at, entry in vector.entries {
-    invariant columns.size == at
-      and every i in 0..at { columns[i] == width - 1 - vector.entries[i].column }
-
-    columns.push(Size.of(width - 1 - entry.column) else no_such_column())
-  }
-
-  vector.moved(columns)
 }
 
 pub fn Subspace.width(self) -> Size { @tails.size }
@@ -273,29 +144,6 @@ pub fn Subspace.basis(self) -> List<Vector<F>> {
   claim every point: Point<F> { all_vanish(result, point) == @vanishes_at(point) }
 
   rows_of(@tails)
-}
-
-// Returns a basis of the vectors whose dot product with each member is 0. There's one for each
-// column that isn't a pivot, in order. It has a 1 in that column, and is otherwise 0 but for
-// pivots.
-pub fn Subspace.kernel(self) -> List<Vector<F>> {
-  claim all_fit(result, @width())
-  claim every form: Point<F> { all_vanish(result, form) == @implies(form) }
-
-  var vectors = List<Vector<F>>()
-  for column, terms in transpose(@tails.map(tail => tail else Vector<F>.sum([])), @width()) {
-    invariant every form: Point<F> {
-      all_vanish(vectors, form) == @is_zero_at_generators(form, column)
-    }
-
-    if @is_pivot(column) { continue }
-    generator = Vector<F>.unit(column).plus_multiple(F.from_int(-1), terms)
-    proof @generator_is_a_solution(column, terms, generator)
-    vectors.push(generator)
-  }
-
-  proof @generators_suffice()
-  vectors
 }
 
 // Returns the one vector that touches no pivot, and differs from this one by a member.
