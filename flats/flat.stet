@@ -14,14 +14,13 @@ import ../linear/combining { find_combination, find_dependent }
 import ../linear/forms {
   pairing, pairing_is_linear, pairing_of_some_columns, pairings_agree, pairings_differ,
 }
+import ../linear/indexes { no_such_column }
 import ../linear/points {
   dot_is_linear, dot_of_zeros, dot_reads_only_its_columns, moved_along, moved_coordinate,
 }
 import ../linear/shortening { shortened }
 import ../linear/subspace { Subspace, equal_solutions_mean_identical, is_spanned }
-import ../linear/vector {
-  unit_point, all_fit, all_vanish, Point, Vector, count_entries, no_such_column, transpose,
-}
+import ../linear/vector { unit_point, all_fit, all_vanish, Point, Vector, count_entries, transpose }
 import ./variables { Coordinates, VariableError, Variables }
 
 // The solutions of some linear equations: a point, a line, a plane and so on, or the empty set.

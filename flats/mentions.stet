@@ -2,7 +2,7 @@
 import ../algebra/expression { Equation }
 import ../algebra/reason { Constraint }
 import ../fields/field { Field }
-import ../linear/vector { no_such_column }
+import ../linear/indexes { is_rising, no_such_column }
 import ./variables { Variables }
 
 // For each variable's column, the positions of some constraints, in order.
@@ -10,12 +10,6 @@ pub type Mentions { pub readonly lists: List<List<Size>> }
   claim every list in @lists { is_rising(list) }
 
 Mentions is Equal
-
-spec fn is_rising(list: [Size]) -> Bool {
-  every j in 0..list.size {
-    every i in 0..j { list[i] < list[j] }
-  }
-}
 
 pub spec fn has_variable<F: Field>(equation: Equation<F>, name: Text) -> Bool {
   opaque

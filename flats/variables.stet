@@ -4,9 +4,10 @@ import ../algebra/names { name_text }
 import ../fields/field { Field }
 import ../fields/rational { Rational }
 import ../fields/scalar { one, zero }
+import ../linear/indexes { no_such_column }
 import ../linear/points { dot_reads_only_its_columns }
 import ../linear/subspace { is_placement }
-import ../linear/vector { Entry, Point, Vector, dot_sum, no_such_column }
+import ../linear/vector { Entry, Point, Vector, dot_sum }
 
 // A value for each of some variables: a point or a direction.
 pub type Coordinates<F: Field = Rational> = Map<Text, F>

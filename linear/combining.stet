@@ -2,8 +2,9 @@
 // factors. searching.stet finds the same factors more quickly if only a few of the rows take part.
 import ../fields/field { Field }
 import ./elimination { eliminate_forward }
+import ./indexes { no_such_column }
 import ./subspace { candidates }
-import ./vector { Entry, Vector, no_such_column, transpose }
+import ./vector { Entry, Vector, transpose }
 
 // Returns factors with which the rows add up to `target`, or none if there aren't any. It uses no
 // row that's a combination of earlier ones, so none of those that it uses could be left out. The

@@ -106,10 +106,7 @@ fn place_of<F: Field>(entries: [Entry<F>], column: Size) -> Size {
 
 // Moves each column to the one that's listed for it, which keeps them in order.
 pub fn Vector.widen(edit self, columns: [Size]) {
-  proved require every j in 0..columns.size {
-    every i in 0..j { columns[i] < columns[j] }
-  }
-
+  proved require is_rising(columns)
   claim is_widened(@entries, old @entries, columns, @entries.size)
 
   for edit entry in @entries {

@@ -6,9 +6,8 @@ part elimination_proofs
 
 import ../fields/field { Field }
 import ../fields/scalar { Scalar, distribute, one, opposites, regroup_product, zero }
-import ./vector {
-  Draft, Entry, Point, Vector, all_fit, all_vanish, has_column, is_plus_multiple, no_such_column,
-}
+import ./indexes { no_such_column }
+import ./vector { Draft, Entry, Point, Vector, all_fit, all_vanish, has_column, is_plus_multiple }
 
 pub spec fn is_between<F: Field>(entries: [Entry<F>], after: Int, width: Int) -> Bool {
   every entry in entries { after < entry.column < width }

@@ -4,7 +4,8 @@
 // edge is the sum of all the widths before it. The difference of two such sums is short again.
 import ../fields/field { Field }
 import ../fields/scalar { zero }
-import ./vector { Entry, Point, Vector, all_vanish, dot_sum, no_such_column }
+import ./indexes { no_such_column }
+import ./vector { Entry, Point, Vector, all_vanish, dot_sum }
 
 // Returns as many vectors, with the same span, shortest first. Each is one of these plus multiples
 // of some that are no longer, and has no more entries than that one had.

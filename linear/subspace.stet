@@ -12,13 +12,14 @@ import ./forms {
   as_form, dot_is_a_pairing, flipped, flipping_either_side, pairing, pairing_is_linear,
   pairing_of_zeros, pairings_agree, pairings_differ,
 }
+import ./indexes { is_rising, no_such_column }
 import ./points {
   dot_is_linear, dot_of_unit, dot_of_zeros, dot_reads_only_its_columns, equal_dots_mean_identical,
   moved_along, moved_coordinate, regroup_multiples,
 }
 import ./vector {
   unit_point, all_fit, all_vanish, Draft, Entry, Point, Vector, count_entries, dot_sum,
-  no_such_column, is_plus_multiple, transpose, widening_keeps_dots,
+  is_plus_multiple, transpose, widening_keeps_dots,
 }
 
 // The basis has a row for each column that has a tail: a 1 in that column, which is the row's

@@ -6,6 +6,7 @@ import ../fields/scalar {
   Scalar, is_scalar, distribute, one, opposites, regroup_product, regroup_sum, total,
   total_ignores_order, total_of_both, zero,
 }
+import ./indexes { is_rising, no_such_column }
 
 pub data Entry<F: Field> { column: Size, value: F }
 
@@ -107,9 +108,6 @@ pub spec fn Vector.fits(self, width: Int) -> Bool {
 pub spec fn all_fit<F: Field>(vectors: [Vector<F>], width: Int) -> Bool {
   every vector in vectors { vector.fits(width) }
 }
-
-// Ends a call that was given a vector of the wrong width, which only a bug here could do.
-pub fn no_such_column() -> never { panic("a vector has only the columns of its space") }
 
 // Adds up entries that may come in any order, and may share columns.
 pub fn Vector.sum(take entries: List<Entry<F>>) -> Vector<F> {

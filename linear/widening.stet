@@ -29,10 +29,7 @@ pub fn Subspace.widened(take self, columns: [Size], width: Size) -> Subspace<F> 
 }
 
 fn placed<F: Field>(take vector: Vector<F>, columns: [Size]) -> Vector<F> {
-  proved require every j in 0..columns.size {
-    every i in 0..j { columns[i] < columns[j] }
-  }
-
+  proved require is_rising(columns)
   claim is_placed_tail(some(old vector), columns, some(result))
 
   vector.widen(columns)
@@ -49,9 +46,7 @@ fn placed<F: Field>(take vector: Vector<F>, columns: [Size]) -> Vector<F> {
 }
 
 pub spec fn is_placement(columns: [Size], width: Int) -> Bool {
-  every j in 0..columns.size {
-    columns[j] < width and every i in 0..j { columns[i] < columns[j] }
-  }
+  is_rising(columns) and every column in columns { column < width }
 }
 
 // Says that `target` has each of the coordinates of `source`, in the column that's listed for it.
