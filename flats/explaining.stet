@@ -30,7 +30,7 @@ fn System.coefficients_in(self, column: Size) -> Vector<F> {
   Vector.sum(@mentions.of(column).map(at => {
     terms = constraint_at(@listed, at).equation.difference.terms
     term = terms.get(terms.partition_point(each => each.variable < name)) else no_such_variable()
-    Entry { column: at, value: term.coefficient }
+    Entry.for_row(at, term.coefficient)
   }))
 }
 
@@ -70,7 +70,7 @@ fn explain_refusal<F: Field>(
   var gap = refused.equation.difference.constant.neg()
   for entry in factors.entries {
     gap = gap.add(
-      entry.value.mul(constraint_at(constraints, entry.column).equation.difference.constant)
+      entry.value.mul(constraint_at(constraints, entry.position()).equation.difference.constant)
     )
   }
 
@@ -90,13 +90,13 @@ fn multiples_of<F: Field>(
   claim quotes(result, constraints)
 
   factors.entries.map(entry => {
-    constraint = constraint_at(constraints, entry.column)
+    constraint = constraint_at(constraints, entry.position())
     LabeledMultiple { label: constraint.label, factor: entry.value, equation: constraint.equation }
   })
 }
 
 fn constraint_at<F: Field>(constraints: [Constraint<F>], at: Size) -> read Constraint<F> {
-  constraints.get(at) else no_such_column()
+  constraints.get(at) else no_such_position()
 }
 
 fn left_side<F: Field>(scope: Variables, equation: Equation<F>) -> Vector<F> {

@@ -14,7 +14,7 @@ import ../linear/combining { find_combination, find_dependent }
 import ../linear/forms {
   pairing, pairing_is_linear, pairing_of_some_columns, pairings_agree, pairings_differ,
 }
-import ../linear/indexes { no_such_column }
+import ../linear/indexes { no_such_position }
 import ../linear/points {
   dot_is_linear, dot_of_zeros, dot_reads_only_its_columns, moved_along, moved_coordinate,
 }

@@ -78,7 +78,7 @@ fn least_misses(set: Flat, wishes: [Vector<Rational>]) -> List<Rational> {
 
   var misses = List.filled(wishes.size, Rational.from_int(0))
   for entry in shortest_sum(effects, wishes.size).entries {
-    (misses.get(entry.column) else no_such_column()) = entry.value
+    (misses.get(entry.position()) else no_such_position()) = entry.value
   }
 
   misses
@@ -108,7 +108,7 @@ fn shortest_sum(take effects: List<Vector<Rational>>, wish_count: Size) -> Vecto
   var misses = transpose(effects, wish_count), conditions = List<Vector<Rational>>()
   for at, wish in long {
     unknown = Vector<Rational>.unit(first_spare + at)
-    edit miss = misses.get(wish) else no_such_column()
+    edit miss = misses.get(wish) else no_such_position()
     conditions.push(miss.plus_multiple(Rational.from_int(-1), unknown))
     miss = unknown
   }

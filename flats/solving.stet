@@ -120,8 +120,8 @@ fn explain<F: Field>(
   factors = find_combination(scope.width(), rows, rank, impossible)
     else panic("equations with no solution can be combined into 0 = 1")
   multiples = factors.entries.map(entry => {
-    equation = equations.get(entry.column) else no_such_column()
-    Multiple { position: entry.column, factor: entry.value, equation }
+    equation = equations.get(entry.position()) else no_such_position()
+    Multiple { position: entry.position(), factor: entry.value, equation }
   })
 
   Contradiction.of(multiples) else panic("the factors that were found give 0 = 1")

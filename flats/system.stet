@@ -7,7 +7,7 @@ import ../algebra/reason { Constraint, LabeledMultiple, Reason }
 import ../fields/field { Field }
 import ../fields/rational { Rational }
 import ../linear/combining { find_combination, find_dependent }
-import ../linear/indexes { no_such_column }
+import ../linear/indexes { no_such_column, no_such_position }
 import ../linear/searching { search_combination }
 import ../linear/vector { Entry, Vector }
 import ./flat { Flat, equal_sets_are_identical, mention_only, same_variables_are_listed_alike }

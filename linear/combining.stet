@@ -2,7 +2,7 @@
 // factors. searching.stet finds the same factors more quickly if only a few of the rows take part.
 import ../fields/field { Field }
 import ./elimination { eliminate_forward }
-import ./indexes { no_such_column }
+import ./indexes { no_such_position }
 import ./subspace { candidates }
 import ./vector { Entry, Vector, transpose }
 
@@ -20,7 +20,7 @@ pub fn find_combination<F: Field>(
 
   // The factors are the unknowns here, and the target's own factor is -1.
   tails = eliminate_forward(count + 1, transpose(rows_at(rows, positions) + [target], width))
-  if (tails.get(count) else no_such_column()) is not none { return none }
+  if (tails.get(count) else no_such_position()) is not none { return none }
 
   var factors = List.filled(count, F.from_int(0))
   factors.push(F.from_int(-1))
@@ -28,11 +28,11 @@ pub fn find_combination<F: Field>(
     tail = tails[pivot] else continue
     for entry in tail.entries {
       factors[pivot] =
-        factors[pivot].sub(entry.value.mul(factors.get(entry.column) else no_such_column()))
+        factors[pivot].sub(entry.value.mul(factors.get(entry.position()) else no_such_position()))
     }
   }
 
-  Vector.sum(List.filled_by(count, at => Entry { column: positions[at], value: factors[at] }))
+  Vector.sum(List.filled_by(count, at => Entry.for_row(positions[at], factors[at])))
 }
 
 // Returns the positions of the rows that are combinations of earlier ones. Their rank only affects
@@ -41,12 +41,12 @@ pub fn find_dependent<F: Field>(width: Size, rows: [Vector<F>], rank: Size) -> L
   positions = candidates(width, rows, rank)
   var independent = Set<Size>()
   for at, tail in eliminate_forward(positions.size, transpose(rows_at(rows, positions), width)) {
-    if tail is not none { independent.add(positions.get(at) else no_such_column()) }
+    if tail is not none { independent.add(positions.get(at) else no_such_position()) }
   }
 
   List.filled_by(rows.size, at => Size(at)).filter(at => not independent.has(at))
 }
 
 fn rows_at<F: Field>(rows: [Vector<F>], positions: [Size]) -> List<Vector<F>> {
-  positions.map(at => rows.get(at) else no_such_column())
+  positions.map(at => rows.get(at) else no_such_position())
 }

@@ -12,13 +12,20 @@ type Search<F: Field> {
   misses: Map<Size, F> = Map(),
   // The columns that may still be missed, each after the time when it's due to be read.
   due: Heap<(Int, Size)> = Heap(),
-  // The equations so far, as a basis whose pivots are the positions of the rows that were taken in.
+  // The equations so far, as a triangular basis. Their unknowns are the rows' factors, so each
+  // pivot is the position of a row that was taken in, and a tail has an entry for each later row.
   tails: Map<Size, Vector<F>> = Map(),
-  // For each position, the pivots whose tails have it, and their values there.
-  users: Map<Size, List<Entry<F>>> = Map(),
+  // For each position, the tails that have it.
+  users: Map<Size, List<User<F>>> = Map(),
   // How many more entries may be read.
   budget: Size,
 }
+
+// A tail's pivot, and that tail's value at some position.
+type User<F: Field> { pivot: Size, value: F }
+
+// How much to add to the factor of the row at this position.
+type Change<F: Field> { position: Size, amount: F }
 
 // Returns the factors, or none if there aren't any, or it would have to read more entries than its
 // budget. `length_of` gives the number of entries in a column.
@@ -36,11 +43,11 @@ pub fn search_combination<F: Field>(
     miss = search.misses.get(column) else continue
     if search.budget == 0 { break }
 
-    first = try search.add_equation(column_at(column))
-    value = miss.div(first.value) else panic("only 0 has no inverse")
-    for change in search.changes(Entry { column: first.column, value }) {
-      search.miss_by(change.value.neg(), row_at(change.column), length_of)
-      factors.push(change)
+    (position, coefficient) = try search.add_equation(column_at(column))
+    amount = miss.div(coefficient) else panic("only 0 has no inverse")
+    for change in search.changes(Change { position, amount }) {
+      search.miss_by(change.amount.neg(), row_at(change.position), length_of)
+      factors.push(Entry.for_row(change.position, change.amount))
     }
   }
 
@@ -64,50 +71,52 @@ fn Search.miss_by(edit self, factor: F, row: Vector<F>, length_of: fn(Size) -> S
   }
 }
 
-// Adds a column's equation to the basis. Returns its pivot, and the value that it had there.
-fn Search.add_equation(edit self, take equation: Vector<F>) -> Entry<F>? {
+// Adds a column's equation to the basis. Returns its pivot, and the coefficient that it had there.
+// Unlike elimination.stet, which starts with all of its rows, this takes them one at a time.
+fn Search.add_equation(edit self, take equation: Vector<F>) -> (Size, F)? {
   var rest = Draft(equation)
   for _ in 0..=@tails.size {
     @spend(rest.entries().size)
     first = try rest.pop_first()
-    if @tails.get(first.column) is some(tail) {
+    pivot = first.position()
+    if @tails.get(pivot) is some(tail) {
       rest.add_multiple(first.value.neg(), tail)
       continue
     }
 
     tail = rest.scaled(first.value.inverse() else panic("only 0 has no inverse"))
     for entry in tail.entries {
-      @users.get_or_insert(entry.column, []).push(Entry { ..entry, column: first.column })
+      @users.get_or_insert(entry.position(), []).push(User { pivot, value: entry.value })
     }
 
-    @tails[first.column] = tail
-    return first
+    @tails[pivot] = tail
+    return (pivot, first.value)
   }
 
   panic("an equation meets each pivot at most once")
 }
 
-// Returns a new factor, and the changes to earlier ones that keep their equations met.
-fn Search.changes(edit self, take factor: Entry<F>) -> List<Entry<F>> {
-  var changes = List<Entry<F>>(), totals = Map<Size, F>(), pending = Heap<Size>()
-  pending.push(factor.column, (a, b) => a > b)
-  totals[factor.column] = factor.value
+// Returns this change, and the changes to earlier factors that keep their equations met.
+fn Search.changes(edit self, take first: Change<F>) -> List<Change<F>> {
+  var changes = List<Change<F>>(), totals = Map<Size, F>(), pending = Heap<Size>()
+  pending.push(first.position, (a, b) => a > b)
+  totals[first.position] = first.amount
   for _ in 0..@tails.size {
-    column = pending.pop((a, b) => a > b) else break
-    value = totals.swap_remove(column) else panic("each pending position has a total")
-    if value.is_zero() { continue }
+    position = pending.pop((a, b) => a > b) else break
+    amount = totals.swap_remove(position) else panic("each pending position has a total")
+    if amount.is_zero() { continue }
 
-    if @users.get(column) is some(users) {
+    if @users.get(position) is some(users) {
       for user in users {
-        if not totals.has(user.column) { pending.push(user.column, (a, b) => a > b) }
-        edit total = totals.get_or_insert(user.column, F.from_int(0))
-        total = total.sub(user.value.mul(value))
+        if not totals.has(user.pivot) { pending.push(user.pivot, (a, b) => a > b) }
+        edit total = totals.get_or_insert(user.pivot, F.from_int(0))
+        total = total.sub(user.value.mul(amount))
       }
 
       @spend(users.size)
     }
 
-    changes.push(Entry { column, value })
+    changes.push(Change { position, amount })
   }
 
   changes

@@ -4,7 +4,7 @@
 // edge is the sum of all the widths before it. The difference of two such sums is short again.
 import ../fields/field { Field }
 import ../fields/scalar { zero }
-import ./indexes { no_such_column }
+import ./indexes { no_such_position }
 import ./vector { Entry, Point, Vector, all_vanish, dot_sum }
 
 // Returns as many vectors, with the same span, shortest first. Each is one of these plus multiples
@@ -23,7 +23,7 @@ pub fn shortened<F: Field + Key>(vectors: [Vector<F>]) -> List<Vector<F>> {
         if all_vanish(sorted[..at], point) { dot_sum(parts, point) == vector.dot(point) }
       }
 
-      earlier = sorted[..at].get(position) else no_such_column()
+      earlier = sorted[..at].get(position) else no_such_position()
 
       // If half of its entries cancel, it adds no more than it takes away.
       if count >= earlier.entries.size.ceil_div(2) { earlier.add_multiple_to(edit parts, factor) }

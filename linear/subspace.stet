@@ -12,7 +12,7 @@ import ./forms {
   as_form, dot_is_a_pairing, flipped, flipping_either_side, pairing, pairing_is_linear,
   pairing_of_zeros, pairings_agree, pairings_differ,
 }
-import ./indexes { is_rising, no_such_column }
+import ./indexes { is_rising, no_such_column, no_such_position }
 import ./points {
   dot_is_linear, dot_of_unit, dot_of_zeros, dot_reads_only_its_columns, equal_dots_mean_identical,
   moved_along, moved_coordinate, regroup_multiples,

@@ -70,7 +70,7 @@ test "many rows at once give the answers that they do one at a time" (seed: u32)
     expect (factors is not none) == space.has(target)
     if factors is some(found) {
       expect found.times(rows) == target
-      expect not found.entries.any(entry => dependent.has(entry.column))
+      expect not found.entries.any(entry => dependent.has(entry.position()))
     }
   }
 }

@@ -44,11 +44,11 @@ fn is_surplus(count: Size, rank: Size, fresh: Size) -> Bool { count - fresh > 2 
 // Returns none if they have half of all the entries, which leaves little to thin.
 fn count_fresh<F: Field>(width: Size, rows: [Vector<F>]) -> Size? {
   var order = List.filled_by(rows.size, at => at), is_seen = List.filled(width, false)
-  order.sort_by_int(at => (rows.get(at) else no_such_column()).entries.size)
+  order.sort_by_int(at => (rows.get(at) else no_such_position()).entries.size)
 
   var fresh: Size = 0, entries_left = count_entries(rows) / 2
   for at in order {
-    row = rows.get(at) else no_such_column()
+    row = rows.get(at) else no_such_position()
     var is_fresh = false
     for entry in row.entries {
       edit seen = is_seen.get(entry.column) else no_such_column()

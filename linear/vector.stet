@@ -6,9 +6,17 @@ import ../fields/scalar {
   Scalar, is_scalar, distribute, one, opposites, regroup_product, regroup_sum, total,
   total_ignores_order, total_of_both, zero,
 }
-import ./indexes { is_rising, no_such_column }
+import ./indexes { is_rising, no_such_column, no_such_position }
 
 pub data Entry<F: Field> { column: Size, value: F }
+
+// Some vectors have an entry for each of a list's rows, such as the rows' factors in a combination,
+// or one column of their matrix. These two make and read such an entry by its row's position.
+pub fn Entry.for_row(position: Size, take value: F) -> Entry<F> {
+  Entry { column: position, value }
+}
+
+pub fn Entry.position(self) -> Size { @column }
 
 // Holds the entries that aren't 0, in order of their columns, so each vector has one stored form.
 pub type Vector<F: Field> { pub readonly entries: List<Entry<F>> }
@@ -207,7 +215,7 @@ fn merge<F: Field>(base: [Entry<F>], factor: F, other: [Entry<F>]) -> List<Entry
 pub fn Vector.times(self, matrix: [Vector<F>]) -> Vector<F> {
   var parts = List<Entry<F>>()
   for factor in @entries {
-    row = matrix.get(factor.column) else no_such_column()
+    row = matrix.get(factor.position()) else no_such_position()
     row.add_multiple_to(edit parts, factor.value)
   }
 
@@ -295,7 +303,7 @@ pub fn transpose<F: Field>(rows: [Vector<F>], width: Size) -> List<Vector<F>> {
       invariant columns.size == width and is_transposed(columns, rows, at, done)
 
       if entry.column >= columns.size { no_such_column() }
-      columns[entry.column].push(Entry { ..entry, column: at })
+      columns[entry.column].push(Entry.for_row(at, entry.value))
     }
   }
 
