@@ -49,7 +49,7 @@ pub fn Flat.preimage(self, map: LinearMap<F>) -> Flat<F> fails VariableError {
   claim if succeeds { result.scope == map.inputs }
 
   map.outputs.check_known(@variables())
-  rows = @relations.basis().map(row => @scope.translate(row, map.outputs).times(map.rows))
+  rows = @relations_over(map.outputs).map(row => row.times(map.rows))
   Flat.from_relations(map.inputs, rows)
 }
 
