@@ -1,6 +1,6 @@
 // Linear subspaces, stored in reduced row echelon form. elimination.stet makes a basis triangular,
 // and this file reduces it and keeps it reduced.
-part kernel, thinning, widening, subspace_proofs, solutions_proofs, kernel_proofs
+part kernel, thinning, batches, widening, subspace_proofs, solutions_proofs, kernel_proofs
 
 import ../fields/field { Field }
 import ../fields/scalar { Scalar, one, opposites, zero }
