@@ -86,7 +86,7 @@ fn least_misses(set: Flat, wishes: [Vector<Rational>]) -> List<Rational> {
 
 // A few wishes need no more directions than that.
 fn without_dependent(width: Size, effects: [Vector<Rational>]) -> List<Vector<Rational>> {
-  dependent = Set.of(find_dependent(width, effects, width))
+  dependent = Set.of(find_dependent(width, effects, max_rank: width))
   var needed = List<Vector<Rational>>()
   for at, effect in effects {
     if not dependent.has(at) { needed.push(effect) }

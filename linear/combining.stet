@@ -7,15 +7,15 @@ import ./subspace { candidates }
 import ./vector { Entry, Vector, transpose }
 
 // Returns factors with which the rows add up to `target`, or none if there aren't any. It uses no
-// row that's a combination of earlier ones, so none of those that it uses could be left out. The
-// rows' rank only affects speed.
+// row that's a combination of earlier ones, so none of those that it uses could be left out.
+// `max_rank` is a bound on the rows' rank, which only affects speed.
 pub fn find_combination<F: Field>(
   width: Size,
   rows: [Vector<F>],
-  rank: Size,
+  max_rank: Size,
   target: Vector<F>,
 ) -> Vector<F>? {
-  positions = candidates(width, rows, rank)
+  positions = candidates(width, rows, max_rank)
   count = positions.size
 
   // The factors are the unknowns here, and the target's own factor is -1.
@@ -35,10 +35,10 @@ pub fn find_combination<F: Field>(
   Vector.sum(List.filled_by(count, at => Entry.for_row(positions[at], factors[at])))
 }
 
-// Returns the positions of the rows that are combinations of earlier ones. Their rank only affects
-// speed.
-pub fn find_dependent<F: Field>(width: Size, rows: [Vector<F>], rank: Size) -> List<Size> {
-  positions = candidates(width, rows, rank)
+// Returns the positions of the rows that are combinations of earlier ones. `max_rank` is a bound on
+// their rank, which only affects speed.
+pub fn find_dependent<F: Field>(width: Size, rows: [Vector<F>], max_rank: Size) -> List<Size> {
+  positions = candidates(width, rows, max_rank)
   var independent = Set<Size>()
   for at, tail in eliminate_forward(positions.size, transpose(rows_at(rows, positions), width)) {
     if tail is not none { independent.add(positions.get(at) else no_such_position()) }

@@ -2,6 +2,11 @@
 // time, however long the row is.
 part of vector
 
+// Adding an entry in place takes a search, and may move the later ones, while merging copies each
+// of the row's entries once. So a row is only edited in place if it's over this many times as long
+// as what's added to it. The number only affects speed.
+const in_place_ratio = 8
+
 // The entries before `start` are used up. The others may include zeros.
 pub type Draft<F: Field> { stored: List<Entry<F>>, start: Size } where start <= stored.size
   claim is_in_order(@stored)
@@ -80,10 +85,10 @@ pub fn Draft.add_multiple(edit self, factor: F, other: Vector<F>) {
 }
 
 // Says whether to add a vector in place. Merging is quicker for a short row, and frees what's used
-// up.
+// up. Only the last condition affects the answer: no entry may land among those that are used up.
 fn Draft.has_room_for(self, other: Vector<F>) -> Bool {
   other.entries.size <= max_insertions
-    and @entries().size > max(@start, 8 * other.entries.size)
+    and @entries().size > max(@start, in_place_ratio * other.entries.size)
     and (@start == 0 or other.entries.all(entry => @stored[@start - 1].column < entry.column))
 }
 
