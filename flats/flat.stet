@@ -20,7 +20,7 @@ import ../linear/points {
 }
 import ../linear/shortening { shortened }
 import ../linear/subspace { Subspace, equal_solutions_mean_identical, is_spanned }
-import ../linear/vector { unit_point, all_fit, all_vanish, Point, Vector, count_entries, transpose }
+import ../linear/vector { unit_point, all_fit, all_vanish, Point, Vector, transpose }
 import ./variables { Coordinates, VariableError, Variables }
 
 // The solutions of some linear equations: a point, a line, a plane and so on, or the empty set.

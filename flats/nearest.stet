@@ -2,6 +2,15 @@
 // methods, since a method would be for every field, and the others have no distance.
 part of flat
 
+// Finding the dependent effects takes an elimination of its own. So it's only done if there are
+// over this many for each wish, when at least half are sure to go. The number only affects speed.
+const effects_per_wish = 2
+
+// Spelling out a wish of length n in the conditions takes about n squared entries. A wish is *long*
+// if n is over this many times the square root of the entries in all of the wishes. Below that, an
+// unknown of its own would save little. The number only affects speed.
+const long_wish_ratio = 2
+
 // Returns the points of the set at which the sum of the squared misses is least. A wish's *miss* is
 // its left side minus its right. To rank wishes, ask again of the answer.
 pub fn nearest(set: Flat, wishes: [Equation]) -> Flat fails VariableError {
@@ -66,27 +75,37 @@ fn short_equations(set: Flat) -> List<Equation> {
 fn least_misses(set: Flat, wishes: [Vector<Rational>]) -> List<Rational> {
   claim result.size == wishes.size
 
-  var directions = set.generators()
-  origin = directions.pop() else panic("a set that isn't empty has a point")
-
-  // A direction's effect is how it changes each miss, and the origin's is its misses. Short
-  // directions seldom change the same misses, which keeps the conditions below sparse.
+  // Start with the misses at the set's origin, and then move along its directions.
+  frame = set.relations.frame() else panic("a set that isn't empty has a point")
   wishes_by_column = transpose(wishes, set.scope.width())
-  var effects = shortened(directions).map(direction => direction.times(wishes_by_column))
-  if effects.size > 2 * wishes.size { effects = without_dependent(wishes.size, effects) }
-  effects.push(origin.times(wishes_by_column))
-
   var misses = List.filled(wishes.size, Rational.from_int(0))
-  for entry in shortest_sum(effects, wishes.size).entries {
-    (misses.get(entry.position()) else no_such_position()) = entry.value
+  add_to_misses(edit misses, frame.origin.times(wishes_by_column))
+
+  // A direction's *effect* is how it changes each miss. Short directions seldom change the same
+  // misses, which keeps the conditions in `best_distances` sparse.
+  var effects = shortened(frame.directions).map(direction => direction.times(wishes_by_column))
+  if effects.size > effects_per_wish * wishes.size {
+    effects = without_dependent(wishes.size, effects)
   }
 
+  distances = best_distances(misses, effects)
+  add_to_misses(edit misses, distances.times(effects))
   misses
 }
 
-// A few wishes need no more directions than that.
-fn without_dependent(width: Size, effects: [Vector<Rational>]) -> List<Vector<Rational>> {
-  dependent = Set.of(find_dependent(width, effects, max_rank: width))
+fn add_to_misses(edit misses: [Rational], change: Vector<Rational>) {
+  for entry in change.entries {
+    edit miss = misses.get(entry.position()) else no_such_position()
+
+    // Adding a long fraction takes a while, even to 0.
+    miss = if miss.is_zero() { entry.value } else { miss.add(entry.value) }
+  }
+}
+
+// Drops each effect that's a combination of earlier ones, since those can reach the same misses.
+// That leaves no more effects than there are wishes.
+fn without_dependent(wish_count: Size, effects: [Vector<Rational>]) -> List<Vector<Rational>> {
+  dependent = Set.of(find_dependent(wish_count, effects, max_rank: wish_count))
   var needed = List<Vector<Rational>>()
   for at, effect in effects {
     if not dependent.has(at) { needed.push(effect) }
@@ -95,37 +114,54 @@ fn without_dependent(width: Size, effects: [Vector<Rational>]) -> List<Vector<Ra
   needed
 }
 
-// Returns the shortest vector that's the last effect plus multiples of the others.
-fn shortest_sum(take effects: List<Vector<Rational>>, wish_count: Size) -> Vector<Rational> {
-  // The unknowns are how far to go in each direction. Spelling out a long wish's miss in each of
-  // its directions' conditions would square its length, so such a miss is an unknown too.
-  long = long_wishes(effects, wish_count)
-  origin = effects.pop() else panic("the last effect is the origin's")
-  first_spare = effects.size
-  effects.grow_by(long.size, Vector.sum([]))
-  effects.push(origin)
+// A wish's miss is its miss at the origin, plus each direction's slope times the distance along it.
+type Miss { at_origin: Rational, slopes: Vector<Rational> }
 
-  var misses = transpose(effects, wish_count), conditions = List<Vector<Rational>>()
+// Returns the number of terms that aren't 0.
+fn Miss.length(self) -> Int { @slopes.entries.size + Int(not @at_origin.is_zero()) }
+
+// Returns how far to go from the origin in each direction, to make the squared misses least.
+fn best_distances(at_origin: [Rational], effects: [Vector<Rational>]) -> Vector<Rational> {
+  var misses = List<Miss>()
+  for wish, slopes in take transpose(effects, at_origin.size) {
+    misses.push(Miss { at_origin: at_origin.get(wish) else no_such_position(), slopes })
+  }
+
+  // The unknowns are the distances, and then the misses of the long wishes. Constants come last.
+  long = long_wishes(misses)
+  constant_column = effects.size + long.size
+  constant = Vector<Rational>.unit(constant_column)
+  var rows = misses.map(miss => miss.slopes.plus_multiple(miss.at_origin, constant))
+
+  // One condition ties a long wish's miss to its unknown, which stands for it in all the others.
+  var conditions = List<Vector<Rational>>()
   for at, wish in long {
-    unknown = Vector<Rational>.unit(first_spare + at)
-    edit miss = misses.get(wish) else no_such_position()
-    conditions.push(miss.plus_multiple(Rational.from_int(-1), unknown))
-    miss = unknown
+    unknown = Vector<Rational>.unit(effects.size + at)
+    edit row = rows.get(wish) else no_such_position()
+    conditions.push(row.plus_multiple(Rational.from_int(-1), unknown))
+    row = unknown
   }
 
   // At the nearest points, the misses are at right angles to each direction's effect.
-  for effect in effects[..first_spare] { conditions.push(effect.times(misses)) }
-  distances = Subspace.spanned_by(effects.size, conditions).kernel().pop()
+  for effect in effects { conditions.push(effect.times(rows)) }
+
+  // Every solution is a nearest point, and they all have the same misses, so any one will do.
+  solutions = Subspace.spanned_by(constant_column + 1, conditions).frame()
     else panic("a sum of squares has a least value")
-  distances.times(effects)
+  Vector.sum(solutions.origin.entries.filter(entry => entry.column < effects.size))
 }
 
-// Returns the wishes whose length, squared, is several times that of all the wishes together.
-fn long_wishes(effects: [Vector<Rational>], wish_count: Size) -> List<Size> {
-  longest_short = 2 * count_entries(effects).isqrt()
+// Returns the positions of the long wishes.
+fn long_wishes(misses: [Miss]) -> List<Size> {
+  var total: Size = 0
+  for miss in misses {
+    total = Size.of(total + miss.length()) else panic("the misses fit in memory")
+  }
+
+  longest_short = long_wish_ratio * total.isqrt()
   var long = List<Size>()
-  for wish, miss in transpose(effects, wish_count) {
-    if miss.entries.size > longest_short { long.push(wish) }
+  for wish, miss in misses {
+    if miss.length() > longest_short { long.push(wish) }
   }
 
   long

@@ -39,16 +39,15 @@ pub fn Flat.span(self, other: Flat<F>) -> Flat<F> {
 // Returns the point of the set at which each variable that starts no equation is 0, or none if the
 // set is empty.
 pub fn Flat.point(self) -> Coordinates<F>? {
-  nonzero = @scope.decode_coordinates(try @generators().last())
+  nonzero = @scope.decode_coordinates((try @relations.frame()).origin)
   Map.of(@variables(), name => (name, nonzero.get(name) else F.from_int(0)))
 }
 
 // Returns a basis of the directions in which the set runs, without their zeros. There's one for
 // each variable that starts no equation, and it adds 1 to that variable.
 pub fn Flat.directions(self) -> List<Coordinates<F>> {
-  var generators = @generators()
-  _ = generators.pop()  // The last is a point.
-  generators.map(direction => @scope.decode_coordinates(direction))
+  frame = @relations.frame() else return []
+  frame.directions.map(direction => @scope.decode_coordinates(direction))
 }
 
 fn Flat.from_generators(take scope: Variables, generators: [Vector<F>]) -> Flat<F> {

@@ -38,6 +38,22 @@ pub fn Subspace.kernel(self) -> List<Vector<F>> {
   vectors
 }
 
+// Some equations' solutions are the origin plus any multiples of the directions. The origin has a 1
+// in the constants' column, and each direction has a 0 there.
+pub data Frame<F: Field> { origin: Vector<F>, directions: List<Vector<F>> }
+
+// Reads the members as equations whose constants are in the last column, and returns their
+// solutions, or none if they conflict. The origin is 0 in each other column that isn't a pivot.
+pub fn Subspace.frame(self) -> Frame<F>? {
+  // A pivot in the last column says that 1 = 0.
+  if @tails.last() is some(some(_)) { return none }
+
+  // Otherwise the kernel's last vector belongs to that column, and is the only one that touches it.
+  var directions = @kernel()
+  origin = try directions.pop()
+  Frame { origin, directions }
+}
+
 // Returns the subspace of all vectors whose dot product with each of these is 0.
 pub fn Subspace.annihilator(width: Size, vectors: [Vector<F>]) -> Subspace<F> {
   claim result.width() == width

@@ -41,6 +41,21 @@ test "an annihilator has exactly the vectors that are orthogonal to all of the r
   }
 }
 
+test "a frame gives exactly the solutions that have a 1 in the last column" (rows: Rows) {
+  solutions = every_vector().filter(vector => {
+    vector[3] == 1 and rows.all(row => [0, 1, 2, 3].sum(i => row[i] * vector[i]) % 3 == 0)
+  })
+
+  frame = spanned(rows).frame()
+  expect (frame is none) == solutions.is_empty()
+  Frame { origin, directions } = frame else return
+  along = Subspace.spanned_by(4, directions)
+  expect 3.pow(directions.size) == solutions.size
+  for each in solutions {
+    expect along.has(sparse(each).plus_multiple(Mod3.from_int(-1), origin))
+  }
+}
+
 test "adding vectors one at a time gives their span" (rows: Rows) {
   var space = spanned([])
   for at, row in rows {
