@@ -47,7 +47,7 @@ fn solve_for_factors<F: Field>(
 }
 
 // The factors have to be those of the conclusion, which has to follow from the constraints.
-fn explain<F: Field>(
+fn reason_for<F: Field>(
   constraints: [Constraint<F>],
   factors: Vector<F>,
   conclusion: Equation<F>,
@@ -59,7 +59,7 @@ fn explain<F: Field>(
 }
 
 // The factors have to be those of the refused equation, which has to conflict with the constraints.
-fn explain_refusal<F: Field>(
+fn reason_for_refusal<F: Field>(
   constraints: [Constraint<F>],
   factors: Vector<F>,
   refused: Constraint<F>,
@@ -87,7 +87,7 @@ fn multiples_of<F: Field>(
   constraints: [Constraint<F>],
   factors: Vector<F>,
 ) -> List<LabeledMultiple<F>> {
-  claim quotes(result, constraints)
+  claim quotes_by_label(result, constraints)
 
   factors.entries.map(entry => {
     constraint = constraint_at(constraints, entry.position())

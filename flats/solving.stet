@@ -11,7 +11,10 @@ pub type Solution<F: Field = Rational> {
 
 // Finds the points over these variables that satisfy all of the equations.
 pub fn Flat.solve(variables: [Text], equations: [Equation<F>]) -> Solution<F> fails VariableError {
-  claim if succeeds and result.contradiction is some(reason) { quotes(reason.multiples, equations) }
+  claim if succeeds and result.contradiction is some(reason) {
+    quotes_by_position(reason.multiples, equations)
+  }
+
   claim succeeds == mention_only(equations, variables)
   claim if succeeds {
     every name: Text { result.flat.variables().has(name) == variables.has(name) }
@@ -27,7 +30,11 @@ pub fn Flat.solve(variables: [Text], equations: [Equation<F>]) -> Solution<F> fa
   rank = relations.dimension()
   flat = Flat.canonical(relations, scope)
   Solution {
-    contradiction: if flat.is_empty() { explain(scope, rows, rank, equations) } else { none },
+    contradiction: if flat.is_empty() {
+      find_contradiction(scope, rows, rank, equations)
+    } else {
+      none
+    },
     flat,
   }
 }
@@ -36,7 +43,7 @@ pub fn Flat.solve(variables: [Text], equations: [Equation<F>]) -> Solution<F> fa
 // `self.equations() + equations`.
 pub fn Flat.constrain(self, equations: [Equation<F>]) -> Solution<F> fails VariableError {
   claim if succeeds and result.contradiction is some(reason) {
-    quotes(reason.multiples, @equations() + equations)
+    quotes_by_position(reason.multiples, @equations() + equations)
   }
 
   claim succeeds == mention_only(equations, @variables())
@@ -76,7 +83,7 @@ internal fn Flat.narrow(edit self, equation: Equation<F>) -> Bool fails Variable
 // are in `self.equations() + other.equations()`.
 pub fn Flat.intersect(self, other: Flat<F>) -> Solution<F> {
   claim if result.contradiction is some(reason) {
-    quotes(reason.multiples, @equations() + other.equations())
+    quotes_by_position(reason.multiples, @equations() + other.equations())
   }
 
   claim every name: Text {
@@ -100,7 +107,7 @@ internal spec fn mention_only<F: Field>(equations: [Equation<F>], variables: [Te
   }
 }
 
-spec fn quotes<F: Field>(multiples: [Multiple<F>], equations: [Equation<F>]) -> Bool {
+spec fn quotes_by_position<F: Field>(multiples: [Multiple<F>], equations: [Equation<F>]) -> Bool {
   every multiple in multiples {
     multiple.position < equations.size
       and identical(multiple.equation, equations[multiple.position])
@@ -108,13 +115,13 @@ spec fn quotes<F: Field>(multiples: [Multiple<F>], equations: [Equation<F>]) -> 
 }
 
 // This is a second elimination, so that solving costs nothing extra when there is a solution.
-fn explain<F: Field>(
+fn find_contradiction<F: Field>(
   scope: Variables,
   rows: [Vector<F>],
   rank: Size,
   equations: [Equation<F>],
 ) -> Contradiction<F> {
-  claim quotes(result.multiples, equations)
+  claim quotes_by_position(result.multiples, equations)
 
   impossible = Vector<F>.unit(scope.constant_column()).scaled(F.from_int(-1))
   factors = find_combination(scope.width(), rows, rank, impossible)

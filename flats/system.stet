@@ -128,7 +128,7 @@ pub fn System.add(edit self, label: Str, equation: Equation<F>) -> Outcome<F>
   constraint = Constraint { label, equation }
   reason = @why(equation)
   if reason is none and not @solutions.narrow(equation) {
-    return :refused(explain_refusal(@listed, @factors_of(equation), constraint))
+    return :refused(reason_for_refusal(@listed, @factors_of(equation), constraint))
   }
 
   @mentions.record(@solutions.scope, @listed.size, equation)
@@ -175,7 +175,7 @@ pub fn System.change(edit self, label: Str, equation: Equation<F>) -> ChangeOutc
   proof same_variables_are_listed_alike(solutions, @solutions)
   if not solutions.narrow(equation) {
     factors = solve_for_factors(others, solutions, equation)
-    return :refused(explain_refusal(others, factors, constraint))
+    return :refused(reason_for_refusal(others, factors, constraint))
   }
 
   @mentions.erase(at)
@@ -213,7 +213,7 @@ pub fn System.why(self, equation: Equation<F>) -> Reason<F>? fails VariableError
   claim if succeeds and result is some(reason) { is_reason(reason, @listed, equation) }
 
   if @solutions.implies(equation) {
-    explain(@listed, @factors_of(equation), equation)
+    reason_for(@listed, @factors_of(equation), equation)
   } else {
     none
   }
@@ -242,10 +242,13 @@ spec fn is_reason<F: Field>(
   constraints: [Constraint<F>],
   conclusion: Equation<F>,
 ) -> Bool {
-  identical(reason.conclusion, conclusion) and quotes(reason.multiples, constraints)
+  identical(reason.conclusion, conclusion) and quotes_by_label(reason.multiples, constraints)
 }
 
-spec fn quotes<F: Field>(multiples: [LabeledMultiple<F>], constraints: [Constraint<F>]) -> Bool {
+spec fn quotes_by_label<F: Field>(
+  multiples: [LabeledMultiple<F>],
+  constraints: [Constraint<F>],
+) -> Bool {
   every multiple in multiples {
     not multiple.factor.is_zero() and any each in constraints {
       each.label == multiple.label and identical(each.equation, multiple.equation)
