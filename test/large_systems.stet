@@ -1,6 +1,7 @@
 // Times large sparse and dense systems, and panics at a wrong answer.
 import random
 import subspaces { Equation, Expression, Field, Flat, LinearMap, Modular, Rational, Term }
+import ./support/timing { confirm_timed }
 
 const sparse_size = 10_000
 
@@ -10,12 +11,6 @@ fn names(count: Size) -> List<Text> { List.filled_by(count, n => name(n)) }
 
 fn gap(low: Int, high: Int, size: Int) -> Equation {
   Equation.parse("{name(high)} - {name(low)} = {size}")
-}
-
-fn timed<E>(title: Str, is_right: fn() -> Bool fails E) {
-  start = Clock.monotonic()
-  if not is_right() { panic("a benchmark gave a wrong answer") }
-  Console.print("{title.pad_end(44)}{(Clock.monotonic() - start).ms()} ms")
 }
 
 // In each of these systems, variable n is n more than the first.
@@ -31,21 +26,30 @@ fn time_sparse() {
   step = LinearMap.assignment(variables, [(name(last), Expression.parse("2*{name(0)}"))])
 
   Console.print("{sparse_size} variables, sparse")
-  timed("  solve a chain", () => Flat.solve(variables, chain).flat.dimension() == 1)
-  timed("  solve a star", () => Flat.solve(variables, star).flat == line)
-  timed("  solve a grid", () => Flat.solve(variables, grid).flat == line)
-  timed("  explain a chain's conflict", () => Flat.solve(variables, chain + clash).flat.is_empty())
-  timed("  explain a star's conflict", () => Flat.solve(variables, star + clash).flat.is_empty())
-  timed("  explain a grid's conflict", () => Flat.solve(variables, grid + clash).flat.is_empty())
-  timed("  intersect", () => line.intersect(point).flat == point)
-  timed("  span", () => point.span(line) == line)
-  timed(
+  confirm_timed("  solve a chain", () => Flat.solve(variables, chain).flat.dimension() == 1)
+  confirm_timed("  solve a star", () => Flat.solve(variables, star).flat == line)
+  confirm_timed("  solve a grid", () => Flat.solve(variables, grid).flat == line)
+  confirm_timed(
+    "  explain a chain's conflict",
+    () => Flat.solve(variables, chain + clash).flat.is_empty(),
+  )
+  confirm_timed(
+    "  explain a star's conflict",
+    () => Flat.solve(variables, star + clash).flat.is_empty(),
+  )
+  confirm_timed(
+    "  explain a grid's conflict",
+    () => Flat.solve(variables, grid + clash).flat.is_empty(),
+  )
+  confirm_timed("  intersect", () => line.intersect(point).flat == point)
+  confirm_timed("  span", () => point.span(line) == line)
+  confirm_timed(
     "  span with the whole space",
     () => line.span(Flat.everything(variables)).dimension() == sparse_size,
   )
-  timed("  project", () => line.project(variables[..sparse_size / 2]).dimension() == 1)
-  timed("  image", () => line.image(step).dimension() == 1)
-  timed("  preimage", () => line.preimage(step).dimension() == 1)
+  confirm_timed("  project", () => line.project(variables[..sparse_size / 2]).dimension() == 1)
+  confirm_timed("  image", () => line.image(step).dimension() == 1)
+  confirm_timed("  preimage", () => line.preimage(step).dimension() == 1)
 }
 
 fn random_equations<F: Field>(variables: [Text], count: Size) -> List<Equation<F>> {
@@ -64,10 +68,10 @@ fn time_dense<F: Field>(field: Str, size: Size) {
   b = Flat.solve(variables, equations[1..=half]).flat
 
   Console.print("{size} variables, dense, {field}")
-  timed("  solve", () => Flat.solve(variables, equations[..size]).flat.dimension() == 0)
-  timed("  explain a conflict", () => Flat.solve(variables, equations).flat.is_empty())
-  timed("  intersect", () => a.intersect(b).flat.dimension() == size - half - 1)
-  timed("  span", () => a.span(b) == Flat.solve(variables, equations[1..half]).flat)
+  confirm_timed("  solve", () => Flat.solve(variables, equations[..size]).flat.dimension() == 0)
+  confirm_timed("  explain a conflict", () => Flat.solve(variables, equations).flat.is_empty())
+  confirm_timed("  intersect", () => a.intersect(b).flat.dimension() == size - half - 1)
+  confirm_timed("  span", () => a.span(b) == Flat.solve(variables, equations[1..half]).flat)
 }
 
 fn main() {

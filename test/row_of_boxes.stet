@@ -4,16 +4,10 @@ import subspaces {
   Constraint, Coordinates, Equation, Expression, Field, Flat, Rational, System, nearest, nearest_to,
 }
 import ./support/boxes { Naming, Row }
+import ./support/timing { confirm_timed }
 
 const box_count = 200
-
-fn timed<E>(title: Str, is_right: fn() -> Bool fails E) {
-  start = Clock.monotonic()
-  if not is_right() { panic("a benchmark gave a wrong answer") }
-  elapsed = Clock.monotonic() - start
-  Console.print("{title.pad_end(44)}{elapsed.ms()} ms")
-  if elapsed >= 1s { panic("a row of boxes has to take under a second") }
-}
+const limit = 1s
 
 fn are_new(edit system: System, added: [Constraint]) -> Bool {
   added.all(constraint => system.add(constraint.label, constraint.equation) is :new)
@@ -21,22 +15,22 @@ fn are_new(edit system: System, added: [Constraint]) -> Bool {
 
 fn time_building(row: Row) -> System {
   var system = System([])
-  timed("  build, adding each box's variables", () => {
+  confirm_timed("  build, adding each box's variables", () => {
     for box in 0..box_count {
       system.add_variables(row.parts(box))
       if not are_new(edit system, row.constraints(box)) { return false }
     }
 
     system.flat().dimension() == box_count + 1
-  })
+  }, limit)
 
   var shuffled = copy system.constraints(), rng = random.new(1)
   rng.shuffle(edit shuffled)
   for (order, added) in [("in order", system.constraints()), ("shuffled", shuffled[..])] {
-    timed("  build {order}", () => {
+    confirm_timed("  build {order}", () => {
       var other = System(system.variables())
       are_new(edit other, added) and other.flat() == system.flat()
-    })
+    }, limit)
   }
 
   system
@@ -63,12 +57,12 @@ fn time_dragging(row: Row, set: Flat, title: Str) {
   for (part, box) in [("left", 0), ("center", box_count / 2), ("width", 7)] {
     name = row.name(part, box)
     pointer = (point[name].to_float()?.to_int() else panic("the row is on the page")) + 6
-    timed("  drag a {part}{title}", () => {
+    confirm_timed("  drag a {part}{title}", () => {
       following = nearest(set, [Equation.parse("{name} = {pointer}")])
       moved = nearest_to(following, point)
       point = moved.point() else return false
       moved.dimension() == 0 and point[name] == Rational(pointer)
-    })
+    }, limit)
   }
 }
 
@@ -76,13 +70,13 @@ fn time_changing(row: Row, system: System) {
   for box in [1, box_count / 2, box_count - 1] {
     var changed = copy system
     wider = row.gap_before(box, 25)
-    timed("  change gap {box}", () => {
+    confirm_timed("  change gap {box}", () => {
       changed.change("gap {box}", wider) is :changed and changed.flat().implies(wider)
-    })
+    }, limit)
 
-    timed("  change it back", () => {
+    confirm_timed("  change it back", () => {
       changed.change("gap {box}", row.gap_before(box, 10)) is :changed and changed == system
-    })
+    }, limit)
   }
 }
 
@@ -91,21 +85,21 @@ fn time_editing(row: Row, take system: System) {
   last = row.name("right", box_count - 1)
   widths = List.filled_by(box_count, box => row.name("width", box)).join(" + ")
   length = Equation.parse("{last} - {first} = {widths} + {10 * (box_count - 1)}")
-  timed("  add a redundant constraint", () => {
+  confirm_timed("  add a redundant constraint", () => {
     system.add("length", length) is :redundant(reason)
       and reason.multiples.size == 2 * box_count - 1
-  })
+  }, limit)
 
-  timed("  list the redundant labels", () => system.redundant() == ["length"])
-  timed("  refuse to change a gap", () => {
+  confirm_timed("  list the redundant labels", () => system.redundant() == ["length"], limit)
+  confirm_timed("  refuse to change a gap", () => {
     system.change("gap 1", row.gap_before(1, 25)) is :refused(reason)
       and reason.multiples.size == 2 * box_count
-  })
+  }, limit)
 
-  timed("  remove a gap", () => {
+  confirm_timed("  remove a gap", () => {
     system.remove("gap 1")
     system.flat().dimension() == box_count + 1
-  })
+  }, limit)
 }
 
 fn main() {
