@@ -1,13 +1,10 @@
 // Times large sparse and dense systems, and panics at a wrong answer.
 import random
 import subspaces { Equation, Expression, Field, Flat, LinearMap, Modular, Rational, Term }
+import ./support/names { name, names }
 import ./support/timing { confirm_timed }
 
 const sparse_size = 10_000
-
-fn name(n: Int) -> Text { "v{n.zero_pad(5)}" }
-
-fn names(count: Size) -> List<Text> { List.filled_by(count, n => name(n)) }
 
 fn gap(low: Int, high: Int, size: Int) -> Equation {
   Equation.parse("{name(high)} - {name(low)} = {size}")

@@ -1,29 +1,20 @@
 // A long row has to build in a second or two, one constraint at a time. The limits leave room for a
 // slower machine.
 import random
-import subspaces { Constraint, System }
-import ./support/boxes { Naming, Row }
-import ./support/timing { confirm, timed }
-
-fn add_new(edit system: System, constraints: [Constraint]) {
-  for each in constraints { confirm(system.add(each.label, each.equation) is :new) }
-}
+import subspaces { System }
+import ./support/answers { confirm }
+import ./support/boxes { Naming, Row, add_new }
+import ./support/timing { timed }
 
 fn time_in_order(row: Row) {
   Console.print("{row.count} boxes, with names such as {row.name("left", 5)}")
-  var first = System(row.variables()), second = System([])
+  var first = System(row.variables())
   timed(
     "  build with all of the variables first",
     3s,
     () => add_new(edit first, row.all_constraints()),
   )
-  timed("  build, adding each box's variables", 8s, () => {
-    for box in 0..row.count {
-      second.add_variables(row.parts(box))
-      add_new(edit second, row.constraints(box))
-    }
-  })
-
+  second = timed("  build, adding each box's variables", 8s, () => row.built_box_by_box())
   confirm(first == second and first.constraints().size == 2_999)
   confirm(first.flat().dimension() == 1_001 and first.flat() == row.solved())
 }

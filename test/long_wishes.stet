@@ -2,11 +2,12 @@
 import random
 import subspaces { Equation, Flat, Rational, nearest }
 import unix
-import ./support/timing { confirm, timed }
+import ./support/answers { confirm }
+import ./support/timing { timed }
 
 const max_memory = 200_000_000
 
-fn names(count: Size) -> List<Text> { List.filled_by(count, n => "x{n}") }
+fn unpadded_names(count: Size) -> List<Text> { List.filled_by(count, n => "x{n}") }
 
 fn sum_is(variables: [Text], total: Int) -> Equation {
   Equation.parse("{variables.join(" + ")} = {total}")
@@ -20,7 +21,7 @@ fn timed_nearest(title: Str, set: Flat, wishes: [Equation]) -> Flat {
 }
 
 fn time_sums() {
-  variables = names(10_000)
+  variables = unpadded_names(10_000)
   space = Flat<Rational>.everything(variables)
   one = timed_nearest("wish for a sum of 10,000", space, [sum_is(variables, 7)])
   confirm(one == Flat.solve(variables, [sum_is(variables, 7)]).flat)
@@ -32,7 +33,7 @@ fn time_sums() {
 // Draws a few long wishes, on a set that ties some variables together. Beside them there's a short
 // wish for this many of the variables.
 fn time_drawn(short_count: Size, edit rng: random.Rng) {
-  variables = names(10_000)
+  variables = unpadded_names(10_000)
   ties =
     List.filled_by(rng.below(2_000), n => Equation<Rational>.parse("x{2 * n} = 2*x{2 * n + 1} + 1"))
   long = List.filled_by(

@@ -1,11 +1,9 @@
 // Far more points or equations than a set needs have to cost no more at once than in pieces.
 import random
 import subspaces { Coordinates, Equation, Expression, Field, Flat, Rational, Term, coordinates }
-import ./support/timing { confirm, measured, timed }
-
-fn name(n: Int) -> Text { "v{n.zero_pad(5)}" }
-
-fn names(count: Size) -> List<Text> { List.filled_by(count, n => name(n)) }
+import ./support/answers { confirm, outline }
+import ./support/names { name, names }
+import ./support/timing { measured, timed }
 
 fn to_point(values: [Int]) -> Coordinates {
   coordinates(List.filled_by(values.size, n => (name(n), values[n])))
@@ -49,10 +47,7 @@ fn time_equations(edit rng: random.Rng) {
 
   equations.push(Equation(equations[0].difference, Expression.number(Rational(1))))
   conflict = timed("  with a conflict at the end", 5s, () => Flat.solve(names(100), equations))
-  confirm(
-    conflict.contradiction is some(reason)
-      and reason.multiples.map(each => "{each.position}: {each.factor}") == ["0: -1", "2000: 1"]
-  )
+  confirm(outline(conflict) == "0: -1, 2000: 1")
 
   chain =
     List.filled_by(5_000, n => Equation<Rational>.parse("{name(n + 100)} = {name(n + 101)} + 1"))

@@ -1,7 +1,8 @@
 // A constraint that follows from a few others has to be quick to add, however large the system is.
 import random
 import subspaces { Constraint, Equation, Expression, Flat, Rational, Reason, System }
-import ./support/timing { confirm, measured, timed }
+import ./support/answers { confirm }
+import ./support/timing { measured, timed }
 
 fn constraint(take label: Text, equation: Str) -> Constraint {
   Constraint { label, equation: Equation.parse(equation) }

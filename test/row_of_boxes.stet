@@ -1,35 +1,26 @@
 // Times a row of boxes with free widths and fixed gaps, and panics at a wrong or a slow answer.
 import random
 import subspaces {
-  Constraint, Coordinates, Equation, Expression, Field, Flat, Rational, System, nearest, nearest_to,
+  Coordinates, Equation, Expression, Field, Flat, Rational, System, nearest, nearest_to,
 }
-import ./support/boxes { Naming, Row }
-import ./support/timing { confirm_timed }
+import ./support/answers { confirm }
+import ./support/boxes { Naming, Row, add_new }
+import ./support/timing { confirm_timed, timed }
 
 const box_count = 200
 const limit = 1s
 
-fn are_new(edit system: System, added: [Constraint]) -> Bool {
-  added.all(constraint => system.add(constraint.label, constraint.equation) is :new)
-}
-
 fn time_building(row: Row) -> System {
-  var system = System([])
-  confirm_timed("  build, adding each box's variables", () => {
-    for box in 0..box_count {
-      system.add_variables(row.parts(box))
-      if not are_new(edit system, row.constraints(box)) { return false }
-    }
-
-    system.flat().dimension() == box_count + 1
-  }, limit)
+  system = timed("  build, adding each box's variables", limit, () => row.built_box_by_box())
+  confirm(system.flat().dimension() == box_count + 1)
 
   var shuffled = copy system.constraints(), rng = random.new(1)
   rng.shuffle(edit shuffled)
   for (order, added) in [("in order", system.constraints()), ("shuffled", shuffled[..])] {
     confirm_timed("  build {order}", () => {
       var other = System(system.variables())
-      are_new(edit other, added) and other.flat() == system.flat()
+      add_new(edit other, added)
+      other.flat() == system.flat()
     }, limit)
   }
 

@@ -1,14 +1,9 @@
 // A small conflict with a large set has to cost little more than no conflict does.
 import random
-import subspaces { Equation, Flat, Rational, Solution }
+import subspaces { Equation, Flat, Rational }
+import ./support/answers { confirm, outline }
 import ./support/boxes { Naming, Row }
-import ./support/timing { confirm, timed }
-
-// Returns a contradiction's positions and factors.
-fn outline(solution: Solution) -> Text {
-  reason = solution.contradiction else return "none"
-  reason.multiples.map(each => "{each.position}: {each.factor}").join(", ")
-}
+import ./support/timing { timed }
 
 fn time_wrong_gap() {
   row = Row { naming: :box_first, count: 2_500 }

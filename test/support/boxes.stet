@@ -1,5 +1,6 @@
 // A row of boxes with free widths and fixed gaps, for the scripts to time.
-import subspaces { Constraint, Equation, Flat }
+import subspaces { Constraint, Equation, Flat, System }
+import ./answers { confirm }
 
 // Elimination follows the order of the names, so a row is tried with several ways of naming.
 pub type Naming = box_first | part_first | padded | backward | scattered
@@ -43,4 +44,20 @@ pub fn Row.all_constraints(self) -> List<Constraint> {
 
 pub fn Row.solved(self) -> Flat {
   Flat.solve(@variables(), @all_constraints().map(constraint => constraint.equation)).flat
+}
+
+// Builds the row's system, giving each box's variables just before its constraints.
+pub fn Row.built_box_by_box(self) -> System {
+  var system = System([])
+  for box in 0..@count {
+    system.add_variables(@parts(box))
+    add_new(edit system, @constraints(box))
+  }
+
+  system
+}
+
+// Adds the constraints, and panics unless each one is new.
+pub fn add_new(edit system: System, constraints: [Constraint]) {
+  for each in constraints { confirm(system.add(each.label, each.equation) is :new) }
 }

@@ -1,5 +1,6 @@
 // Times work by the processor, since the scripts run side by side.
 import unix
+import ./answers { confirm }
 
 pub fn measured<R, E>(work: fn() -> R fails E) -> (R, Duration) {
   start = unix.Process.read_clock(:thread)
@@ -13,10 +14,6 @@ pub fn timed<R, E>(title: Str, limit: Duration?, work: fn() -> R fails E) -> R {
   Console.print("{title.pad_end(64)}{elapsed.ms()} ms")
   if limit is some(most) and elapsed >= most { panic("a benchmark took too long") }
   answer
-}
-
-pub fn confirm(is_right: Bool) {
-  if not is_right { panic("a benchmark gave a wrong answer") }
 }
 
 // Times work that judges its own answer.
