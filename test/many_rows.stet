@@ -3,7 +3,7 @@ import random
 import subspaces { Coordinates, Equation, Expression, Field, Flat, Rational, Term, coordinates }
 import ./support/answers { confirm, outline }
 import ./support/names { name, names }
-import ./support/timing { measured, timed }
+import ./support/timing { measured, timed, timed_against }
 
 fn to_point(values: [Int]) -> Coordinates {
   coordinates(List.filled_by(values.size, n => (name(n), values[n])))
@@ -77,7 +77,7 @@ fn time_drawn_points(rows: [List<Int>]) {
     for point in points { set = set.span(Flat.from_points(variables, [point])) }
   })
 
-  timed(
+  timed_against(
     "span points over {variables.size} variables ({in_pieces.ms()} ms in pieces)",
     in_pieces * 2,
     () => { confirm(Flat.from_points(variables, points) == set) },
@@ -92,13 +92,13 @@ fn time_drawn_equations(rows: [List<Int>], edit rng: random.Rng) {
     for piece in equations.chunks(20) { set = set.constrain(piece).flat }
   })
 
-  timed("  solve them as equations ({in_pieces.ms()} ms in pieces)", in_pieces * 3, () => {
+  timed_against("  solve them as equations ({in_pieces.ms()} ms in pieces)", in_pieces * 3, () => {
     confirm(Flat.solve(variables, equations).flat == set)
   })
 
   at = equations.size - 1 - rng.below(equations.size / 2)
   equations[at] = Equation(equations[at].difference, Expression.number(Rational(1)))
-  timed("  with a conflict at {at}", in_pieces * 10, () => {
+  timed_against("  with a conflict at {at}", in_pieces * 10, () => {
     confirm(Flat.solve(variables, equations).contradiction?.multiples.last()?.position == at)
   })
 }
