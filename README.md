@@ -1,7 +1,10 @@
 # subspaces
-A Stet package that makes the solutions of some linear equations a value. A `Flat` is a point, a line, a plane and so on, or the empty set, over named variables and an exact field. Equal sets are stored identically, so `==` compares sets and a flat can be a Map's key. A `System` keeps constraints under labels, and `nearest` finds the part of a set that best meets some wishes.
+This Stet package keeps track of all the solutions of some linear equations, as a value that you can compare, combine and ask questions of. It's for people who write program analyzers, which need every linear relation that holds among a program's variables, and constraint-based drawing tools, which need to know what can still move and why a constraint can't be met. It has no inequalities, and its arithmetic is exact: it uses fractions unless you choose another field, such as the integers modulo a prime.
 
-Add it to a project with `stet add DIR geometry/subspaces`, where DIR is this folder. Then:
+A set of solutions is called a `Flat`. It's a point, a line, a plane and so on, or the empty set, over named variables. However you describe a set, the package rewrites it as the same list of equations, which is called its *canonical* form. So `==` tells you whether two sets over the same variables have the same points, and a set can be a Map's key.
+
+## Getting started
+Add the package to your project with `stet add DIR geometry/subspaces`, where DIR is this folder. This program describes one line in two ways, moves it, and asks what the two lines span and why they never meet. The comments show what it prints.
 
 ```stet
 import geometry/subspaces { Equation, Expression, Flat, LinearMap, Rational, coordinates }
@@ -24,7 +27,8 @@ fn main() {
   }
 }
 ```
-A drawing is built, is resized, refuses a constraint, loses one and is dragged like this:
+
+If equations come and go one at a time, as in a drawing, keep them under labels in a `System`. It refuses one that conflicts with the others, and says why. To drag something, ask `nearest` for the part of the set that best meets some wishes.
 
 ```stet
 import geometry/subspaces { Equation, Rational, System, nearest, nearest_to }
@@ -53,9 +57,18 @@ fn main() {
   Console.print("{moved}")  // {left, right, width | left = 16, right = 41, width = 25}
 }
 ```
-demo/main.stet goes on from there. It finds a loop's invariants, and edits and drags a drawing.
+
+demo/main.stet goes further. It finds a loop's invariants, and edits and drags a drawing.
+
+## What you can rely on
+- **It's proved** that solving and intersecting give exactly the right points, that a span is the smallest flat that contains both sets, that equal sets are stored identically, and that a system's set is exactly the solutions of its constraints.
+- **Every call checks** that its contradiction or reason adds up, or that its nearest part is the nearest, and panics rather than give a wrong one.
+- **It's only tested** that `from_points`, projections, images and preimages give the right points, that `dimension`, `fixed`, `point` and `directions` are right, and that `parse` reads what your text means.
+
+The proofs cover the rationals and two moduli, and don't rule out a panic or a long wait. Sparse problems with thousands of variables usually take seconds at most, but [some inputs take minutes or gigabytes](#what-takes-minutes-or-gigabytes). The rest of this page has the details of the [calls](#calls), their [speed](#speed) and the [proofs](#proofs-and-tests).
 
 ## Calls
+### Sets
 | To make a set | |
 |-|-|
 | `Flat.solve(variables, equations)` | The solutions of the equations, as a `Solution` |
@@ -65,8 +78,7 @@ demo/main.stet goes on from there. It finds a loop's invariants, and edits and d
 | `a.span(b)` | The smallest flat that contains both |
 | `a.project(variables)` | The values that just those variables can take together |
 | `a.extend(variables)`, `a.forget(variables)` | Adds free variables, or sets some free |
-| `a.image(map)`, `a.preimage(map)` | Pushes a set forward or pulls it back through `LinearMap(inputs, outputs)` or `LinearMap.assignment(variables, changes)` |
-| `nearest(a, wishes)`, `nearest_to(a, values)` | The part of a rational set that misses the wishes least |
+| `a.image(map)`, `a.preimage(map)` | Pushes a set forward or pulls it back through `LinearMap(inputs, outputs)` or `LinearMap.assignment(variables, changes)`, which may add constants |
 
 | To read a set | |
 |-|-|
@@ -78,35 +90,33 @@ demo/main.stet goes on from there. It finds a loop's invariants, and edits and d
 | `point()`, `directions()` | A point, and a basis of the directions |
 | `has(point)`, `contains(other)` | Whether a point or a set is inside |
 
+Variables are ordered by the bytes of their names, so `x10` comes before `x2`. In each canonical equation, the first variable has the coefficient 1, and appears in none of the others.
+
 A `Solution` has the `flat` and, exactly when that's empty, a `contradiction`. Its `multiples` give each equation that takes part, its position and its factor. They add up to `0 = 1`, and none could be left out. For two sets, the positions are in `a.equations() + b.equations()`.
 
+A set leaves free any variable that it doesn't have, so `intersect`, `span` and `contains` work over the variables of both, but `==` needs the same variables. Elsewhere, an unknown name fails with a `VariableError`. A point or a direction is a Map from names to numbers. `coordinates` makes one from pairs, and keeps the later value of a repeated name.
+
+### Systems
 | To keep constraints | |
 |-|-|
-| `System<Rational>(variables)`, `add_variables(variables)` | Starts a system with no constraints, or gives it more variables |
+| `System<Rational>(variables)`, `add_variables(variables)` | Starts a system, or adds the variables that it lacks |
 | `add(label, equation)` | Returns an `Outcome`: `:new` if the set got smaller, `:redundant(reason)` if the equation already held and is kept too, or `:refused(reason)` if it would leave no point |
-| `change(label, equation)` | Gives a constraint a new equation, in the same place. Returns a `ChangeOutcome`: `:changed`, or `:refused(reason)` if that would leave no point |
-| `remove(label)` | Leaves the system that adding the others in order would give |
+| `change(label, equation)` | Replaces a constraint's equation in its place. Returns a `ChangeOutcome`: `:changed` or `:refused(reason)` |
+| `remove(label)` | Leaves the system that adding the others in order would give, over the same variables |
 | `variables()`, `constraints()`, `flat()` | The variables, each `Constraint`'s `label` and `equation`, oldest first, and their solutions |
 | `redundant()` | The labels of the constraints that follow from older ones, oldest first |
 | `why(equation)` | The `Reason` that it holds on the whole set, or none if it doesn't |
 
-**Systems** work over any field. `add`, `change`, `remove` and `add_variables` edit a system in place, and leave its copies alone. A refusal or a failure changes nothing. Systems are equal when their variables and lists are. A label is any text, and prints as a name does. Adding one that's in use fails with the `LabelError` `:in_use(label)`, and changing or removing one that isn't fails with `:not_in_use(label)`. The label is checked before the variables.
+A refusal or a failure changes nothing. Systems are equal when their variables and lists are. A label is any text, even a variable's name, and prints as a name does. A wrong label fails with the `LabelError` `:in_use(label)` or `:not_in_use(label)`, before the variables are checked.
 
-A changed constraint is as old as its place says, so the set, the redundant labels and the reasons are those of the list as it now reads. The new equation has to agree with all of the other constraints, even those that are redundant for now. If it's refused, the old one stays, and the reason is the one that removing the constraint and adding the new equation would give.
+A changed constraint is as old as its place says. Its new equation has to agree with all of the other constraints, even the redundant ones. If it doesn't, the reason is the one that removing the constraint and adding the new equation would give, so it may quote one that's listed as redundant.
 
-A `Reason` has `multiples`, oldest first, each with a `label`, an `equation` and a `factor` that isn't 0. They add up to exactly its `conclusion`, which is the equation that was asked about or found redundant. A refusal's reason ends with the refused constraint, and its conclusion is `0 = 1`. A reason uses no redundant constraint, so it's unique, and nothing could be left out of it. A refused change's reason is judged without the old equation, so it may quote a constraint that's listed as redundant.
+Otherwise a `Reason` uses no redundant constraint, so it's unique, and nothing could be left out of it. Its `multiples` come oldest first, each with a `label`, an `equation` and a `factor` that isn't 0, and add up to exactly its `conclusion`. A refusal's reason ends with the refused constraint, and concludes `0 = 1`.
 
-**Wishes** are equations that may go unmet. A wish's *miss* is its left side minus its right, and `nearest` gives all those points of the set at which the sum of the squared misses is least. So a repeated wish counts twice, and one with both sides doubled counts four times. `nearest_to` takes values for some or all variables, and each is the wish that the variable equals its value. To rank wishes, ask again of the answer. No wishes give the set itself, and the empty set stays empty. Both calls take only rational sets, since other fields have no distance.
+### Wishes
+A wish is an equation that may go unmet, and its *miss* is its left side minus its right. `nearest(set, wishes)` gives all the points of a rational set at which the sum of the squared misses is least. So a repeated wish counts twice, and one with both sides doubled counts four times. `nearest_to(set, values)` wishes that some variables have those values. To rank wishes, ask again of the answer.
 
-**Variables.** A set leaves free any variable that it doesn't have, so `intersect`, `span` and `contains` work over the variables of both. `==` is true only of sets that have the same variables. Elsewhere, a name that isn't one of the set's, the system's or the map's fails with a `VariableError`. A point or a direction is a Map from names to numbers. `coordinates` makes one from pairs, and keeps the later value of a repeated name.
-
-**Equations** can be parsed from text such as `2*x - y/3 = z + 0.25`, which has no parentheses and needs its `*`. You can also build them, with `Equation(left, right)` and `Expression(terms, constant)`.
-
-**Names** can be any text. A *plain* one starts with a letter or `_`, and goes on with those, the digits 0 to 9, `.` and `'`, as `x`, `p.x`, `y'` and `θ` do. It prints as it is. Every other name prints between double quotes, such as `"0"`, `"margin-left"` and `""`, in expressions, equations, sets, contradictions, reasons and errors. Inside the quotes, `"` is written `\"` and `\` is written `\\`, and every other character stands for itself, even a line break. The parser takes a quoted name wherever it takes a plain one, and `"x"` is the same variable as `x`. It refuses a quote that's never closed, and a backslash before any other character. The quotes are only in the text: the names that calls take and return, the keys of a point and the name that an error holds have none.
-
-**Fields.** Numbers are `Rational` unless you name another field, as in `Equation<Modular<2>>.parse(…)`. `Modular<p>` takes a prime below 2^48, and panics if it isn't prime. Your own type can be a `Field` too, as in tests/fields.tests. Generic code that uses flats as keys needs `F: Field + Key`. Import `Field` to call `add`, `sub`, `mul` and `div` on numbers.
-
-**Rounding.** The package never rounds. To keep a drag's fractions short, round its old point yourself, since that needn't be in the set:
+The package never rounds, so a drag's fractions have hundreds of digits, and grow if the next drag starts from them. To stop that, round the old point yourself, since it needn't be in the set:
 
 ```stet
 import geometry/subspaces { Coordinates, Equation, Flat, Rational, coordinates, nearest_to }
@@ -129,10 +139,15 @@ fn main() {
 }
 ```
 
-## Speed
-These times are from optimized builds on one machine, over the rationals unless it says otherwise. The scripts in test/ have most of the inputs.
+### Equations, names and fields
+You can parse an equation from text such as `2*x - y/3 = z + 0.25`, which has no parentheses and needs its `*`, or build one with `Equation(left, right)` and `Expression(terms, constant)`.
 
-Each operation on a set makes a new one, so give equations and points all at once where you can. To add constraints one at a time, use a `System`, but see the warning about names below.
+A name can be any text. A *plain* one starts with a letter or `_`, and goes on with those, the digits 0 to 9, `.` and `'`, as `p.x`, `y'` and `θ` do. Every other name is printed and parsed between double quotes, as in `"margin-left"`, with a backslash before each `"` and `\` in it and before nothing else. The quotes are only in the text, so `"x"` is the same variable as `x`, and the names that calls take and return have none.
+
+Numbers are `Rational` unless you name another field, as in `Equation<Modular<2>>.parse(…)`. `Modular<p>` takes a prime below 2^48, and panics if it isn't prime. Your own type can be a `Field` too, as in tests/fields.tests. Generic code that uses flats as keys needs `F: Field + Key`. Import `Field` to call `add`, `sub`, `mul` and `div` on numbers.
+
+## Speed
+Each operation on a set makes a new one, so give equations and points all at once where you can, or use a `System`. These times are from optimized builds on one machine, over the rationals unless they say otherwise. A slower, busy machine took about two to four times as long.
 
 | Sets | |
 |-|-|
@@ -144,8 +159,9 @@ Each operation on a set makes a new one, so give equations and points all at onc
 | A conflict between one gap and a row of 2,500 boxes | 1 to 2 s |
 | Wishing that 10,000 variables add up to 7 | 4 ms, and under 25 MB |
 | The nearest part of a dense set of 100 variables | 0.7 s |
+| Building a system for a table of 70 by 70 aligned boxes, with 4,761 reasons | 0.6 s |
 
-The row below has boxes with free widths and fixed gaps. Each time is for the slowest of five ways of naming, except that the twentieth drag was only timed with names such as `box5.left`.
+The boxes below have free widths and fixed gaps. Each time is for the slowest of five ways of naming, but the twentieth drag was only timed with names such as `box5.left`.
 
 | A system's row of boxes | 200 boxes | 1,000 boxes |
 |-|-|-|
@@ -157,70 +173,47 @@ The row below has boxes with free widths and fixed gaps. Each time is for the sl
 | The third | 80 ms | 2.9 s |
 | The twentieth | 0.7 s | 7.5 s |
 
-A drag's answer is exact, so its fractions have hundreds of digits, and they grow if it's the old point for a drag of something else. Rounding that point, as above, stops that.
+### What takes minutes or gigabytes
+- **A system is slow if its variables sort after those that define them,** since they're eliminated in the order of their names. Take 10,000 that are each the sum of two earlier ones. If the names go up, adding them to a system takes four minutes, where solving them at once takes 19 s. If the names go down, those take 0.1 s and 9 ms.
+- **Canonical equations can be long,** however short yours were. In a row, each edge is a sum of widths, so memory grows with the square of the number of boxes. The conflict with 2,500 boxes takes 1.4 to 3 GB. Each `add_variables` goes through all of those equations, so building 3,000 boxes that way takes 28 s, against 0.6 s with the variables given first.
+- **Fractions grow in hundreds of dense, independent equations.** Solving 300 takes 34 s, and explaining their conflict takes 68 s.
+- **A reason reads most of a system** if it's long, or passes through a variable that thousands of older constraints share. Tie 10,000 variables to one, and only then pin that one: 5,000 redundant constraints that rely on the pin take 16 s. Among 100 dense constraints, each reason takes 0.4 s.
+- **Hundreds of long wishes that cross are slow beside many short ones.** Wishing for each row's sum, each column's sum and each cell of a table of 150 by 150 takes 21 s and 1.6 GB.
 
-A table of 70 by 70 aligned boxes takes 0.6 s to build, with the reasons for its 4,761 redundant constraints.
+## Proofs and tests
+### The limits of the proofs
+- Sets, systems and the parser are proved over the rationals, modulo 2 and modulo 2^31 - 1. Other moduli, such as 7, and your own field run the same code, but aren't proved here. It's up to you to make your own field obey the laws of a field, and fields/field.stet shows how to prove that.
+- A proof says that an answer is right if the call returns. It doesn't rule out a panic or a long wait. The package panics if one of its own assumptions fails, and `stet add` counts those places.
+- The proofs are about equations once they're built, and not about the text that they came from.
+- They rely on the claims of Stet's own packages.
 
-**What still takes minutes or gigabytes:**
-- **A system whose variables sort after those that define them.** Variables are eliminated in the order of their names. Take 10,000 that are each the sum of two earlier ones. If the names go up, adding them to a system takes four minutes, where solving them at once takes 19 s. If the names go down, those take 0.1 s and 9 ms.
-- **Sets whose canonical equations are long,** however short the ones that you gave. In a row, each edge is a sum of widths, so memory grows with the square of the number of boxes. The conflict with 2,500 boxes takes 1.4 to 3 GB. Each `add_variables` goes through all of those equations, so building 3,000 boxes that way takes 28 s, against 0.6 s with the variables given first.
-- **Hundreds of dense, independent rational equations,** as their fractions grow. Solving 300 takes 34 s, and explaining their conflict 68 s.
-- **Thousands of reasons that each need most of a system.** That's so if they're long, or if they pass through a variable that thousands of older constraints share. Tie 10,000 variables to one, and only then pin that one: 5,000 redundant constraints that rely on the pin take 16 s. Among 100 dense constraints, each reason takes 0.4 s.
-- **Hundreds of long wishes that cross, beside many short ones.** Wishing for each row's sum, each column's sum and each cell of a table of 150 by 150 takes 21 s and 1.6 GB.
+### What's proved
+- `solve`, `constrain`, `intersect`, `extend`, `everything` and `empty` give exactly the right points. A span contains both sets, and is inside every flat over its variables that does. Equal sets over the same variables are stored identically.
+- Those calls, and `project`, `forget`, `image` and `preimage`, give a set over the right variables, and fail just for an unknown name. `nearest` fails just for one too.
+- A `Solution` has a contradiction exactly when it has no points, which quotes the given equations at their positions.
+- `equations()` has exactly the set's points as its solutions, and `is_empty`, `implies` and `contains` are right. `simplify` keeps an expression's value on the set, and any value that `value_of` gives is right.
+- A system's set is exactly the solutions of its constraints, and is never empty. No two constraints share a label.
+- `add` and `change` refuse an equation exactly when it would leave no point. `add` calls it redundant, and `why` gives a reason, exactly when it already holds. A reason has the right conclusion, and quotes only the system's constraints or the refused one, with factors that aren't 0.
+- An edit changes just the constraint or the variables that it names, and moves no other. A refusal or a failure changes nothing, and a call fails just for a wrong label or an unknown name, with the label checked first. Changing a constraint and at once changing it back gives an equal system.
+- Building, adding, subtracting and scaling expressions gives the right values, and `Equation(left, right)` holds just where its sides are equal. The parser ends on any text, and a name that's printed by itself reads back.
+- Sums, negatives, products and inverses are exact, both of fractions, which have one stored form, and of remainders. That `Modular` uses the remainders rightly is proved for its least and greatest primes, and those on either side of 2^31.
 
-## What's proved, checked and tested
-The proofs have these limits:
-- Sets, systems and the parser are proved over the rationals, modulo 2 and modulo 2^31 - 1. Other moduli, such as 7, and a field of your own run the same code, but aren't proved here. It's up to you to make your own field obey the laws of a field, and fields/field.stet shows how you can prove that.
-- A proof says that an answer is right if the call returns. It doesn't rule out a panic or a long wait.
-- The rules are about equations once they're built. That `parse` gives the equation that your text means is only tested.
-- The proofs rely on the claims of Stet's own packages.
+### What's checked on every call
+A contradiction adds up to `0 = 1`, a reason adds up to its conclusion, and a nearest part has just the points that miss the wishes least. It's proved that no wrong answer passes these checks, but only tested that the package always finds one that does, and that `nearest` and `nearest_to` pass your arguments on unchanged.
 
-**Proved about sets:**
-- Elimination loses no solution and makes none up, and its rows are in reduced row echelon form.
-- `solve`, `constrain`, `intersect`, `extend`, `everything` and `empty` give exactly the right points, over the right variables. `solve` and `constrain` refuse just the equations that have an unknown name.
-- Equal sets over the same variables are stored identically, however they were made.
-- A span contains both sets, and is inside every flat over its variables that does.
-- A `Solution` has a contradiction exactly when its flat has no points, and it quotes the equations that were being solved, at their positions.
-- `project` and `forget` refuse just the names that the set lacks, `image` just a set with a variable that isn't one of the map's inputs, and `preimage` just one with a variable that isn't an output. All four give a set over the right variables, but that it has the right points is only tested.
-- `equations()` has exactly the set's points as its solutions, and `is_empty`, `implies` and `contains` give the right answer.
-- `simplify` keeps an expression's value at each point of the set. If `value_of` gives a value, the set has a point, and the expression has that value at each one.
-- Building, adding, subtracting and scaling expressions gives the right values, and `Equation(left, right)` holds just where its sides are equal.
+### What's only tested
+- `from_points`, `project`, `forget`, `image` and `preimage` give the right points. A `LinearMap` stores what it's given, and it, `from_points` and `has` refuse the right names.
+- `dimension`, `fixed`, `point`, `directions`, `has` and `redundant` are right. `value_of` finds a value whenever there's just one, `simplify` gives one form, and `equations()` is canonical.
+- Contradictions and reasons have no needless equation. A contradiction ends as early in the list as any could. A reason is in order and uses no redundant constraint.
+- An error holds the right label or name. Equations are equal whatever the order of their terms, and systems are equal just when their variables and lists are.
+- `parse` gives what your text means, printed expressions and equations parse back, and sets print alike only if they're equal. The rest of parsing and printing, the test for primes, `sub`, `div` and `to_float` are only tested too.
+- Scripts put limits on some of the times and memory above. The rest were measured by hand.
 
-**Proved about systems:**
-- A system's set is exactly the solutions of the constraints that it lists, and is never empty, whatever was added, changed or removed before. No two constraints share a label.
-- `add` says redundant exactly when the equation held on the whole set, and refused exactly when it held nowhere on it. A refusal or a failure changes nothing, and otherwise the constraint goes at the end of the list. `remove` drops just the constraint with that label, and `add_variables` adds just those variables.
-- `change` is refused exactly when the new equation has no solution in common with the other constraints. A refusal or a failure changes nothing, and otherwise the label has the new equation. No label moves, and the other constraints and the variables stay as they were.
-- If a constraint is changed and the next edit changes it back, that is never refused, and gives a system equal to the first.
-- `add`, `change`, `remove` and `why` fail just for a wrong label or an unknown name, and `add` and `change` check the label first.
-- `why` gives a reason exactly when the equation holds on the whole set.
-- A reason has the right conclusion, and quotes only the system's own constraints or the refused one, with factors that aren't 0.
+The tests compare sets and systems with plain lists of points and rows, modulo 2, 3 and 5, which includes every pair of the 185 flats in three variables modulo 3. Over the rationals, they check examples and generated cases of laws such as the dimension formula.
 
-**Proved about text:**
-- The parser ends on any text.
-- A name that's printed by itself reads back as that name, so no two names print alike. That whole expressions and equations read back is only tested.
+## Working on the package
+subspaces.stet lists what callers can use. fields/ has the numbers, algebra/ has equations and evidence, linear/ has elimination over numbered columns, and flats/ builds sets and systems from those. NOTES.md has the rules that must always hold.
 
-**Proved about numbers:**
-- Adding, negating, multiplying or inverting fractions gives the exact value. A fraction is in lowest terms, and has one stored form.
-- Sums, negatives, products and inverses of remainders are exact for every modulus, and an inverse is found whenever the modulus is prime. That `Modular` calls them rightly is proved for the least and greatest primes that it takes, and those on either side of 2^31.
+There are two folders of tests, because Stet runs them differently. tests/ has the tests of the public calls, which `stet test` runs along with the .tests files beside the code. test/ has scripts, which only run with `--scripts`. They time large inputs, add the package to a project and run this page's examples, and their helpers are in test/support/.
 
-**Checked on every call.** The package checks these answers before it gives them, and panics if one is wrong. It's proved that no wrong answer passes, but only tested that the package always finds one that does.
-- A contradiction adds up to `0 = 1`.
-- A reason adds up to its conclusion.
-- The nearest part has every point of the set that misses the wishes least, and no other, over the same variables. It's also proved that wishes are refused just for an unknown name.
-
-The package also checks a few of its own assumptions, such as that a row has only its set's columns. Adding the package reports these calls of `panic`, and test/adding.sh checks that it reports no unproved guard and no loop that may not end.
-
-**Only tested:**
-- That `from_points`, `project`, `forget`, `image` and `preimage` give the right points. They use the proved elimination, but what they give it isn't proved.
-- That a `LinearMap` stores what it's given, and the names that it, `from_points` and `has` refuse.
-- `dimension`, `fixed`, `point`, `directions` and `has`, that `value_of` finds a value whenever there's just one, that `simplify` gives one form, and that `equations()` gives the stored rows in their canonical form.
-- That a contradiction has no needless equation and ends earliest.
-- That a reason is oldest first, uses no redundant constraint and has no needless one, and that a refusal's ends with the refused constraint.
-- The times and the memory under Speed. The scripts put limits on some of them, and the rest were measured by hand.
-- Which labels `redundant` lists, and which label or name an error holds.
-- That equations are equal whatever the order of their terms, and that systems are equal just when their variables and lists are.
-- That `nearest` and `nearest_to` pass your set and your wishes or values on, unchanged, to the code that finds and checks the nearest part.
-- That printed expressions and equations parse back to equal ones, that sets print alike only if they're equal, and which names are plain.
-- The test for primes, `sub`, `div` and `to_float` on numbers, and the rest of parsing and printing.
-
-The tests compare sets with plain lists of points. They try every pair of the 185 flats in three variables modulo 3, every pair modulo 2 over any of those variables, generated steps and maps modulo 2 and 5, and generated sets and maps of five variables modulo 3. Systems take generated steps beside a plain list of rows, modulo 2 and 3. The quick search for a reason is compared with full elimination, and many rows at once with the same rows one at a time, modulo 3. Over the rationals, there are examples and generated tests of laws such as the dimension formula, and that no point misses the wishes by less than the nearest part does. Parsed text and printed text are compared with what they mean. Expressions, equations and sets with generated names are rebuilt from their text, over the rationals and modulo 2 and 7. test/readme.sh runs this page's examples. After changing a proof, run slow/importing.sh too, which releases a program that has its own field and modulus.
+A change has to pass `stet prove --thorough` and `stet test --thorough --scripts`. After changing a proof, run slow/importing.sh too, which releases a program that has its own field and modulus.
