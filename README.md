@@ -92,7 +92,7 @@ The proofs cover the rationals and two moduli, and don't rule out a panic or a l
 
 Variables are ordered by the bytes of their names, so `x10` comes before `x2`. In each canonical equation, the first variable has the coefficient 1, and appears in none of the others.
 
-A `Solution` has the `flat` and, exactly when that's empty, a `contradiction`. Its `multiples` give each equation that takes part, its position and its factor. They add up to `0 = 1`, and none could be left out. For two sets, the positions are in `a.equations() + b.equations()`.
+A `Solution` has the `flat` and, exactly when that's empty, a `contradiction`. Its `multiples` give each equation that takes part, its position and its factor. They add up to `0 = 1`, and none could be left out. If there are several conflicts, it gives one that ends earliest in the list. For two sets, the positions are in `a.equations() + b.equations()`.
 
 A set leaves free any variable that it doesn't have, so `intersect`, `span` and `contains` work over the variables of both, but `==` needs the same variables. Elsewhere, an unknown name fails with a `VariableError`. A point or a direction is a Map from names to numbers. `coordinates` makes one from pairs, and keeps the later value of a repeated name.
 
@@ -204,7 +204,7 @@ A contradiction adds up to `0 = 1`, a reason adds up to its conclusion, and a ne
 ### What's only tested
 - `from_points`, `project`, `forget`, `image` and `preimage` give the right points. A `LinearMap` stores what it's given, and it, `from_points` and `has` refuse the right names.
 - `dimension`, `fixed`, `point`, `directions`, `has` and `redundant` are right. `value_of` finds a value whenever there's just one, `simplify` gives one form, and `equations()` is canonical.
-- Contradictions and reasons have no needless equation. A contradiction ends as early in the list as any could. A reason is in order and uses no redundant constraint.
+- Contradictions and reasons have no needless equation. A contradiction ends earliest. A reason is in order and uses no redundant constraint.
 - An error holds the right label or name. Equations are equal whatever the order of their terms, and systems are equal just when their variables and lists are.
 - `parse` gives what your text means, printed expressions and equations parse back, and sets print alike only if they're equal. The rest of parsing and printing, the test for primes, `sub`, `div` and `to_float` are only tested too.
 - Scripts put limits on some of the times and memory above. The rest were measured by hand.
