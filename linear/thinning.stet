@@ -43,6 +43,7 @@ fn thinned<F: Field>(width: Size, take rows: List<Vector<F>>, trial: Int) -> Lis
 
   var thinner = Thinner<F>(width)
   for at, row in take rows {
+    // The thinner's rows have the same solutions as those that it has been offered.
     invariant every point: Point<F> {
       all_vanish(thinner.rows, point) == all_vanish((old rows)[..at], point)
     }
