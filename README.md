@@ -147,7 +147,7 @@ A name can be any text. A *plain* one starts with a letter or `_`, and goes on w
 Numbers are `Rational` unless you name another field, as in `Equation<Modular<2>>.parse(…)`. `Modular<p>` takes a prime below 2^48, and panics if it isn't prime. Your own type can be a `Field` too, as in tests/fields.tests. Generic code that uses flats as keys needs `F: Field + Key`. Import `Field` to call `add`, `sub`, `mul` and `div` on numbers.
 
 ## Speed
-Each operation on a set makes a new one, so give equations and points all at once where you can, or use a `System`. These times are from optimized builds on one machine, over the rationals unless they say otherwise. A slower, busy machine took about two to four times as long.
+Each operation on a set makes a new one, so give equations and points all at once where you can, or use a `System`. These times are from optimized builds on one machine, over the rationals unless they say otherwise. A slower, busy machine took about two to five times as long.
 
 | Sets | |
 |-|-|
@@ -171,11 +171,12 @@ The boxes below have free widths and fixed gaps. Each time is for the slowest of
 | The first drag | 40 ms | 0.9 s |
 | The second, from where the first ended | 60 ms | 1.7 s |
 | The third | 80 ms | 2.9 s |
-| The twentieth | 0.7 s | 7.5 s |
+| The twentieth | 0.7 s | 170 s, on the slower machine |
 
 ### What takes minutes or gigabytes
 - **A system is slow if its variables sort after those that define them,** since they're eliminated in the order of their names. Take 10,000 that are each the sum of two earlier ones. If the names go up, adding them to a system takes four minutes, where solving them at once takes 19 s. If the names go down, those take 0.1 s and 9 ms.
-- **Canonical equations can be long,** however short yours were. In a row, each edge is a sum of widths, so memory grows with the square of the number of boxes. The conflict with 2,500 boxes takes 1.4 to 3 GB. Each `add_variables` goes through all of those equations, so building 3,000 boxes that way takes 28 s, against 0.6 s with the variables given first.
+- **Canonical equations can be long,** however short yours were. In a row, each edge is a sum of widths, so memory grows with the square of the number of boxes. The conflict with 2,500 boxes takes 1.4 to 3 GB. Each `add_variables` goes through all of those equations, so building 3,000 boxes that way takes 28 s, against 0.6 s with the variables given first. That's with favorable names, and on the slower machine others took up to 130 s and 19 s.
+- **Each drag of a long row is slower than the last,** as the table shows, unless you round its old point.
 - **Fractions grow in hundreds of dense, independent equations.** Solving 300 takes 34 s, and explaining their conflict takes 68 s.
 - **A reason reads most of a system** if it's long, or passes through a variable that thousands of older constraints share. Tie 10,000 variables to one, and only then pin that one: 5,000 redundant constraints that rely on the pin take 16 s. Among 100 dense constraints, each reason takes 0.4 s.
 - **Hundreds of long wishes that cross are slow beside many short ones.** Wishing for each row's sum, each column's sum and each cell of a table of 150 by 150 takes 21 s and 1.6 GB.
